@@ -1,0 +1,92 @@
+// Describes a car: its battery, its data lines and the control units on them.
+import json { Json }
+import ./input { Invalid, Name, Rate, Seconds, Version, WattHours, Watts }
+
+// A position in `Car.units`, and one in `Car.lines`.
+pub type UnitId = Size
+pub type LineId = Size
+
+pub data Battery is Json {
+  charge_wh: WattHours,
+  start_wh: WattHours,  // what the car needs to start, which isn't the update's to spend
+  awake_watts: Watts,   // what the car draws for as long as the update keeps it awake
+}
+
+// A line with no gateway is wired to the worker itself.
+pub data Line is Json { name: Name, bytes_per_second: Rate, gateway: Name? = none }
+
+pub data Unit is Json {
+  name: Name,
+  line: Name,
+  version: Version,
+  has_spare: Bool,  // whether it keeps running its old software while it loads the new
+  bytes_per_second: Rate,
+  joules_per_mb: input.JoulesPerMegabyte,
+  restart_seconds: Seconds,
+}
+
+data CarFile is Json {
+  parked_seconds: Seconds,
+  battery: Battery,
+  lines: List<Line>,
+  units: List<Unit>,
+}
+
+// All that a transfer to one unit passes through, from the unit's end to the worker's.
+pub data Route { lines: List<LineId> = [], gateways: List<UnitId> = [] }
+
+pub type Car {
+  pub readonly parked_seconds: Seconds,
+  pub readonly battery: Battery,
+  pub readonly lines: List<Line>,
+  pub readonly units: List<Unit>,
+  pub readonly routes: List<Route>,  // one for each unit
+  unit_ids: Map<Text, Size>,
+}
+
+pub fn parse(source: [u8]) -> Car {
+  file = input.decode<CarFile>(source)
+  line_ids = input.positions("lines", file.lines.map(line => copy line.name))
+  unit_ids = input.positions("units", file.units.map(unit => copy unit.name))
+
+  line_of: List<LineId> = file.units.map(unit => {
+    line_ids.get(unit.line) else fail Invalid { why: "{unit.name}: there's no line {unit.line}" }
+  })
+
+  gateway_of: List<UnitId?> = file.lines.map(line => {
+    name = line.gateway else return none
+    some(unit_ids.get(name) else fail Invalid { why: "{line.name}: there's no unit {name}" })
+  })
+
+  var routes = List<Route>()
+  for id, unit in file.units {
+    route = find_route(id, line_of, gateway_of)
+      else fail Invalid { why: "{unit.name} can't be reached, since its gateways form a loop" }
+    routes.push(route)
+  }
+
+  CarFile { parked_seconds, battery, lines, units } = take file
+  Car { parked_seconds, battery, lines, units, routes, unit_ids }
+}
+
+// Follows the gateways from a unit to the worker. Returns none if they lead in a circle.
+fn find_route(unit: UnitId, line_of: [LineId], gateway_of: [UnitId?]) -> Route? {
+  var route = Route {}, line = line_of[unit]
+  while route.lines.size < gateway_of.size {
+    route.lines.push(line)
+    gateway = gateway_of[line] else return route
+    route.gateways.push(gateway)
+    line = line_of[gateway]
+  }
+
+  none
+}
+
+pub fn Car.find_unit(self, name: Str) -> UnitId? { @unit_ids.get(name) }
+
+// How fast a unit loads when it has its lines to itself.
+pub fn Car.top_speed(self, unit: UnitId) -> Rate {
+  var speed = @units[unit].bytes_per_second
+  for line in @routes[unit].lines { speed = min(speed, @lines[line].bytes_per_second) }
+  speed
+}
