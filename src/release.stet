@@ -1,0 +1,53 @@
+// Describes a release: groups of units that must change together.
+import json { Json }
+import ./car { Car, UnitId }
+import ./input { ImageSize, Invalid, Name, Version }
+
+pub data Image is Json { version: Version, bytes: ImageSize }
+
+// A release carries the old image too, since a unit with no spare has to be rewritten to go back.
+pub data Change { unit: UnitId, from: Image, to: Image }
+pub data Group { name: Name, changes: List<Change> }
+
+data ChangeInFile is Json { unit: Name, from: Image, to: Image }
+  where from.version != to.version, "has the same version in from and to"
+
+data GroupInFile is Json { name: Name, changes: List<ChangeInFile> }
+  where not changes.is_empty(), "has no changes"
+
+data ReleaseFile is Json { groups: List<GroupInFile> }
+
+// Returns the groups, most important first. No unit is in two of them, and each unit runs one of
+// its two versions.
+pub fn parse(source: [u8], vehicle: Car) -> List<Group> {
+  file = input.decode<ReleaseFile>(source)
+  _ = input.positions("groups", file.groups.map(group => copy group.name))
+
+  var groups = List<Group>(), changed = Set<UnitId>()
+  for group in file.groups {
+    var changes = List<Change>()
+    for change in group.changes {
+      unit = find_unit(change, vehicle)
+      if not changed.add(unit) { fail Invalid { why: "{change.unit} is changed twice" } }
+      changes.push(Change { unit, from: change.from, to: change.to })
+    }
+
+    groups.push(Group { name: group.name, changes })
+  }
+
+  groups
+}
+
+// A unit on some third version has no image here to go back to, so the release isn't for this car.
+fn find_unit(change: ChangeInFile, vehicle: Car) -> UnitId {
+  unit = vehicle.find_unit(change.unit)
+    else fail Invalid { why: "the car has no unit {change.unit}" }
+  found = vehicle.units[unit].version
+  if found != change.from.version and found != change.to.version {
+    fail Invalid {
+      why: "{change.unit} runs {found}, not {change.from.version} or {change.to.version}",
+    }
+  }
+
+  unit
+}
