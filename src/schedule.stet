@@ -1,0 +1,114 @@
+// Decides when a group may start, and when it has to be given up to keep the reserve.
+import ./supply { Supply, Work, is_enough }
+
+// A position in the release's list of groups.
+pub type GroupId = Size
+
+pub table Stage | is_underway: Bool {
+  waiting       | false
+  installing    | true
+  going_back    | true
+  finished      | false
+}
+
+// What's left of a group's install, and what it would take to put the group back from the worst
+// point that it can still reach.
+pub data Estimate { install: Work = Work {}, undo: Work = Work {} }
+
+pub data Entry { stage: Stage = :waiting, estimate: Estimate }
+
+pub type Schedule { pub readonly entries: List<Entry> }
+  // There's no other way for a group to start.
+  claim every method except [try_start] {
+    @entries.size == (old @entries).size and every group, entry in @entries {
+      if (old @entries)[group].stage is :waiting { entry.stage is :waiting }
+    }
+  }
+
+// Whether the supply covers both installing and undoing all groups underway.
+pub spec fn covers_everything(supply: Supply, entries: [Entry]) -> Bool {
+  is_enough(
+    supply,
+    total(entries, it => it.install.seconds) + total(entries, it => it.undo.seconds),
+    total(entries, it => it.install.microjoules) + total(entries, it => it.undo.microjoules),
+  )
+}
+
+// Whether all groups underway could still be undone after one more second, whatever is written in
+// it.
+pub spec fn keeps_reserve(supply: Supply, entries: [Entry]) -> Bool {
+  is_enough(
+    supply,
+    1 + total(entries, it => it.undo.seconds),
+    total(entries, it => it.install.microjoules) + total(entries, it => it.undo.microjoules),
+  )
+}
+
+spec fn total(entries: [Entry], amount: fn(Estimate) -> Int) -> Int {
+  entries.sum(entry => {
+    if entry.stage is :installing | :going_back { amount(entry.estimate) } else { 0 }
+  })
+}
+
+pub fn Schedule.new(estimates: [Estimate]) -> Schedule {
+  claim every entry in result.entries { entry.stage is :waiting }
+
+  Schedule { entries: estimates.map(estimate => Entry { estimate }) }
+}
+
+// Starts a waiting group if, and only if, there's enough for it and for all groups underway.
+pub fn Schedule.try_start(edit self, group: GroupId, supply: Supply) -> Bool {
+  require group < @entries.size, @entries[group].stage is :waiting
+  claim if result { covers_everything(supply, @entries) } else { @entries == old @entries }
+
+  underway = @underway()
+  own = @entries[group].estimate
+  need = underway.install.plus(underway.undo).plus(own.install).plus(own.undo)
+  if not supply.covers(need) { return false }
+  @entries[group].stage = :installing
+  true
+}
+
+// The least important group that's installing, if going on would eat into the reserve.
+//
+// This asks for less than `try_start` does. The estimates add up work that really overlaps, so an
+// install that no longer fits on paper often still finishes, and trying costs nothing until here.
+pub fn Schedule.group_to_give_up(self, supply: Supply) -> GroupId? {
+  claim (result is none)
+    == (keeps_reserve(supply, @entries)
+      or every entry in @entries { entry.stage is not :installing })
+
+  underway = @underway()
+  next_second = Work { seconds: 1, microjoules: underway.install.microjoules }
+  if supply.covers(underway.undo.plus(next_second)) { return none }
+  @entries.find_last_where(entry => entry.stage is :installing)
+}
+
+// Records how a group that's underway stands now.
+pub fn Schedule.revise(edit self, group: GroupId, entry: Entry) {
+  require group < @entries.size, @entries[group].stage.is_underway
+
+  @entries[group] = entry
+}
+
+fn Schedule.underway(self) -> Estimate {
+  claim adds_up(result, @entries)
+
+  var sum = Estimate {}
+  for at, entry in @entries {
+    invariant adds_up(sum, @entries[..at])
+
+    if not entry.stage.is_underway { continue }
+    sum.install = sum.install.plus(entry.estimate.install)
+    sum.undo = sum.undo.plus(entry.estimate.undo)
+  }
+
+  sum
+}
+
+spec fn adds_up(sum: Estimate, entries: [Entry]) -> Bool {
+  sum.install.seconds == total(entries, it => it.install.seconds)
+    and sum.install.microjoules == total(entries, it => it.install.microjoules)
+    and sum.undo.seconds == total(entries, it => it.undo.seconds)
+    and sum.undo.microjoules == total(entries, it => it.undo.microjoules)
+}

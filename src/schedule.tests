@@ -1,0 +1,43 @@
+// Each group takes 10 s and 1 J to install, and 20 s and 2 J to undo.
+fn three_groups() -> Schedule {
+  estimate = Estimate {
+    install: Work { seconds: 10, microjoules: 1_000_000 },
+    undo: Work { seconds: 20, microjoules: 2_000_000 },
+  }
+
+  Schedule.new([estimate, estimate, estimate])
+}
+
+// The car draws 2 W.
+fn supply_of(seconds: Int, joules: Int) -> Supply {
+  Supply { seconds, microjoules: joules * 1_000_000, watts: 2 }
+}
+
+test "a group needs the time and the charge to install and to undo" {
+  var schedule = three_groups()
+  expect not schedule.try_start(0, supply_of(29, 63))
+  expect not schedule.try_start(0, supply_of(30, 62))
+  expect not schedule.try_start(0, supply_of(-1, -1))
+  expect schedule.try_start(0, supply_of(30, 63))
+}
+
+test "groups underway count until they've finished" {
+  var schedule = three_groups()
+  expect schedule.try_start(0, supply_of(60, 126))
+  expect not schedule.try_start(1, supply_of(59, 126))
+
+  undo = Work { seconds: 5 }
+  schedule.revise(0, Entry { stage: :going_back, estimate: Estimate { undo } })
+  expect not schedule.try_start(1, supply_of(34, 126))
+
+  schedule.revise(0, Entry { stage: :finished, estimate: Estimate { undo } })
+  expect schedule.try_start(1, supply_of(30, 63))
+}
+
+test "the last group is given up a second before the reserve would be touched" {
+  var schedule = three_groups()
+  expect schedule.try_start(0, supply_of(99, 999)) and schedule.try_start(1, supply_of(99, 999))
+  expect schedule.group_to_give_up(supply_of(41, 88)) is none
+  expect schedule.group_to_give_up(supply_of(40, 88)) == 1
+  expect schedule.group_to_give_up(supply_of(41, 87)) == 1
+}

@@ -1,0 +1,34 @@
+// Compares the work that's to be done with the charge and time that are left.
+import ./input { Watts }
+
+pub const microjoules_per_joule = 1_000_000
+pub const microjoules_per_wh = 3600 * microjoules_per_joule
+
+// `microjoules` is the energy for writing images. Staying awake for `seconds` comes on top of it.
+pub data Work { seconds: i128 = 0, microjoules: i128 = 0 } where seconds >= 0 and microjoules >= 0
+
+pub fn Work.plus(self, other: Work) -> Work {
+  Work { seconds: @seconds + other.seconds, microjoules: @microjoules + other.microjoules }
+}
+
+// What the update may still spend. Both amounts go below zero once they're overdrawn.
+pub data Supply {
+  seconds: Int,      // until the driver is back
+  microjoules: Int,  // above the charge that the car needs to start
+  watts: Watts,      // what the car draws now, apart from writing images
+}
+
+pub spec fn is_enough(supply: Supply, seconds: Int, microjoules: Int) -> Bool {
+  seconds <= supply.seconds
+    and microjoules + seconds * supply.watts * 1_000_000 <= supply.microjoules
+}
+
+pub fn Supply.charge_for(self, work: Work) -> i128 {
+  work.microjoules + work.seconds * @watts * microjoules_per_joule
+}
+
+pub fn Supply.covers(self, work: Work) -> Bool {
+  claim result == is_enough(self, work.seconds, work.microjoules)
+
+  work.seconds <= @seconds and @charge_for(work) <= @microjoules
+}
