@@ -22,7 +22,7 @@ pub data Unit is Json {
   has_spare: Bool,  // whether it keeps running its old software while it loads the new
   bytes_per_second: Rate,
   joules_per_mb: input.JoulesPerMegabyte,
-  restart_seconds: Seconds,
+  restart_seconds: input.PositiveSeconds,
 }
 
 data CarFile is Json {

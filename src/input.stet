@@ -6,6 +6,7 @@ pub type Name = Text where is_printable(it), "can't be blank or hold control cha
 pub type Version = Name
 
 pub type Seconds = Int where 0 <= it <= 1_000_000_000
+pub type PositiveSeconds = Seconds where it >= 1
 pub type ImageSize = Int where 1 <= it <= 1_000_000_000_000
 pub type Rate = Int where 1 <= it <= 1_000_000_000_000  // bytes each second
 pub type WattHours = Int where 0 <= it <= 1_000_000_000
