@@ -1,0 +1,69 @@
+// Judges the car by what its units say that they run, and not by what the worker believes it did.
+import ./input { Version }
+import ./release { Group }
+
+// `versions` has an entry for each unit, which is none if it isn't running or doesn't answer.
+pub data Findings { versions: List<Version?>, has_charge_to_start: Bool }
+
+pub type Standing = all_new | all_old | mismatched
+
+pub table Verdict | exit_code: u8 {
+  up_to_date      | 0
+  ready           | 1
+  not_ready       | 3
+}
+
+spec fn runs_new(group: Group, versions: [Version?]) -> Bool {
+  every change in group.changes {
+    change.unit < versions.size and versions[change.unit] == change.to.version
+  }
+}
+
+spec fn runs_old(group: Group, versions: [Version?]) -> Bool {
+  every change in group.changes {
+    change.unit < versions.size and versions[change.unit] == change.from.version
+  }
+}
+
+pub fn standing(group: Group, versions: [Version?]) -> Standing {
+  require every change in group.changes { change.unit < versions.size }
+  claim (result is :all_new) == runs_new(group, versions)
+  claim (result is not :mismatched) == (runs_new(group, versions) or runs_old(group, versions))
+
+  if group.changes.all(change => versions[change.unit] == change.to.version) { return :all_new }
+  if group.changes.all(change => versions[change.unit] == change.from.version) { return :all_old }
+  :mismatched
+}
+
+pub fn judge(groups: [Group], findings: Findings) -> Verdict {
+  require every group in groups {
+    every change in group.changes { change.unit < findings.versions.size }
+  }
+
+  // The car is ready exactly when it can start, every unit runs, and every group's versions match.
+  claim (result is not :not_ready)
+    == (findings.has_charge_to_start
+      and findings.versions.all(version => version is not none)
+      and every group in groups {
+        runs_new(group, findings.versions) or runs_old(group, findings.versions)
+      })
+
+  claim if result is :up_to_date {
+    every group in groups { runs_new(group, findings.versions) }
+  }
+
+  // Nobody drives off with one unit changed and its partner left behind.
+  claim result is :not_ready or every group in groups {
+    every unit in group.changes {
+      every partner in group.changes {
+        findings.versions[unit.unit] == unit.from.version
+          or findings.versions[partner.unit] == partner.to.version
+      }
+    }
+  }
+
+  if not findings.has_charge_to_start or findings.versions.has(none) { return :not_ready }
+  if groups.any(group => standing(group, findings.versions) is :mismatched) { return :not_ready }
+  if groups.all(group => standing(group, findings.versions) is :all_new) { return :up_to_date }
+  :ready
+}

@@ -1,0 +1,27 @@
+import ./release { Change, Image }
+
+fn upgrade(unit: Size) -> Change {
+  Change { unit, from: Image { version: "1", bytes: 1 }, to: Image { version: "2", bytes: 1 } }
+}
+
+// Units 0 and 1 are a pair, and the release leaves unit 2 alone. "?" stands for no answer.
+fn verdict_on(versions: Str, has_charge_to_start: Bool = true) -> Verdict {
+  var found = List<Version?>()
+  for word in versions.words() {
+    found.push(if word == "?" { none } else { some(copy word) })
+  }
+
+  pair = Group { name: "pair", changes: [upgrade(0), upgrade(1)] }
+  judge([pair], Findings { versions: found, has_charge_to_start })
+}
+
+test verdict_on {
+  "2 2 7", true  => :up_to_date
+  "1 1 7", true  => :ready
+  "2 1 7", true  => :not_ready
+  "1 2 7", true  => :not_ready
+  "3 3 7", true  => :not_ready
+  "2 ? 7", true  => :not_ready
+  "2 2 ?", true  => :not_ready
+  "2 2 7", false => :not_ready
+}
