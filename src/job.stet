@@ -1,0 +1,147 @@
+// Takes one unit to its new software, or back to its old: load an image, and then restart into it.
+import ./car { Car, UnitId }
+import ./input { JoulesPerMegabyte, Name, PositiveSeconds, Rate }
+import ./link { Block, Reply }
+import ./release { Change, Image }
+import ./schedule { Estimate }
+import ./supply { Work }
+import ./traffic { Activity }
+
+// How many seconds a unit may leave its orders unanswered before its step has failed.
+const patience = 30
+
+pub type Step = load(sent: Size) | restart | done
+
+pub table Trouble | message: Str {
+  bad_image       | "rejected the image"
+  bad_start       | "didn't start"
+  silence         | "stopped answering"
+}
+
+pub type Progress = working | loaded | restarted | failed(Trouble)
+
+pub type Job {
+  pub readonly unit: UnitId,
+  pub readonly name: Name,
+  pub readonly has_spare: Bool,
+  pub readonly step: Step,
+  change: Change,
+  top_speed: Rate,
+  joules_per_mb: JoulesPerMegabyte,
+  restart_seconds: PositiveSeconds,
+  is_needed: Bool,           // false if the unit was found on its new version
+  is_touched: Bool = false,  // whether the unit may have stopped running its old software
+  is_going_back: Bool = false,
+  waited: Int = 0,  // seconds since the step last got any further
+}
+
+pub fn Job.new(vehicle: Car, change: Change) -> Job {
+  unit = vehicle.units[change.unit]
+  is_needed = unit.version != change.to.version
+  Job {
+    unit: change.unit,
+    name: unit.name,
+    has_spare: unit.has_spare,
+    step: if is_needed { :load(0) } else { :done },
+    change,
+    top_speed: vehicle.top_speed(change.unit),
+    joules_per_mb: unit.joules_per_mb,
+    restart_seconds: unit.restart_seconds,
+    is_needed,
+  }
+}
+
+pub fn Job.target(self) -> read Image {
+  if @is_going_back { @change.from } else { @change.to }
+}
+
+// What the current step does to the unit.
+pub fn Job.activity(self) -> Activity {
+  match @step {
+    :load(_) => if @has_spare { :loading_spare } else { :rewriting }
+    :restart => :restarting
+    :done => :idle
+  }
+}
+
+// Call this before a step's first order, since an order can take effect without being answered.
+pub fn Job.begin_step(edit self) {
+  if @activity().is_down { @is_touched = true }
+  @waited = 0
+}
+
+// The largest block that the job can use now. A unit that isn't answering is only probed, so that
+// it doesn't take the lines from the others.
+pub fn Job.largest_block(self) -> Block {
+  :load(sent) = @step else panic("only a job that's loading has blocks")
+  size = if @waited > 0 { 1 } else { min(@target().bytes - sent, @top_speed) }
+  Block { image: @target(), at: sent, size }
+}
+
+// Takes in the reply to this second's order. `block_size` is 0 for an order to restart.
+pub fn Job.hear(edit self, reply: Reply, block_size: Size) -> Progress {
+  match (@step, reply) {
+    (:load(sent), :stored) => {
+      is_whole = sent + block_size == @target().bytes
+      @step = if is_whole { :restart } else { :load(sent + block_size) }
+      @waited = 0
+      if is_whole { :loaded } else { :working }
+    }
+    (:load(_), :failed) => :failed(:bad_image)
+    (:load(_), _) => @wait(patience)
+    (:restart, :running(version)) if version == @target().version => {
+      @step = :done
+      :restarted
+    }
+    (:restart, :running(_) | :failed) => :failed(:bad_start)
+    (:restart, _) => @wait(@restart_seconds + patience)
+    (:done, _) => panic("a finished job gives no orders")
+  }
+}
+
+fn Job.wait(edit self, limit: Int) -> Progress {
+  @waited += 1
+  if @waited >= limit { :failed(:silence) } else { :working }
+}
+
+// Heads for the old software, from the beginning.
+pub fn Job.turn_back(edit self) {
+  @is_going_back = true
+  @step = if @is_touched { @first_step_back() } else { :done }
+}
+
+fn Job.first_step_back(self) -> Step {
+  if @has_spare { :restart } else { :load(0) }
+}
+
+pub fn Job.estimate(self) -> Estimate {
+  if @is_going_back { return Estimate { undo: @work_from(@step, @change.from) } }
+  if not @is_needed { return Estimate {} }
+  Estimate {
+    install: @work_from(@step, @change.to),
+    undo: @work_from(@first_step_back(), @change.from),
+  }
+}
+
+// The work that's left if the unit has its lines to itself, and a quarter more for lost orders.
+//
+// Adding these up over all jobs is safe, however they share lines and wait for gateways. In every
+// second some unit is restarting or loading at its top speed, or else some line is full, and each
+// of those takes at least a second off the sum.
+fn Job.work_from(self, step: Step, image: Image) -> Work {
+  // It takes one more second to hear that a restart has ended.
+  var seconds: Int = @restart_seconds + 1, microjoules = 0
+  match step {
+    :done => return Work {}
+    :restart => {}
+    :load(sent) => {
+      // On a shared line, the last block can fall in a second of its own.
+      seconds += (image.bytes - sent).ceil_div(@top_speed) + 1
+      microjoules = (image.bytes - sent) * @joules_per_mb
+    }
+  }
+
+  Work { seconds: with_margin(seconds), microjoules: with_margin(microjoules) }
+}
+
+fn with_margin(amount: Int) -> Int { amount + amount.ceil_div(4) }

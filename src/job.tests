@@ -1,0 +1,72 @@
+import ./samples { sample_car, sample_groups }
+
+// The brakes have no spare, and the motor has one.
+fn brakes() -> Job { Job.new(sample_car(), sample_groups()[0].changes[0]) }
+fn motor() -> Job { Job.new(sample_car(), sample_groups()[0].changes[2]) }
+
+// Answers every block at full speed, and returns how many there were.
+fn Job.load_all(edit self) -> Int {
+  @begin_step()
+  var blocks = 1
+  while @hear(:stored, @largest_block().size) is :working { blocks += 1 }
+  blocks
+}
+
+test "a job loads its image, and restarts into it" {
+  var job = brakes()
+  expect job.activity() == :rewriting
+  expect job.load_all() == 40
+  expect job.activity() == :restarting
+  expect job.hear(:restarting, 0) == :working
+  expect job.hear(:running("2.1"), 0) == :restarted
+  expect job.estimate().install == Work {}
+}
+
+test "an estimate covers the load, the restart and a quarter more" {
+  // 40 + 1 + 4 + 1 seconds and 400 J to install, and 36 + 1 + 4 + 1 seconds and 360 J to undo
+  expect brakes().estimate() == Estimate {
+    install: Work { seconds: 58, microjoules: 500_000_000 },
+    undo: Work { seconds: 53, microjoules: 450_000_000 },
+  }
+
+  expect motor().estimate().undo == Work { seconds: 9 }
+}
+
+test "a unit with no spare is rewritten to go back, even if it never answered" {
+  var job = brakes()
+  job.begin_step()
+  job.turn_back()
+  expect job.largest_block()
+    == Block { image: Image { version: "2.0", bytes: 1_800_000 }, at: 0, size: 50_000 }
+  expect job.estimate() == Estimate { undo: brakes().estimate().undo }
+}
+
+test "a unit with a spare goes back by a restart, and only if it was restarted" {
+  var job = motor()
+  _ = job.load_all()
+  was_restarted = each(false, true)
+  if was_restarted { job.begin_step() }
+  job.turn_back()
+  expect job.step == if was_restarted { Step.restart } else { Step.done }
+}
+
+test "a unit that's found up to date is left alone" {
+  change = sample_groups()[0].changes[0]
+  var job = Job.new(sample_car(), Change { ..change, from: change.to, to: change.from })
+  expect job.step == :done and job.estimate() == Estimate {}
+  job.turn_back()
+  expect job.step == :done
+}
+
+test "a silent unit is probed for 30 seconds" {
+  var job = brakes()
+  for _ in 0..29 { expect job.hear(:no_answer, 1) == :working }
+  expect job.largest_block().size == 1
+  expect job.hear(:no_answer, 1) == :failed(:silence)
+}
+
+test "a unit that comes up on the wrong version has failed" {
+  var job = motor()
+  _ = job.load_all()
+  expect job.hear(:running("5.1"), 0) == :failed(:bad_start)
+}
