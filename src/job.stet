@@ -55,6 +55,8 @@ pub fn Job.target(self) -> read Image {
   if @is_going_back { @change.from } else { @change.to }
 }
 
+pub fn Job.has_work(self) -> Bool { @step is :load(_) | :restart }
+
 // What the current step does to the unit.
 pub fn Job.activity(self) -> Activity {
   match @step {

@@ -15,6 +15,10 @@ pub table Stage | is_underway: Bool {
 // point that it can still reach.
 pub data Estimate { install: Work = Work {}, undo: Work = Work {} }
 
+pub fn Estimate.plus(self, other: Estimate) -> Estimate {
+  Estimate { install: @install.plus(other.install), undo: @undo.plus(other.undo) }
+}
+
 pub data Entry { stage: Stage = :waiting, estimate: Estimate }
 
 pub type Schedule { pub readonly entries: List<Entry> }
@@ -98,9 +102,7 @@ fn Schedule.underway(self) -> Estimate {
   for at, entry in @entries {
     invariant adds_up(sum, @entries[..at])
 
-    if not entry.stage.is_underway { continue }
-    sum.install = sum.install.plus(entry.estimate.install)
-    sum.undo = sum.undo.plus(entry.estimate.undo)
+    if entry.stage.is_underway { sum = sum.plus(entry.estimate) }
   }
 
   sum
