@@ -11,6 +11,7 @@ import ./link { Link }
 import ./release { Group }
 import ./report
 import ./simulator { Simulator }
+import ./update { Update }
 import ./verdict
 import ./worker
 
@@ -29,9 +30,10 @@ fn load<T: Owned>(file: cli.File, parse: fn([u8]) -> T fails Invalid) -> T {
 }
 
 fn update_and_report(vehicle: Car, groups: [Group]) -> u8 {
+  worker.drive(Update.new(vehicle, groups))
   findings = worker.inspect(vehicle.units.size)
   outcome = verdict.judge(groups, findings)
-  Console.print(report.version_list(vehicle, groups, findings))
+  Console.print("\n{report.version_list(vehicle, groups, findings)}")
   Console.print(report.verdict_line(outcome, vehicle, groups, findings))
   outcome.exit_code
 }

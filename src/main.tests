@@ -42,3 +42,62 @@ test "wrong input is refused before the car is touched" with scenarios {
     expect run_command("--help").stdout.contains("usage")
   })
 }
+
+// The lines of the news that are about whole groups.
+fn group_news(result: CommandResult) -> List<Text> {
+  result.stdout.lines().filter(line => line.contains("  group ")).map(line => copy line)
+}
+
+test "the sample is installed, with its groups side by side" with scenarios {
+  with_tool(() => {
+    result = run_command("car release")
+    expect result.exit_code == 0
+    expect group_news(result) == [
+      "0:00:00  group driving: started; it needs 0:05:12 and 8.5 Wh to install and undo",
+      "0:00:00  group network: started; it needs 0:01:12 and 1.9 Wh to install and undo",
+      "0:00:00  group doors: started; it needs 0:02:38 and 4.0 Wh to install and undo",
+      "0:00:00  group display: started; it needs 0:10:42 and 17.3 Wh to install and undo",
+      "0:01:02  group doors: installed",
+      "0:02:12  group driving: installed",
+      "0:02:25  group network: installed",
+      "0:08:17  group display: installed",
+    ]
+    expect result.stdout.contains("0:00:30  central: held steady for the units behind it\n")
+    expect result.stdout.contains("0:02:12  central: restarting into 4.1\n")
+    expect result.stdout.contains("\nbrakes    2.0   2.1   driving  up to date\n")
+  })
+}
+
+test "a group waits until others have freed enough time" with scenarios {
+  with_tool(() => {
+    write_file("car", car_json.replace("3600", "900"))
+    result = run_command("car release")
+    expect result.exit_code == 0
+    expect result.stdout.contains("0:02:12  group display: started")
+  })
+}
+
+test "a group that the battery can't cover is left for another day" with scenarios {
+  with_tool(() => {
+    write_file("car", car_json.replace(`"charge_wh": 420`, `"charge_wh": 316`))
+    result = run_command("car release")
+    expect result.exit_code == 1
+    expect result.stdout.contains("group display: not started; it needs 0:10:42 and 17.3 Wh")
+    expect result.stdout.contains("\nscreen    11.2  11.2  display  not updated\n")
+    expect result.stdout.ends_with("\nReady to drive. Still to be updated: display.\n")
+  })
+}
+
+test "a group that's found half changed is finished, or else the car isn't ready" with scenarios {
+  with_tool(() => {
+    half_changed = car_json.replace(`"2.0"`, `"2.1"`)
+    write_file("car", half_changed)
+    finished = run_command("car release")
+    expect finished.exit_code == 0 and not finished.stdout.contains("brakes:")
+
+    write_file("car", half_changed.replace("3600", "0"))
+    refused = run_command("car release")
+    expect refused.exit_code == 3
+    expect refused.stdout.ends_with("\nNOT ready to drive. Versions don't match in: driving.\n")
+  })
+}

@@ -1,8 +1,34 @@
-// Words the version list and the verdict.
+// Words the amounts in the news, the version list and the verdict.
 import unicode
 import ./car { Car }
 import ./release { Group }
+import ./schedule { Estimate }
+import ./supply { Supply, microjoules_per_wh }
 import ./verdict { Findings, Verdict, standing }
+
+// Hours, minutes and seconds, as in 1:02:03.
+pub fn clock_text(seconds: i128) -> Text {
+  require seconds >= 0
+
+  "{seconds / 3600}:{Int(seconds / 60 % 60).zero_pad(2)}:{Int(seconds % 60).zero_pad(2)}"
+}
+
+const microjoules_per_tenth = microjoules_per_wh / 10
+
+fn amounts_text(seconds: i128, tenths_of_wh: i128) -> Text {
+  "{clock_text(seconds)} and {tenths_of_wh / 10}.{tenths_of_wh % 10} Wh"
+}
+
+// A need is rounded up and a supply down, so that a group that doesn't fit never seems to.
+pub fn need_text(estimate: Estimate, supply: Supply) -> Text {
+  work = estimate.install.plus(estimate.undo)
+  tenths = (supply.charge_for(work) + microjoules_per_tenth - 1) / microjoules_per_tenth
+  "it needs {amounts_text(work.seconds, tenths)} to install and undo"
+}
+
+pub fn supply_text(supply: Supply) -> Text {
+  amounts_text(max(supply.seconds, 0), max(supply.microjoules, 0) / microjoules_per_tenth)
+}
 
 pub fn version_list(vehicle: Car, groups: [Group], findings: Findings) -> Text {
   var notes = List.filled(vehicle.units.size, ["-", "not in the release"])

@@ -19,7 +19,7 @@ pub fn Estimate.plus(self, other: Estimate) -> Estimate {
   Estimate { install: @install.plus(other.install), undo: @undo.plus(other.undo) }
 }
 
-pub data Entry { stage: Stage = :waiting, estimate: Estimate }
+pub data Entry { stage: Stage, estimate: Estimate }
 
 pub type Schedule { pub readonly entries: List<Entry> }
   // There's no other way for a group to start.
@@ -54,10 +54,15 @@ spec fn total(entries: [Entry], amount: fn(Estimate) -> Int) -> Int {
   })
 }
 
+// A group with nothing to install is finished from the outset.
 pub fn Schedule.new(estimates: [Estimate]) -> Schedule {
-  claim every entry in result.entries { entry.stage is :waiting }
+  claim every entry in result.entries { entry.stage is :waiting | :finished }
 
-  Schedule { entries: estimates.map(estimate => Entry { estimate }) }
+  entries = estimates.map(estimate => {
+    Entry { stage: if estimate.install.seconds > 0 { :waiting } else { :finished }, estimate }
+  })
+
+  Schedule { entries }
 }
 
 // Starts a waiting group if, and only if, there's enough for it and for all groups underway.

@@ -3,9 +3,30 @@ import tasks
 import ./car { UnitId }
 import ./input { Version }
 import ./link { Link, Order, Reply }
+import ./report
+import ./update { Update }
 import ./verdict { Findings }
 
 const roll_call_tries = 3
+
+// Runs the update to its end, and prints its news as it goes.
+pub fn drive(take update: Update) {
+  loop {
+    gauges = Link.gauges()
+    planned = update.plan_second(gauges.supply)
+    print_news(gauges.second, update.take_news())
+    orders = planned else return
+
+    replies = tasks.map(orders, order => send(gauges.second, order))
+    Link.next_second()
+    update.hear(orders, replies)
+    print_news(gauges.second + 1, update.take_news())
+  }
+}
+
+fn print_news(second: Int, news: [Text]) {
+  for line in news { Console.print("{report.clock_text(second)}  {line}") }
+}
 
 // Asks every unit what it runs.
 pub fn inspect(unit_count: Size) -> Findings {

@@ -19,8 +19,8 @@ expect_text() {
   grep -qF -- "$1" out || { echo "expected '$1', but got: $(cat out)"; exit 1; }
 }
 
-expect_exit 1 "$PROGRAM" "$examples/car.json" "$examples/release.json"
-expect_text 'Ready to drive.'
+expect_exit 0 "$PROGRAM" "$examples/car.json" "$examples/release.json"
+expect_text 'Ready to drive. Every group is up to date.'
 
 expect_exit 2 "$PROGRAM" "$examples/car.json" missing
 expect_text 'no such file or folder'

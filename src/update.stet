@@ -1,0 +1,132 @@
+// The whole update, one second at a time. It uses no ports: it gives orders and is told the
+// replies.
+import ./car { Car, UnitId }
+import ./lines { Transfer }
+import ./link { Block, Order, Reply }
+import ./release { Group }
+import ./report
+import ./rollout { Answer, Rollout }
+import ./schedule { Entry, GroupId, Schedule }
+import ./supply { Supply }
+import ./traffic { Traffic }
+
+pub type Update {
+  capacities: List<Size>,
+  rollouts: List<Rollout>,
+  pub readonly schedule: Schedule,
+  pub readonly traffic: Traffic,
+  news: List<Text> = [],
+}
+
+pub fn Update.new(vehicle: Car, groups: [Group]) -> Update {
+  rollouts = groups.map(group => Rollout.new(vehicle, group))
+  Update {
+    capacities: vehicle.lines.map(line => Size(line.bytes_per_second)),
+    schedule: Schedule.new(rollouts.map(rollout => rollout.estimate())),
+    rollouts,
+    traffic: Traffic.new(vehicle.routes),
+  }
+}
+
+// Returns this second's orders, or none if the update is over.
+pub fn Update.plan_second(edit self, supply: Supply) -> List<Order>? {
+  @protect_reserve(supply)
+  @start_groups(supply)
+  underway = @groups_underway()
+  if underway.is_empty() {
+    @explain_waiting_groups(supply)
+    return none
+  }
+
+  for group in underway { @rollouts[group].begin_steps(edit @traffic, edit @news) }
+  @orders()
+}
+
+fn Update.protect_reserve(edit self, supply: Supply) {
+  while @schedule.group_to_give_up(supply) is some(group) {
+    @turn_back(group, "only the reserve is left ({report.supply_text(supply)})")
+  }
+}
+
+// A group that doesn't fit yet doesn't hold up a later one that does.
+fn Update.start_groups(edit self, supply: Supply) {
+  for group, rollout in @rollouts {
+    if @schedule.entries[group].stage is :waiting and @schedule.try_start(group, supply) {
+      @news.push("group {rollout.name}: started; {report.need_text(rollout.estimate(), supply)}")
+    }
+  }
+}
+
+fn Update.explain_waiting_groups(edit self, supply: Supply) {
+  for group, rollout in @rollouts {
+    if @schedule.entries[group].stage is not :waiting { continue }
+    need = report.need_text(rollout.estimate(), supply)
+    @news.push("group {rollout.name}: not started; {need}, and has {report.supply_text(supply)}")
+  }
+}
+
+// One order for each busy unit that has a share of its lines, or needs none.
+fn Update.orders(self) -> List<Order> {
+  var orders = List<Order>(), loads = List<(UnitId, Block)>()
+  for rollout in @rollouts {
+    for job in rollout.jobs {
+      match @traffic.activities[job.unit] {
+        :loading_spare | :rewriting => loads.push((job.unit, job.largest_block()))
+        :restarting =>
+          orders.push(Order { unit: job.unit, command: :restart(job.target().version) })
+        :idle | :halted => {}
+      }
+    }
+  }
+
+  transfers = loads.map(((unit, block)) => {
+    Transfer { lines: @traffic.routes[unit].lines, wanted: block.size }
+  })
+
+  for i, size in lines.divide(@capacities, transfers) {
+    (unit, block) = loads[i]
+    if size > 0 {
+      orders.push(Order { unit, command: :write(Block { ..block, size }) })
+    }
+  }
+
+  orders
+}
+
+// Takes in the replies to this second's orders, in the same order.
+pub fn Update.hear(edit self, orders: [Order], replies: [Reply]) {
+  var answers = Map<UnitId, Answer>()
+  for i, order in orders {
+    block_size = if order.command is :write(block) { block.size } else { 0 }
+    answers[order.unit] = Answer { reply: replies[i], block_size }
+  }
+
+  for group in @groups_underway() {
+    @rollouts[group].hear(answers, edit @traffic, edit @news)
+    @revise(group)
+  }
+}
+
+fn Update.turn_back(edit self, group: GroupId, why: Str) {
+  @rollouts[group].turn_back(why, edit @traffic, edit @news)
+  @revise(group)
+}
+
+fn Update.revise(edit self, group: GroupId) {
+  rollout = @rollouts[group]
+  stage = rollout.stage()
+  @schedule.revise(group, Entry { stage, estimate: rollout.estimate() })
+  if stage is :finished { @news.push("group {rollout.name}: {rollout.ending()}") }
+}
+
+fn Update.groups_underway(self) -> List<GroupId> {
+  var groups = List<GroupId>()
+  for group, entry in @schedule.entries {
+    if entry.stage.is_underway { groups.push(group) }
+  }
+
+  groups
+}
+
+// Returns what has happened since the last call, a line for each event.
+pub fn Update.take_news(edit self) -> List<Text> { replace(edit @news, []) }
