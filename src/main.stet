@@ -1,4 +1,4 @@
-// carupdate CAR RELEASE
+// carupdate CAR RELEASE [--faults FILE]
 //
 // Reads the files, connects the worker to a simulated car, and prints how it went.
 import cli
@@ -6,6 +6,7 @@ import io
 import system
 import ./bench { Bench, SimulatedCar }
 import ./car { Car }
+import ./faults
 import ./input { Invalid }
 import ./link { Link }
 import ./release { Group }
@@ -19,6 +20,7 @@ import ./worker
 data Options {
   car: cli.File,      // the car's battery, lines and units, in JSON
   release: cli.File,  // the groups of units to change, in JSON
+  faults: cli.File?,  // what goes wrong in the car, in JSON
 }
 
 Options is cli.Cli { car as "CAR", release as "RELEASE" }
@@ -41,7 +43,13 @@ fn update_and_report(vehicle: Car, groups: [Group]) -> u8 {
 fn run(options: Options) -> u8 {
   vehicle = load(options.car, car.parse)
   groups = load(options.release, source => release.parse(source, vehicle))
-  with SimulatedCar = Simulator.new(vehicle) {
+  mishaps = if options.faults is some(file) {
+    load(file, source => faults.parse(source, vehicle))
+  } else {
+    []
+  }
+
+  with SimulatedCar = Simulator.new(vehicle, mishaps) {
     with Link = (Bench {}) { update_and_report(vehicle, groups) }
   }
 }

@@ -101,3 +101,54 @@ test "a group that's found half changed is finished, or else the car isn't ready
     expect refused.stdout.ends_with("\nNOT ready to drive. Versions don't match in: driving.\n")
   })
 }
+
+fn run_with_faults(faults: Str) -> CommandResult {
+  write_file("faults", faults)
+  run_command("car release --faults faults")
+}
+
+const faults_json: Str = embed "../examples/faults.json"
+
+test "a unit that won't start takes its group back, and a short silence does no harm"
+    with scenarios {
+  with_tool(() => {
+    result = run_with_faults(faults_json)
+    expect result.exit_code == 1
+    expect result.stdout.contains("group driving: going back, because motor failed\n")
+    expect result.stdout.contains("\nbrakes    2.0   2.0   driving  not updated\n")
+    expect result.stdout.ends_with("\nReady to drive. Still to be updated: driving.\n")
+  })
+}
+
+test "a gateway whose image is damaged is rewritten, twice if need be" with scenarios {
+  with_tool(() => {
+    times = each(1, 2)
+    result = run_with_faults(`[{"type": "damaged_image", "unit": "door", "times": ` + "{times}}]")
+    expect result.stdout.count("door: being rewritten with 1.4") == times
+    expect result.stdout.ends_with("\nReady to drive. Still to be updated: doors.\n")
+  })
+}
+
+test "when the driver comes back early, the car is put back in time" with scenarios {
+  with_tool(() => {
+    result = run_with_faults(`[{"type": "early_return", "at": 70, "seconds": 150}]`)
+    expect result.exit_code == 1
+    expect result.stdout.contains("group display: going back, because only the reserve is left")
+    expect group_news(result).all(line => line[..7] <= "0:03:40")
+  })
+}
+
+test "a drain on the battery stops the update while the car can still start" with scenarios {
+  with_tool(() => {
+    result = run_with_faults(`[{"type": "drain", "at": 70, "watts": 1500}]`)
+    expect result.stdout.contains("group display: going back, because only the reserve is left")
+    expect result.stdout.ends_with("\nReady to drive. Still to be updated: display.\n")
+  })
+}
+
+test "a fault has to name a unit of the car" with scenarios {
+  with_tool(() => {
+    expect run_with_faults(`[{"type": "silence", "unit": "wiper", "at": 0}]`)
+      == CommandResult { exit_code: 2, stderr: "carupdate: faults: the car has no unit wiper\n" }
+  })
+}

@@ -1,11 +1,17 @@
 // One control unit of the simulated car.
+import ./car { Unit }
+import ./faults { Fault }
 import ./input { Version }
 import ./link { Block, Reply }
 import ./release { Image }
 
-type State = running(Version) | restarting(version: Version, seconds_left: Int) | erased
+type State =
+  | running(Version)
+  | restarting(version: Version, seconds_left: Int)
+  | crashed(Version)
+  | erased
 
-data Download { image: Image, received: Size }
+data Download { image: Image, received: Size = 0 }
 
 pub type SimulatedUnit {
   has_spare: Bool,
@@ -13,10 +19,23 @@ pub type SimulatedUnit {
   state: State,
   kept: Version?,  // the software that it still holds beside the download
   download: Download? = none,
+  faults: List<Fault>,
+  images_received: Int = 0,
 }
 
-pub fn SimulatedUnit.new(version: Version, has_spare: Bool, restart_seconds: Int) -> SimulatedUnit {
-  SimulatedUnit { has_spare, restart_seconds, state: :running(version), kept: version }
+// Keeps the faults that strike this unit.
+pub fn SimulatedUnit.new(unit: Unit, faults: [Fault]) -> SimulatedUnit {
+  SimulatedUnit {
+    has_spare: unit.has_spare,
+    restart_seconds: unit.restart_seconds,
+    state: :running(unit.version),
+    kept: unit.version,
+    faults: faults.filter(fault => fault.unit() == unit.name),
+  }
+}
+
+pub fn SimulatedUnit.is_silent(self, second: Int) -> Bool {
+  @faults.any(fault => fault is :silence(silence) and silence.lasts_over(second))
 }
 
 pub fn SimulatedUnit.is_running(self) -> Bool { @state is :running(_) }
@@ -25,7 +44,7 @@ pub fn SimulatedUnit.report(self) -> Reply {
   match @state {
     :running(version) => :running(version)
     :restarting(_, _) => :restarting
-    :erased => :failed
+    :crashed(_) | :erased => :failed
   }
 }
 
@@ -34,6 +53,15 @@ pub fn SimulatedUnit.write(edit self, block: Block) -> Reply {
   edit download = @download else return :failed
   if download.image != block.image or block.at > download.received { return :failed }
   download.received = block.at + block.size
+  if download.received < download.image.bytes { return :stored }
+
+  @images_received += 1
+  count = @images_received
+  if @faults.any(fault => fault is :damaged_image(damage) and count <= damage.times) {
+    @download = none
+    return :failed
+  }
+
   :stored
 }
 
@@ -45,11 +73,12 @@ fn SimulatedUnit.begin_download(edit self, image: Image) {
     @kept = version
   }
 
-  @download = Download { image, received: 0 }
+  @download = Download { image }
 }
 
 pub fn SimulatedUnit.restart(edit self, version: Version) -> Reply {
-  if @state is :running(current) | :restarting(current, _) and current == version {
+  if @state is :running(current) | :restarting(current, _) | :crashed(current)
+      and current == version {
     return @report()
   }
 
@@ -72,5 +101,11 @@ pub fn SimulatedUnit.lose_connection(edit self) {
 
 pub fn SimulatedUnit.next_second(edit self) {
   :restarting(version, seconds_left) = @state else return
-  @state = if seconds_left > 1 { :restarting(version, seconds_left - 1) } else { :running(version) }
+  @state = if seconds_left > 1 {
+    :restarting(version, seconds_left - 1)
+  } else if @faults.any(fault => fault is :wont_start(crash) and crash.version == version) {
+    :crashed(version)
+  } else {
+    :running(version)
+  }
 }

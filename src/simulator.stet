@@ -1,34 +1,43 @@
 // The simulated car. It doesn't protect itself: a worker that overloads a line or restarts a busy
 // gateway loses data, as it would in a real one.
 import ./car { Car, UnitId }
+import ./faults { Fault }
 import ./link { Block, Gauges, Order, Reply }
 import ./simulated_unit { SimulatedUnit }
 import ./supply { Supply, microjoules_per_joule, microjoules_per_wh }
 
 pub type Simulator {
   vehicle: Car,
+  faults: List<Fault>,
   units: List<SimulatedUnit>,
   microjoules: Int,
   carried: List<Int>,  // the bytes that have crossed each line in this second
   second: Int = 0,
 }
 
-pub fn Simulator.new(vehicle: Car) -> Simulator {
+pub fn Simulator.new(vehicle: Car, faults: [Fault] = []) -> Simulator {
   Simulator {
     vehicle,
-    units: vehicle.units.map(unit => {
-      SimulatedUnit.new(unit.version, unit.has_spare, unit.restart_seconds)
-    }),
+    faults: copy faults,
+    units: vehicle.units.map(unit => SimulatedUnit.new(unit, faults)),
     microjoules: vehicle.battery.charge_wh * microjoules_per_wh,
     carried: List.filled(vehicle.lines.size, 0),
   }
 }
 
 pub fn Simulator.gauges(self) -> Gauges {
+  var deadline: Int = @vehicle.parked_seconds, watts: Int = @vehicle.battery.awake_watts
+  for fault in @faults {
+    if fault is :drain(drain) and drain.at <= @second { watts += drain.watts }
+    if fault is :early_return(call) and call.at <= @second {
+      deadline = min(deadline, call.at + call.seconds)
+    }
+  }
+
   supply = Supply {
-    seconds: @vehicle.parked_seconds - @second,
+    seconds: deadline - @second,
     microjoules: @microjoules - @vehicle.battery.start_wh * microjoules_per_wh,
-    watts: @vehicle.battery.awake_watts,
+    watts,
   }
 
   Gauges { second: @second, supply, is_flat: @microjoules == 0 }
@@ -49,7 +58,10 @@ pub fn Simulator.carry_out(edit self, second: Int, order: Order) -> Reply {
 }
 
 fn Simulator.can_hear(self, unit: UnitId) -> Bool {
-  @microjoules > 0 and @vehicle.routes[unit].gateways.all(gateway => @units[gateway].is_running())
+  if @microjoules == 0 or @units[unit].is_silent(@second) { return false }
+  @vehicle.routes[unit].gateways.all(gateway => {
+    @units[gateway].is_running() and not @units[gateway].is_silent(@second)
+  })
 }
 
 fn Simulator.write(edit self, unit: UnitId, block: Block) -> Reply {

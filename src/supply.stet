@@ -1,5 +1,4 @@
 // Compares the work that's to be done with the charge and time that are left.
-import ./input { Watts }
 
 pub const microjoules_per_joule = 1_000_000
 pub const microjoules_per_wh = 3600 * microjoules_per_joule
@@ -15,7 +14,7 @@ pub fn Work.plus(self, other: Work) -> Work {
 pub data Supply {
   seconds: Int,      // until the driver is back
   microjoules: Int,  // above the charge that the car needs to start
-  watts: Watts,      // what the car draws now, apart from writing images
+  watts: Size,       // what the car draws now, apart from writing images
 }
 
 pub spec fn is_enough(supply: Supply, seconds: Int, microjoules: Int) -> Bool {
