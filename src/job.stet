@@ -10,12 +10,16 @@ import ./traffic { Activity }
 // How many seconds a unit may leave its orders unanswered before its step has failed.
 const patience = 30
 
-pub type Step = load(sent: Size) | restart | done
+// How many times a job tries to bring its unit back. An install is only tried once.
+const max_tries_back = 5
+
+pub type Step = load(sent: Size) | restart | done | lost
 
 pub table Trouble | message: Str {
   bad_image       | "rejected the image"
   bad_start       | "didn't start"
   silence         | "stopped answering"
+  cut_off         | "is cut off by a lost gateway"
 }
 
 pub type Progress = working | loaded | restarted | failed(Trouble)
@@ -31,7 +35,7 @@ pub type Job {
   restart_seconds: PositiveSeconds,
   is_needed: Bool,           // false if the unit was found on its new version
   is_touched: Bool = false,  // whether the unit may have stopped running its old software
-  is_going_back: Bool = false,
+  tries_back: Int = 0,
   waited: Int = 0,  // seconds since the step last got any further
 }
 
@@ -52,7 +56,7 @@ pub fn Job.new(vehicle: Car, change: Change) -> Job {
 }
 
 pub fn Job.target(self) -> read Image {
-  if @is_going_back { @change.from } else { @change.to }
+  if @tries_back > 0 { @change.from } else { @change.to }
 }
 
 pub fn Job.has_work(self) -> Bool { @step is :load(_) | :restart }
@@ -62,7 +66,7 @@ pub fn Job.activity(self) -> Activity {
   match @step {
     :load(_) => if @has_spare { :loading_spare } else { :rewriting }
     :restart => :restarting
-    :done => :idle
+    :done | :lost => panic("a finished job has no step")
   }
 }
 
@@ -97,7 +101,7 @@ pub fn Job.hear(edit self, reply: Reply, block_size: Size) -> Progress {
     }
     (:restart, :running(_) | :failed) => :failed(:bad_start)
     (:restart, _) => @wait(@restart_seconds + patience)
-    (:done, _) => panic("a finished job gives no orders")
+    (:done | :lost, _) => panic("a finished job gives no orders")
   }
 }
 
@@ -108,8 +112,13 @@ fn Job.wait(edit self, limit: Int) -> Progress {
 
 // Heads for the old software, from the beginning.
 pub fn Job.turn_back(edit self) {
-  @is_going_back = true
+  @tries_back += 1
   @step = if @is_touched { @first_step_back() } else { :done }
+}
+
+// Follows a failure on the way back with another try, unless that's hopeless.
+pub fn Job.retry_or_give_up(edit self, trouble: Trouble) {
+  if trouble is :cut_off or @tries_back == max_tries_back { @step = :lost } else { @turn_back() }
 }
 
 fn Job.first_step_back(self) -> Step {
@@ -117,7 +126,7 @@ fn Job.first_step_back(self) -> Step {
 }
 
 pub fn Job.estimate(self) -> Estimate {
-  if @is_going_back { return Estimate { undo: @work_from(@step, @change.from) } }
+  if @tries_back > 0 { return Estimate { undo: @work_from(@step, @change.from) } }
   if not @is_needed { return Estimate {} }
   Estimate {
     install: @work_from(@step, @change.to),
@@ -134,7 +143,7 @@ fn Job.work_from(self, step: Step, image: Image) -> Work {
   // It takes one more second to hear that a restart has ended.
   var seconds: Int = @restart_seconds + 1, microjoules = 0
   match step {
-    :done => return Work {}
+    :done | :lost => return Work {}
     :restart => {}
     :load(sent) => {
       // On a shared line, the last block can fall in a second of its own.

@@ -152,3 +152,49 @@ test "a fault has to name a unit of the car" with scenarios {
       == CommandResult { exit_code: 2, stderr: "carupdate: faults: the car has no unit wiper\n" }
   })
 }
+
+test "a unit that never answers again leaves the car not ready" with scenarios {
+  with_tool(() => {
+    write_file("car", car_json.replace("3600", "800"))
+    result = run_with_faults(`[{"type": "silence", "unit": "brakes", "at": 70}]`)
+    expect result.exit_code == 3
+    expect result.stdout.count("brakes: being rewritten with 2.0") == 5
+    expect result.stdout.contains("group driving: couldn't be put back\n")
+    expect result.stdout.contains("group display: not started; the car needs repair\n")
+    expect result.stdout.contains("\nsteering  7.3   7.3      driving  MISMATCHED\n")
+    expect result.stdout.ends_with(
+      "\nNOT ready to drive. Versions don't match in: driving. Not heard running: brakes.\n"
+    )
+  })
+}
+
+test "a unit behind a lost gateway isn't waited for" with scenarios {
+  with_tool(() => {
+    // The door and the mirror are now groups of their own.
+    split = `] }, { "name": "mirrors", "changes": [ { "unit": "mirror"`
+    write_file("release", release_json.replace(",\n      \{ \"unit\": \"mirror\"", split))
+    result = run_with_faults(`[{"type": "damaged_image", "unit": "door", "times": 99}]`)
+    expect result.exit_code == 3
+    expect result.stdout.contains("mirror: is cut off by a lost gateway\n")
+    expect result.stdout.contains("group mirrors: put back\n")
+    expect result.stdout.contains("group driving: installed\n")
+  })
+}
+
+test "with no warning, groups are still put back, late" with scenarios {
+  with_tool(() => {
+    result = run_with_faults(`[{"type": "early_return", "at": 70, "seconds": 0}]`)
+    expect result.exit_code == 1
+
+    // The brakes take 55 s to rewrite on the line that they share, and 5 s to restart.
+    expect group_news(result).last() == "0:02:10  group driving: put back"
+  })
+}
+
+test "a flat battery ends the update" with scenarios {
+  with_tool(() => {
+    result = run_with_faults(`[{"type": "drain", "at": 70, "watts": 1000000}]`)
+    expect result.exit_code == 3
+    expect result.stdout.contains("0:01:12  the battery is flat\n")
+  })
+}

@@ -1,7 +1,7 @@
 // Changes the units of one group together: if any of them fails, they all go back.
 import ./car { Car, UnitId }
 import ./input { Name }
-import ./job { Job }
+import ./job { Job, Progress }
 import ./link { Reply }
 import ./release { Group }
 import ./schedule { Estimate, Stage }
@@ -59,8 +59,15 @@ pub fn Rollout.hear(
 ) {
   var reason: Text? = none
   for edit job in @jobs {
-    answer = answers.get(job.unit) else continue
-    match job.hear(answer.reply, answer.block_size) {
+    progress: Progress = if answers.get(job.unit) is some(answer) {
+      job.hear(answer.reply, answer.block_size)
+    } else if job.has_work() and traffic.is_cut_off(job.unit) {
+      :failed(:cut_off)
+    } else {
+      :working
+    }
+
+    match progress {
       :working => {}
       :loaded => traffic.end(job.unit)
       :restarted => {
@@ -70,7 +77,11 @@ pub fn Rollout.hear(
       :failed(trouble) => {
         traffic.end(job.unit)
         news.push("{job.name}: {trouble.message}")
-        if @is_going_back { job.turn_back() } else { reason = "{job.name} failed" }
+        if @is_going_back { job.retry_or_give_up(trouble) } else { reason = "{job.name} failed" }
+        if job.step is :lost {
+          traffic.give_up(job.unit)
+          news.push("{job.name}: can't be brought back")
+        }
       }
     }
   }
@@ -101,7 +112,10 @@ pub fn Rollout.stage(self) -> Stage {
   if @is_going_back { :going_back } else { :installing }
 }
 
+pub fn Rollout.has_lost_a_unit(self) -> Bool { @jobs.any(job => job.step is :lost) }
+
 // How a finished group ended.
 pub fn Rollout.ending(self) -> Str {
+  if @has_lost_a_unit() { return "couldn't be put back" }
   if @is_going_back { "put back" } else { "installed" }
 }

@@ -8,6 +8,7 @@ pub table Activity | is_busy: Bool | is_down: Bool {
   rewriting        | true          | true
   restarting       | true          | true
   halted           | false         | true
+  lost             | false         | true
 }
 
 pub type Traffic { pub readonly routes: List<Route>, pub readonly activities: List<Activity> }
@@ -35,6 +36,10 @@ pub fn Traffic.is_reachable(self, unit: UnitId) -> Bool {
   @routes[unit].gateways.all(gateway => not @activities[gateway].is_down)
 }
 
+pub fn Traffic.is_cut_off(self, unit: UnitId) -> Bool {
+  @routes[unit].gateways.any(gateway => @activities[gateway] is :lost)
+}
+
 // Whether a unit has to stay up for the sake of one behind it.
 pub fn Traffic.is_held(self, gateway: UnitId) -> Bool {
   any unit, route in @routes { @activities[unit].is_busy and route.gateways.has(gateway) }
@@ -49,7 +54,16 @@ pub fn Traffic.begin(edit self, unit: UnitId, activity: Activity) -> Bool {
 
 // Lets go of a unit's gateways. If it was down, it counts as down until it's heard running.
 pub fn Traffic.end(edit self, unit: UnitId) {
-  @activities[unit] = if @activities[unit].is_down { :halted } else { :idle }
+  match @activities[unit] {
+    :loading_spare => @activities[unit] = :idle
+    :rewriting | :restarting => @activities[unit] = :halted
+    :idle | :halted | :lost => {}
+  }
+}
+
+// Nothing more will be tried on this unit, so if it's down, it's down for good.
+pub fn Traffic.give_up(edit self, unit: UnitId) {
+  if @activities[unit].is_down { @activities[unit] = :lost }
 }
 
 pub fn Traffic.heard_running(edit self, unit: UnitId) { @activities[unit] = :idle }

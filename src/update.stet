@@ -16,6 +16,7 @@ pub type Update {
   pub readonly schedule: Schedule,
   pub readonly traffic: Traffic,
   news: List<Text> = [],
+  closed_because: Text? = none,  // why no more groups may start
 }
 
 pub fn Update.new(vehicle: Car, groups: [Group]) -> Update {
@@ -31,7 +32,7 @@ pub fn Update.new(vehicle: Car, groups: [Group]) -> Update {
 // Returns this second's orders, or none if the update is over.
 pub fn Update.plan_second(edit self, supply: Supply) -> List<Order>? {
   @protect_reserve(supply)
-  @start_groups(supply)
+  if @closed_because is none { @start_groups(supply) }
   underway = @groups_underway()
   if underway.is_empty() {
     @explain_waiting_groups(supply)
@@ -60,8 +61,9 @@ fn Update.start_groups(edit self, supply: Supply) {
 fn Update.explain_waiting_groups(edit self, supply: Supply) {
   for group, rollout in @rollouts {
     if @schedule.entries[group].stage is not :waiting { continue }
-    need = report.need_text(rollout.estimate(), supply)
-    @news.push("group {rollout.name}: not started; {need}, and has {report.supply_text(supply)}")
+    why = @closed_because
+      else "{report.need_text(rollout.estimate(), supply)}, and has {report.supply_text(supply)}"
+    @news.push("group {rollout.name}: not started; {why}")
   }
 }
 
@@ -74,7 +76,7 @@ fn Update.orders(self) -> List<Order> {
         :loading_spare | :rewriting => loads.push((job.unit, job.largest_block()))
         :restarting =>
           orders.push(Order { unit: job.unit, command: :restart(job.target().version) })
-        :idle | :halted => {}
+        :idle | :halted | :lost => {}
       }
     }
   }
@@ -117,6 +119,7 @@ fn Update.revise(edit self, group: GroupId) {
   stage = rollout.stage()
   @schedule.revise(group, Entry { stage, estimate: rollout.estimate() })
   if stage is :finished { @news.push("group {rollout.name}: {rollout.ending()}") }
+  if rollout.has_lost_a_unit() { @closed_because = "the car needs repair" }
 }
 
 fn Update.groups_underway(self) -> List<GroupId> {

@@ -13,6 +13,8 @@ const roll_call_tries = 3
 pub fn drive(take update: Update) {
   loop {
     gauges = Link.gauges()
+    if gauges.is_flat { return print_news(gauges.second, ["the battery is flat"]) }
+
     planned = update.plan_second(gauges.supply)
     print_news(gauges.second, update.take_news())
     orders = planned else return
