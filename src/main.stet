@@ -1,8 +1,9 @@
-// carupdate CAR RELEASE [--faults FILE]
+// carupdate CAR RELEASE [--faults FILE] [--speed N]
 //
 // Reads the files, connects the worker to a simulated car, and prints how it went.
 import cli
 import io
+import sockets
 import system
 import ./bench { Bench, SimulatedCar }
 import ./car { Car }
@@ -21,7 +22,10 @@ data Options {
   car: cli.File,      // the car's battery, lines and units, in JSON
   release: cli.File,  // the groups of units to change, in JSON
   faults: cli.File?,  // what goes wrong in the car, in JSON
+  speed: Speed?,      // run at N times real time, and not as fast as possible
 }
+
+type Speed = Int where 1 <= it, "must be at least 1"
 
 Options is cli.Cli { car as "CAR", release as "RELEASE" }
 
@@ -49,9 +53,16 @@ fn run(options: Options) -> u8 {
     []
   }
 
-  with SimulatedCar = Simulator.new(vehicle, mishaps) {
-    with Link = (Bench {}) { update_and_report(vehicle, groups) }
+  pace = if options.speed is some(speed) { 1s / speed } else { 0s }
+  (exit_code, signal) = with SimulatedCar = Simulator.new(vehicle, mishaps) {
+    with Link = (Bench { pace }) {
+      sockets.until_signal([:int, :term, :hup], forever, () => update_and_report(vehicle, groups))
+    }
   }
+
+  // After any other signal the report has been printed, and the exit code should agree with it.
+  if signal == :pipe { Signals.exit_with_signal(:pipe) }
+  exit_code
 }
 
 fn main() -> u8 {

@@ -1,5 +1,5 @@
 // These tests run the real main on a simulated machine.
-import server/scenarios { CommandResult, run_command, write_file }
+import server/scenarios { CommandResult, run_command, start_command, wait, write_file }
 import ./samples { car_json, release_json }
 
 fn with_tool(scene: fn()) {
@@ -196,5 +196,36 @@ test "a flat battery ends the update" with scenarios {
     result = run_with_faults(`[{"type": "drain", "at": 70, "watts": 1000000}]`)
     expect result.exit_code == 3
     expect result.stdout.contains("0:01:12  the battery is flat\n")
+  })
+}
+
+test "a second's orders are in flight together, and the speed changes nothing else" with scenarios {
+  with_tool(() => {
+    began = Clock.monotonic()
+    paced = run_command("car release --speed 1")
+
+    // The update takes 497 s of the car's time, in which it gives about 1,000 orders.
+    expect 497s <= Clock.monotonic() - began < 510s
+    expect paced == run_command("car release")
+    expect run_command("car release --speed 0").exit_code == 2
+  })
+}
+
+test "a signal puts the unfinished groups back, and keeps the finished ones" with scenarios {
+  with_tool(() => {
+    process = start_command("car release --speed 1")
+    wait(90s)
+    process.signal(each(:int, :term, :hup))
+    expect process.wait_for_exit(5m) == 1
+    expect process.stdout().contains("driving: going back, because the update was interrupted\n")
+    expect process.stdout().ends_with("Still to be updated: driving, network, display.\n")
+  })
+}
+
+test "a reader that goes away ends the tool with 141" with scenarios {
+  with_tool(() => {
+    process = start_command("car release")
+    process.close_output()
+    expect process.wait_for_exit(1m) == 141
   })
 }

@@ -43,6 +43,15 @@ pub fn Update.plan_second(edit self, supply: Supply) -> List<Order>? {
   @orders()
 }
 
+// Starts nothing more, and sends back the groups that are installing. It's safe to call again.
+pub fn Update.stop(edit self) {
+  why = "the update was interrupted"
+  @closed_because = why
+  for group in @groups_underway() {
+    if @schedule.entries[group].stage is :installing { @turn_back(group, why) }
+  }
+}
+
 fn Update.protect_reserve(edit self, supply: Supply) {
   while @schedule.group_to_give_up(supply) is some(group) {
     @turn_back(group, "only the reserve is left ({report.supply_text(supply)})")

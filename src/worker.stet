@@ -9,17 +9,20 @@ import ./verdict { Findings }
 
 const roll_call_tries = 3
 
-// Runs the update to its end, and prints its news as it goes.
+// Runs the update to its end, and prints its news as it goes. A cancel doesn't end it at once:
+// it first puts the unfinished groups back.
 pub fn drive(take update: Update) {
   loop {
     gauges = Link.gauges()
     if gauges.is_flat { return print_news(gauges.second, ["the battery is flat"]) }
 
+    if tasks.is_canceled() { update.stop() }
     planned = update.plan_second(gauges.supply)
     print_news(gauges.second, update.take_news())
     orders = planned else return
 
-    replies = tasks.map(orders, order => send(gauges.second, order))
+    replies =
+      tasks.uncanceled(forever, () => tasks.map(orders, order => send(gauges.second, order)))
     Link.next_second()
     update.hear(orders, replies)
     print_news(gauges.second + 1, update.take_news())
@@ -33,10 +36,11 @@ fn print_news(second: Int, news: [Text]) {
 // Asks every unit what it runs.
 pub fn inspect(unit_count: Size) -> Findings {
   gauges = Link.gauges()
-  Findings {
-    versions: tasks.map_index(unit_count, unit => ask_version(gauges.second, unit)),
-    has_charge_to_start: gauges.supply.microjoules >= 0 and not gauges.is_flat,
-  }
+  versions = tasks.uncanceled(forever, () => {
+    tasks.map_index(unit_count, unit => ask_version(gauges.second, unit))
+  })
+
+  Findings { versions, has_charge_to_start: gauges.supply.microjoules >= 0 and not gauges.is_flat }
 }
 
 fn ask_version(second: Int, unit: UnitId) -> Version? {

@@ -24,3 +24,9 @@ expect_text 'Ready to drive. Every group is up to date.'
 
 expect_exit 2 "$PROGRAM" "$examples/car.json" missing
 expect_text 'no such file or folder'
+
+# A real SIGTERM, half a second into an update that would take five.
+expect_exit 1 timeout --preserve-status 0.5 \
+  "$PROGRAM" "$examples/car.json" "$examples/release.json" --speed 100
+expect_text 'going back, because the update was interrupted'
+expect_text 'Ready to drive.'
