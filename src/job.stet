@@ -8,7 +8,7 @@ import ./supply { Work }
 import ./traffic { Activity }
 
 // How many seconds a unit may leave its orders unanswered before its step has failed.
-const patience = 30
+pub const patience = 30
 
 // How many times a job tries to bring its unit back. An install is only tried once.
 const max_tries_back = 5

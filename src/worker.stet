@@ -1,13 +1,11 @@
 // Drives the car through the Link. Each order is sent by a task of its own.
 import tasks
-import ./car { UnitId }
 import ./input { Version }
+import ./job
 import ./link { Link, Order, Reply }
 import ./report
 import ./update { Update }
 import ./verdict { Findings }
-
-const roll_call_tries = 3
 
 // Runs the update to its end, and prints its news as it goes. A cancel doesn't end it at once:
 // it first puts the unfinished groups back.
@@ -21,8 +19,7 @@ pub fn drive(take update: Update) {
     print_news(gauges.second, update.take_news())
     orders = planned else return
 
-    replies =
-      tasks.uncanceled(forever, () => tasks.map(orders, order => send(gauges.second, order)))
+    replies = send_all(gauges.second, orders)
     Link.next_second()
     update.hear(orders, replies)
     print_news(gauges.second + 1, update.take_news())
@@ -33,22 +30,27 @@ fn print_news(second: Int, news: [Text]) {
   for line in news { Console.print("{report.clock_text(second)}  {line}") }
 }
 
-// Asks every unit what it runs.
+// Asks every unit what it runs, and is as patient with a silent one as during the update.
 pub fn inspect(unit_count: Size) -> Findings {
-  gauges = Link.gauges()
-  versions = tasks.uncanceled(forever, () => {
-    tasks.map_index(unit_count, unit => ask_version(gauges.second, unit))
-  })
+  var versions: List<Version?> = List.filled(unit_count, none)
+  var questions = List.filled_by(unit_count, unit => Order { unit, command: :report })
+  for _ in 0..job.patience {
+    for i, reply in send_all(Link.gauges().second, questions) {
+      if reply is :running(version) { versions[questions[i].unit] = version }
+    }
 
+    questions.retain(question => versions[question.unit] is none)
+    if questions.is_empty() { break }
+    Link.next_second()
+  }
+
+  gauges = Link.gauges()
   Findings { versions, has_charge_to_start: gauges.supply.microjoules >= 0 and not gauges.is_flat }
 }
 
-fn ask_version(second: Int, unit: UnitId) -> Version? {
-  for _ in 0..roll_call_tries {
-    if send(second, Order { unit, command: :report }) is :running(version) { return version }
-  }
-
-  none
+// A cancel mustn't reach these tasks, since it takes orders to put a group back.
+fn send_all(second: Int, orders: [Order]) -> List<Reply> {
+  tasks.uncanceled(forever, () => tasks.map(orders, order => send(second, order)))
 }
 
 fn send(second: Int, order: Order) -> Reply {
