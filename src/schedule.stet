@@ -23,11 +23,13 @@ pub data Entry { stage: Stage, estimate: Estimate }
 
 pub type Schedule { pub readonly entries: List<Entry> }
   // There's no other way for a group to start.
-  claim every method except [try_start] {
-    @entries.size == (old @entries).size and every group, entry in @entries {
-      if (old @entries)[group].stage is :waiting { entry.stage is :waiting }
-    }
+  claim every method except [try_start] { none_started(old self, self) }
+
+pub spec fn none_started(before: Schedule, after: Schedule) -> Bool {
+  after.entries.size == before.entries.size and every group, entry in before.entries {
+    if entry.stage is :waiting { after.entries[group].stage is :waiting }
   }
+}
 
 // Whether the supply covers both installing and undoing all groups underway.
 pub spec fn covers_everything(supply: Supply, entries: [Entry]) -> Bool {
@@ -40,12 +42,16 @@ pub spec fn covers_everything(supply: Supply, entries: [Entry]) -> Bool {
 
 // Whether all groups underway could still be undone after one more second, whatever is written in
 // it.
-pub spec fn keeps_reserve(supply: Supply, entries: [Entry]) -> Bool {
+spec fn keeps_reserve(supply: Supply, entries: [Entry]) -> Bool {
   is_enough(
     supply,
     1 + total(entries, it => it.undo.seconds),
     total(entries, it => it.install.microjoules) + total(entries, it => it.undo.microjoules),
   )
+}
+
+pub spec fn is_reserve_safe(supply: Supply, entries: [Entry]) -> Bool {
+  keeps_reserve(supply, entries) or every entry in entries { entry.stage is not :installing }
 }
 
 spec fn total(entries: [Entry], amount: fn(Estimate) -> Int) -> Int {
@@ -68,7 +74,9 @@ pub fn Schedule.new(estimates: [Estimate]) -> Schedule {
 // Starts a waiting group if, and only if, there's enough for it and for all groups underway.
 pub fn Schedule.try_start(edit self, group: GroupId, supply: Supply) -> Bool {
   require group < @entries.size, @entries[group].stage is :waiting
+  require @entries[group].estimate.install.seconds > 0
   claim if result { covers_everything(supply, @entries) } else { @entries == old @entries }
+  claim if result { is_reserve_safe(supply, @entries) }
 
   underway = @underway()
   own = @entries[group].estimate
@@ -83,9 +91,7 @@ pub fn Schedule.try_start(edit self, group: GroupId, supply: Supply) -> Bool {
 // This asks for less than `try_start` does. The estimates add up work that really overlaps, so an
 // install that no longer fits on paper often still finishes, and trying costs nothing until here.
 pub fn Schedule.group_to_give_up(self, supply: Supply) -> GroupId? {
-  claim (result is none)
-    == (keeps_reserve(supply, @entries)
-      or every entry in @entries { entry.stage is not :installing })
+  claim (result is none) == is_reserve_safe(supply, @entries)
 
   underway = @underway()
   next_second = Work { seconds: 1, microjoules: underway.install.microjoules }

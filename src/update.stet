@@ -6,7 +6,7 @@ import ./link { Block, Order, Reply }
 import ./release { Group }
 import ./report
 import ./rollout { Answer, Rollout }
-import ./schedule { Entry, GroupId, Schedule }
+import ./schedule { Entry, GroupId, Schedule, covers_everything, is_reserve_safe, none_started }
 import ./supply { Supply }
 import ./traffic { Traffic }
 
@@ -31,6 +31,23 @@ pub fn Update.new(vehicle: Car, groups: [Group]) -> Update {
 
 // Returns this second's orders, or none if the update is over.
 pub fn Update.plan_second(edit self, supply: Supply) -> List<Order>? {
+  // If a group starts, there's enough to install and undo it and all the others underway.
+  claim covers_everything(supply, @schedule.entries) or none_started(old @schedule, @schedule)
+
+  // No group goes on installing at the cost of the reserve.
+  claim is_reserve_safe(supply, @schedule.entries)
+
+  // No gateway is told to restart in a second when a block passes through it.
+  claim if result is some(orders) {
+    every restart in orders {
+      every write in orders {
+        if restart.command is :restart(_) and write.command is :write(_) {
+          not @traffic.routes[write.unit].gateways.has(restart.unit)
+        }
+      }
+    }
+  }
+
   @protect_reserve(supply)
   if @closed_because is none { @start_groups(supply) }
   underway = @groups_underway()
@@ -53,6 +70,8 @@ pub fn Update.stop(edit self) {
 }
 
 fn Update.protect_reserve(edit self, supply: Supply) {
+  claim is_reserve_safe(supply, @schedule.entries) and none_started(old @schedule, @schedule)
+
   while @schedule.group_to_give_up(supply) is some(group) {
     @turn_back(group, "only the reserve is left ({report.supply_text(supply)})")
   }
@@ -60,6 +79,9 @@ fn Update.protect_reserve(edit self, supply: Supply) {
 
 // A group that doesn't fit yet doesn't hold up a later one that does.
 fn Update.start_groups(edit self, supply: Supply) {
+  claim @schedule.entries == (old @schedule).entries
+    or (covers_everything(supply, @schedule.entries) and is_reserve_safe(supply, @schedule.entries))
+
   for group, rollout in @rollouts {
     if @schedule.entries[group].stage is :waiting and @schedule.try_start(group, supply) {
       @news.push("group {rollout.name}: started; {report.need_text(rollout.estimate(), supply)}")
@@ -78,6 +100,8 @@ fn Update.explain_waiting_groups(edit self, supply: Supply) {
 
 // One order for each busy unit that has a share of its lines, or needs none.
 fn Update.orders(self) -> List<Order> {
+  claim every order in result { is_allowed(order, @traffic) }
+
   var orders = List<Order>(), loads = List<(UnitId, Block)>()
   for rollout in @rollouts {
     for job in rollout.jobs {
@@ -102,6 +126,14 @@ fn Update.orders(self) -> List<Order> {
   }
 
   orders
+}
+
+spec fn is_allowed(order: Order, traffic: Traffic) -> Bool {
+  order.unit < traffic.activities.size and match order.command {
+    :write(_) => traffic.activities[order.unit] is :loading_spare | :rewriting
+    :restart(_) => traffic.activities[order.unit] is :restarting
+    :report => true
+  }
 }
 
 // Takes in the replies to this second's orders, in the same order.
