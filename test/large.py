@@ -1,0 +1,60 @@
+#!/usr/bin/env python3
+"""Runs the built program, $PROGRAM, on a car far larger than a real one, and on extreme numbers."""
+import json
+import os
+import subprocess
+
+
+def run(car, groups):
+    for name, value in [("car.json", car), ("release.json", {"groups": groups})]:
+        with open(name, "w") as file:
+            json.dump(value, file)
+    command = [os.environ["PROGRAM"], "car.json", "release.json"]
+    return subprocess.run(command, capture_output=True, text=True, timeout=120)
+
+
+def change(unit, size):
+    return {"unit": unit, "from": {"version": "1", "bytes": size}, "to": {"version": "2", "bytes": size}}
+
+
+def large_car(count):
+    """Each of the first tenth of the units is the gateway to ten more, and groups are pairs."""
+    lines = [{"name": "line-0", "bytes_per_second": 2_000_000}]
+    lines += [
+        {"name": f"line-{i + 1}", "bytes_per_second": 60_000, "gateway": f"unit-{i}"}
+        for i in range(count // 10)
+    ]
+    units = [
+        {"name": f"unit-{i}", "line": f"line-{i // 10}", "version": "1", "has_spare": i % 3 == 0,
+         "bytes_per_second": 50_000, "joules_per_mb": 50, "restart_seconds": 1 + i % 9}
+        for i in range(count)
+    ]
+    groups = [
+        {"name": f"group-{i}", "changes": [change(f"unit-{u}", 1_000_000) for u in (i, count - 1 - i)]}
+        for i in range(count // 2)
+    ]
+    battery = {"charge_wh": 2000, "start_wh": 300, "awake_watts": 90}
+    return {"parked_seconds": 8 * 3600, "battery": battery, "lines": lines, "units": units}, groups
+
+
+def extreme_car(rate):
+    battery = {"charge_wh": 10**9, "start_wh": 0, "awake_watts": 10**6}
+    units = [
+        {"name": f"unit-{i}", "line": "line", "version": "1", "has_spare": False,
+         "bytes_per_second": rate, "joules_per_mb": 10**6, "restart_seconds": 1 if i == 0 else 10**9}
+        for i in range(50)
+    ]
+    changes = [change(unit["name"], 10**12) for unit in units]
+    groups = [{"name": "one", "changes": changes[:1]}, {"name": "rest", "changes": changes[1:]}]
+    lines = [{"name": "line", "bytes_per_second": rate}]
+    return {"parked_seconds": 10**9, "battery": battery, "lines": lines, "units": units}, groups
+
+
+def expect(result, exit_code, last_line):
+    assert result.returncode == exit_code, (result.returncode, result.stderr, result.stdout[-500:])
+    assert result.stdout.splitlines()[-1] == last_line, result.stdout[-500:]
+
+
+expect(run(*large_car(1000)), 0, "Ready to drive. Every group is up to date.")
+expect(run(*extreme_car(1)), 1, "Ready to drive. Still to be updated: one, rest.")
+expect(run(*extreme_car(10**12)), 1, "Ready to drive. Still to be updated: rest.")
