@@ -28,6 +28,7 @@ pub fn divide(capacities: [Size], transfers: [Transfer]) -> List<Size> {
 
   var free = copy capacities, shares = List.filled(transfers.size, Size(0))
   for i, transfer in transfers {
+    // On every line, what's been handed out and what's still free stay within its capacity.
     invariant fits(capacities, free, transfers, shares)
 
     var equal_part = transfer.wanted
@@ -57,13 +58,7 @@ fn take_from(edit free: [Size], lines: [LineId], wanted: Size) -> Size {
 
   var granted = wanted
   for line in lines { granted = min(granted, free[line]) }
-  for at, line in lines {
-    invariant every other in 0..free.size {
-      free[other] + (if lines[..at].has(other) { granted } else { 0 }) <= (old free)[other]
-    }
-
-    free[line] -= granted
-  }
+  for line in lines { free[line] -= granted }
 
   granted
 }

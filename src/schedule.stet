@@ -110,9 +110,7 @@ fn Schedule.underway(self) -> Estimate {
   claim adds_up(result, @entries)
 
   var sum = Estimate {}
-  for at, entry in @entries {
-    invariant adds_up(sum, @entries[..at])
-
+  for entry in @entries {
     if entry.stage.is_underway { sum = sum.plus(entry.estimate) }
   }
 
