@@ -7,6 +7,9 @@
 - **What if a surprise takes the reserve away,** as when the driver comes back at once? Here the worker
   goes on putting groups back, past the deadline and into the charge for starting, since a late car
   is better than one with half its software. Only a flat battery stops it.
+- **How much should the reserve cover?** Here it's one undo of every group underway, at the car's
+  present draw, and a quarter more. It doesn't cover an undo that itself fails and is tried again, and
+  a group behind a gateway that's lost can't be put back at all.
 
 ## Rules that must always hold
 1. A group starts only if the estimated charge and time cover installing and undoing it, along with
@@ -17,3 +20,23 @@
 4. No data line is given more than it can carry.
 5. A group is installed whole or put back whole, unless one of its units can't be brought back.
 6. The car is declared ready only when every group's versions match.
+
+## Other rules that a user would notice
+- An estimate adds up every load and restart as if each ran alone, and adds a quarter. So it's
+  cautious, and a group that doesn't fit at first may start when others have finished.
+- Groups are considered in the release's order, but one that doesn't fit doesn't hold up a later one.
+- When only the reserve is left, the last group in the release that's installing goes back first.
+- Each transfer gets an equal part of its most crowded line. What's left over goes to earlier groups.
+- A group loads its spares, then rewrites and restarts its units that have none, and then switches to
+  the spares. Going back has no such order.
+- A gateway also waits for a restart behind it, so that the unit can be heard afterward.
+- An install is tried once. A damaged image, a failed start or 30 seconds of silence (on top of the
+  restart time, for a restart) sends its group back.
+- Going back is tried five times for each unit. Once a unit can't be brought back, no more groups start.
+- The version list comes from asking the units. One that isn't heard running within 30 seconds is
+  "unknown", and makes the car not ready even if it isn't in the release.
+- A unit that's found on its `to` version is left alone, even if the rest of its group goes back. The
+  group then doesn't match.
+- A release is refused if a unit runs neither of its two versions, or is changed twice.
+- Unknown fields are refused. So are numbers too large for exact arithmetic: over 10^12 bytes, 10^9
+  seconds or watt-hours, or 10^6 watts or joules per megabyte.
