@@ -10,6 +10,9 @@
 - **How much should the reserve cover?** Here it's one undo of every group underway, at the car's
   present draw, and a quarter more. It doesn't cover an undo that itself fails and is tried again, and
   a group behind a gateway that's lost can't be put back at all.
+- **What should become of a group that's found half changed?** Here it's finished if it can be, and
+  otherwise all of it goes back, even a unit that the worker didn't change, since only a matching
+  group can be driven. If there isn't enough to start it, it stays mixed and the car isn't ready.
 
 ## Rules that must always hold
 1. A group starts only if the estimated charge and time cover installing and undoing it, along with
@@ -35,8 +38,8 @@
 - Going back is tried five times for each unit. Once a unit can't be brought back, no more groups start.
 - The version list comes from asking the units. One that isn't heard running within 30 seconds is
   "unknown", and makes the car not ready even if it isn't in the release.
-- A unit that's found on its `to` version is left alone, even if the rest of its group goes back. The
-  group then doesn't match.
+- A unit that's found on its `to` version isn't installed again, but it goes back if its group does.
+  It's sent the old image even if it has a spare, and the reserve covers that.
 - A release is refused if a unit runs neither of its two versions, or is changed twice.
 - Unknown fields are refused. So are numbers too large for exact arithmetic: over 10^12 bytes, 10^9
   seconds or watt-hours, or 10^6 watts or joules per megabyte.

@@ -1,6 +1,6 @@
 // Takes one unit to its new software, or back to its old: load an image, and then restart into it.
 import ./car { Car, UnitId }
-import ./input { JoulesPerMegabyte, Name, PositiveSeconds, Rate }
+import ./input { JoulesPerMegabyte, Name, PositiveSeconds, Rate, Version }
 import ./link { Block, Reply }
 import ./release { Change, Image }
 import ./schedule { Estimate }
@@ -33,25 +33,25 @@ pub type Job {
   top_speed: Rate,
   joules_per_mb: JoulesPerMegabyte,
   restart_seconds: PositiveSeconds,
-  is_needed: Bool,           // false if the unit was found on its new version
-  is_touched: Bool = false,  // whether the unit may have stopped running its old software
+  runs: Version?,   // what the unit was found or last heard running, unless it may have stopped
+  keeps_old: Bool,  // whether its old software is safe in one of two copies
   tries_back: Int = 0,
   waited: Int = 0,  // seconds since the step last got any further
 }
 
 pub fn Job.new(vehicle: Car, change: Change) -> Job {
   unit = vehicle.units[change.unit]
-  is_needed = unit.version != change.to.version
   Job {
     unit: change.unit,
     name: unit.name,
     has_spare: unit.has_spare,
-    step: if is_needed { :load(0) } else { :done },
+    step: if unit.version == change.to.version { :done } else { :load(0) },
     change,
     top_speed: vehicle.top_speed(change.unit),
     joules_per_mb: unit.joules_per_mb,
     restart_seconds: unit.restart_seconds,
-    is_needed,
+    runs: unit.version,
+    keeps_old: unit.has_spare and unit.version == change.from.version,
   }
 }
 
@@ -72,7 +72,7 @@ pub fn Job.activity(self) -> Activity {
 
 // Call this before a step's first order, since an order can take effect without being answered.
 pub fn Job.begin_step(edit self) {
-  if @activity().is_down { @is_touched = true }
+  if @activity().is_down { @runs = none }
   @waited = 0
 }
 
@@ -91,12 +91,14 @@ pub fn Job.hear(edit self, reply: Reply, block_size: Size) -> Progress {
       is_whole = sent + block_size == @target().bytes
       @step = if is_whole { :restart } else { :load(sent + block_size) }
       @waited = 0
+      if is_whole and @has_spare and @tries_back > 0 { @keeps_old = true }
       if is_whole { :loaded } else { :working }
     }
     (:load(_), :failed) => :failed(:bad_image)
     (:load(_), _) => @wait(patience)
     (:restart, :running(version)) if version == @target().version => {
       @step = :done
+      @runs = version
       :restarted
     }
     (:restart, :running(_) | :failed) => :failed(:bad_start)
@@ -113,7 +115,7 @@ fn Job.wait(edit self, limit: Int) -> Progress {
 // Heads for the old software, from the beginning.
 pub fn Job.turn_back(edit self) {
   @tries_back += 1
-  @step = if @is_touched { @first_step_back() } else { :done }
+  @step = if @runs == @change.from.version { :done } else { @first_step_back() }
 }
 
 // Follows a failure on the way back with another try, unless that's hopeless.
@@ -122,12 +124,11 @@ pub fn Job.retry_or_give_up(edit self, trouble: Trouble) {
 }
 
 fn Job.first_step_back(self) -> Step {
-  if @has_spare { :restart } else { :load(0) }
+  if @keeps_old { :restart } else { :load(0) }
 }
 
 pub fn Job.estimate(self) -> Estimate {
   if @tries_back > 0 { return Estimate { undo: @work_from(@step, @change.from) } }
-  if not @is_needed { return Estimate {} }
   Estimate {
     install: @work_from(@step, @change.to),
     undo: @work_from(@first_step_back(), @change.from),

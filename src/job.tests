@@ -50,12 +50,27 @@ test "a unit with a spare goes back by a restart, and only if it was restarted" 
   expect job.step == if was_restarted { Step.restart } else { Step.done }
 }
 
-test "a unit that's found up to date is left alone" {
-  change = sample_groups()[0].changes[0]
-  var job = Job.new(sample_car(), Change { ..change, from: change.to, to: change.from })
-  expect job.step == :done and job.estimate() == Estimate {}
+// The job for a unit of the first group, if the release led to the version that it already runs.
+fn found_up_to_date(position: Size) -> Job {
+  change = sample_groups()[0].changes[position]
+  Job.new(sample_car(), Change { ..change, from: change.to, to: change.from })
+}
+
+test "a unit that's found up to date has nothing to install, but is loaded to go back" {
+  var job = found_up_to_date(each(0, 2))
+  reserved = job.estimate()
+  expect job.step == :done and reserved.install == Work {}
   job.turn_back()
-  expect job.step == :done
+  expect job.step == :load(0) and job.estimate() == reserved
+}
+
+test "a spare that has been loaded to go back isn't loaded again" {
+  var job = found_up_to_date(2)
+  job.turn_back()
+  _ = job.load_all()
+  job.begin_step()
+  job.retry_or_give_up(:bad_start)
+  expect job.step == :restart
 }
 
 test "a silent unit is probed for 30 seconds" {

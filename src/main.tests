@@ -120,6 +120,16 @@ test "a unit that won't start takes its group back, and a short silence does no 
   })
 }
 
+test "a group that's found half changed goes back whole" with scenarios {
+  with_tool(() => {
+    write_file("car", car_json.replace(`"2.0"`, `"2.1"`))
+    result = run_with_faults(faults_json)
+    expect result.stdout.contains("group driving: put back\n")
+    expect result.stdout.contains("\nbrakes    2.1   2.0   driving  not updated\n")
+    expect result.exit_code == 1
+  })
+}
+
 test "a gateway whose image is damaged is rewritten, twice if need be" with scenarios {
   with_tool(() => {
     times = each(1, 2)
