@@ -6,25 +6,58 @@ import ./link { Order, Reply }
 import ./release { Change, Group, Image }
 import ./simulator { Simulator }
 
-// Every unit goes from "old" to "new". Line i + 1 is behind unit i, and line 0 is the worker's.
-pub data World { vehicle: Car, groups: List<Group>, line_of: List<Size> }
+// Units and lines are named by their positions, and the release goes from "old" to "new".
+pub data World { vehicle: Car, groups: List<Group>, wiring: Wiring }
 
-// Half the worlds are short of time and half are short of charge, independently.
+// Each unit's line, and each line's gateway.
+pub data Wiring { line_of: List<Size>, gateway_of: List<Size?> }
+
+// The worker and each unit have one or two lines behind them. The units are wired in any order.
+fn random_wiring(edit rng: random.Rng, unit_count: Size) -> Wiring {
+  var line_of = List.filled(unit_count, Size(0))
+  var gateway_of: List<Size?> = List.filled(1 + rng.below(2), none)
+  var units = List.filled_by(unit_count, unit => Size(unit))
+  rng.shuffle(edit units)
+  for unit in units {
+    line_of[unit] = rng.below(gateway_of.size)
+    gateway_of.grow_by(1 + rng.below(2), unit)
+  }
+
+  Wiring { line_of, gateway_of }
+}
+
+// The units between one and the worker, worked out without the program's routes.
+pub fn Wiring.gateways_of(self, unit: Size) -> List<Size> {
+  gateway = @gateway_of[@line_of[unit]] else return []
+  [gateway] + @gateways_of(gateway)
+}
+
+pub fn Wiring.lines_to(self, unit: Size) -> List<Size> {
+  ([unit] + @gateways_of(unit)).map(hop => @line_of[hop])
+}
+
+// Half the worlds are short of time and half are short of charge, independently. One unit in eight
+// is found on its new version, and one in eight isn't in the release.
 pub fn random_world(edit rng: random.Rng, unit_count: Size) -> World {
-  var lines: List<Text> = [`{"name": "0", "bytes_per_second": ` + "{1 + rng.below(12)}}"]
-  var units = List<Text>(), line_of = List<Size>()
-  var groups = List.filled_by(4, i => Group { name: "group {i}", changes: [] })
-  for unit in 0..unit_count {
-    line_of.push(rng.below(unit + 1))
+  wiring = random_wiring(edit rng, unit_count)
+  var lines = List<Text>(), units = List<Text>()
+  for line, gateway in wiring.gateway_of {
+    name = if gateway is some(unit) { "\"{unit}\"" } else { "null" }
     lines.push("""
-      \{"name": "{unit + 1}", "bytes_per_second": {1 + rng.below(12)}, "gateway": "{unit}"}
+      \{"name": "{line}", "bytes_per_second": {1 + rng.below(12)}, "gateway": {name}}
       """)
+  }
+
+  var groups = List.filled_by(4, i => Group { name: "group {i}", changes: [] })
+  for unit, line in wiring.line_of {
+    version = if rng.below(8) == 0 { "new" } else { "old" }
     units.push("""
-      \{"name": "{unit}", "line": "{line_of[unit]}", "version": "old",
+      \{"name": "{unit}", "line": "{line}", "version": "{version}",
       "has_spare": {rng.below(2) == 0}, "bytes_per_second": {1 + rng.below(12)},
       "joules_per_mb": {rng.below(3) * 500_000}, "restart_seconds": {1 + rng.below(5)}}
       """)
 
+    if rng.below(8) == 0 { continue }
     from = Image { version: "old", bytes: 1 + rng.below(60) }
     to = Image { version: "new", bytes: 1 + rng.below(60) }
     groups[rng.below(4)].changes.push(Change { unit, from, to })
@@ -38,13 +71,12 @@ pub fn random_world(edit rng: random.Rng, unit_count: Size) -> World {
     """
 
   vehicle = car.parse(source) catch e { panic("{e.why}") }
-  World { vehicle, groups: groups.filter(group => not group.changes.is_empty()), line_of }
+  World { vehicle, groups: groups.filter(group => not group.changes.is_empty()), wiring }
 }
 
-// The units between one and the worker, worked out without the program's routes.
-fn World.gateways_of(self, unit: Size) -> List<Size> {
-  line = @line_of[unit]
-  if line == 0 { [] } else { [Size(line - 1)] + @gateways_of(line - 1) }
+// Whether there's the time and charge for all its groups.
+pub fn World.has_plenty(self) -> Bool {
+  @vehicle.parked_seconds == 100_000 and @vehicle.battery.charge_wh > 1000
 }
 
 // A simulated car that checks the rules about lines and gateways, from the orders alone.
@@ -71,15 +103,15 @@ pub fn WatchedCar.next_second(edit self) {
   })
 
   var loads = List.filled(@world.vehicle.lines.size, 0)
-  for unit in 0..@world.line_of.size {
-    gateways = @world.gateways_of(unit)
+  for unit in 0..@world.vehicle.units.size {
+    gateways = @world.wiring.gateways_of(unit)
     command = @orders.first_where(order => order.unit == unit)?.command
     if command is some(:write(block)) and block.at == 0 { @disturbed.swap_remove(unit) }
     if gateways.any(gateway => going_down.has(gateway)) { @disturbed.add(unit) }
 
     some(:write(block)) = command else continue
     expect not @disturbed.has(unit)
-    for hop in [Size(unit)] + gateways { loads[@world.line_of[hop]] += block.size }
+    for line in @world.wiring.lines_to(unit) { loads[line] += block.size }
   }
 
   for line, load in loads { expect load <= @world.vehicle.lines[line].bytes_per_second }
@@ -87,15 +119,8 @@ pub fn WatchedCar.next_second(edit self) {
   @simulator.next_second()
 }
 
-// The version that a group's units all run. It fails the test if there's no such version.
-pub fn WatchedCar.version_of(edit self, group: Group) -> Text {
-  second = @simulator.gauges().second
-  var replies = List<Reply>()
-  for change in group.changes {
-    replies.push(@simulator.carry_out(second, Order { unit: change.unit, command: :report }))
-  }
-
-  expect replies.all(reply => reply == replies[0])
-  :running(version) = replies[0] else panic("{group.name} isn't running")
+// What a unit really runs, even if it can't be heard.
+pub fn WatchedCar.version_of(self, unit: Size) -> Text? {
+  :running(version) = @simulator.units[unit].report() else return none
   version
 }

@@ -9,7 +9,7 @@ import ./supply { Supply, microjoules_per_joule, microjoules_per_wh }
 pub type Simulator {
   vehicle: Car,
   faults: List<Fault>,
-  units: List<SimulatedUnit>,
+  pub readonly units: List<SimulatedUnit>,
   microjoules: Int,
   carried: List<Int>,  // the bytes that have crossed each line in this second
   second: Int = 0,

@@ -39,18 +39,33 @@ fn expect_nothing_overdrawn(ending: Ending) {
   expect supply.seconds >= 0 and supply.microjoules >= 0
 }
 
+// A group that has started is wholly new or wholly old, as the news says, and any other unit is as
+// it was found.
+fn expect_whole_groups(world: World, ending: Ending) {
+  var expected: List<Text> = world.vehicle.units.map(unit => copy unit.version)
+  for group in world.groups {
+    if not ending.news.contains("{group.name}: started") { continue }
+    is_installed = ending.news.contains("{group.name}: installed")
+    expect is_installed != ending.news.contains("{group.name}: put back")
+    for change in group.changes {
+      expected[change.unit] = if is_installed { "new" } else { "old" }
+    }
+  }
+
+  for unit, version in expected { expect ending.watched.version_of(unit) == version }
+}
+
 test "if nothing fails, every group that starts is installed, within the supply" (seed: u32) {
   var rng = random.new(seed)
   for unit_count in 1..=7 {
     world = random_world(edit rng, unit_count)
-    var ending = run(world, [], Weather {}, edit rng)
+    ending = run(world, [], Weather {}, edit rng)
     expect_nothing_overdrawn(ending)
-
-    has_plenty = world.vehicle.parked_seconds == 100_000 and world.vehicle.battery.charge_wh > 1000
+    expect_whole_groups(world, ending)
     for group in world.groups {
-      has_started = ending.news.contains("{group.name}: started")
-      expect has_started or not has_plenty
-      expect ending.watched.version_of(group) == if has_started { "new" } else { "old" }
+      if world.has_plenty() or ending.news.contains("{group.name}: started") {
+        expect group.changes.all(change => ending.watched.version_of(change.unit) == "new")
+      }
     }
   }
 }
@@ -67,12 +82,9 @@ test "however installs fail, drag on or are stopped, the reserve puts them back"
     }
 
     stop_at = if rng.below(4) == 0 { some(rng.below(100)) } else { none }
-    var ending = run(world, faults, Weather { lost_percent: 20 * rng.below(5), stop_at }, edit rng)
+    ending = run(world, faults, Weather { lost_percent: 20 * rng.below(5), stop_at }, edit rng)
     expect_nothing_overdrawn(ending)
-    for group in world.groups {
-      is_installed = ending.news.contains("{group.name}: installed")
-      expect ending.watched.version_of(group) == if is_installed { "new" } else { "old" }
-    }
+    expect_whole_groups(world, ending)
   }
 }
 
@@ -102,9 +114,6 @@ test "whatever breaks, the update ends, and no group is left mixed without sayin
     // Any silence is over by the time that the units are asked.
     while ending.watched.simulator.gauges().second < 360 { ending.watched.next_second() }
     if ending.watched.simulator.gauges().is_flat { continue }
-    for group in world.groups {
-      is_installed = ending.news.contains("{group.name}: installed")
-      expect ending.watched.version_of(group) == if is_installed { "new" } else { "old" }
-    }
+    expect_whole_groups(world, ending)
   }
 }

@@ -16,14 +16,15 @@ WatchedLink is Link {
   }
 }
 
-// A world that has the time and charge for all its groups.
+// A world with several groups and a gateway to hold, and the time and charge to change every unit.
 fn roomy_world() -> World {
   var rng = random.new(1)
   loop {
     world = random_world(edit rng, 4)
-    if world.vehicle.parked_seconds == 100_000 and world.vehicle.battery.charge_wh > 1000 {
-      return world
-    }
+    changes_all = world.groups.sum(group => group.changes.size) == 4
+      and world.vehicle.units.all(unit => unit.version == "old")
+    has_gateway = world.vehicle.routes.any(route => not route.gateways.is_empty())
+    if world.has_plenty() and world.groups.size > 1 and changes_all and has_gateway { return world }
   }
 }
 
@@ -31,7 +32,6 @@ test "a few lost or late orders cost only time"
     with Link = WatchedLink { watched: WatchedCar.new(roomy_world()) },
       Stdout, Console = FakeStdout.new() {
   world = roomy_world()
-  expect world.line_of.has(1) and world.groups.size > 1
 
   // An outage can outlast the worker's patience, so it has a test of its own.
   findings = simulate(except: [:outage], () => {
@@ -52,9 +52,10 @@ test "through any outage, the car is only called ready if its groups match"
   })
 
   if judge(world.groups, findings) is :not_ready { return }
-  var watched = copy Link.watched
   for group in world.groups {
-    expect findings.versions[group.changes[0].unit] == watched.version_of(group)
+    for change in group.changes {
+      expect findings.versions[group.changes[0].unit] == Link.watched.version_of(change.unit)
+    }
   }
 }
 
