@@ -2,7 +2,7 @@
 import random
 import ./car { Car }
 import ./faults { Fault }
-import ./link { Order, Reply }
+import ./link { Command, Order, Reply }
 import ./release { Change, Group, Image }
 import ./simulator { Simulator }
 
@@ -79,12 +79,26 @@ pub fn World.has_plenty(self) -> Bool {
   @vehicle.parked_seconds == 100_000 and @vehicle.battery.charge_wh > 1000
 }
 
+// Whether a command loads this version, or restarts into it.
+pub fn leads_to(command: Command, version: Str) -> Bool {
+  match command {
+    :write(block) => block.image.version == version
+    :restart(target) => target == version
+    :report => false
+  }
+}
+
+// A unit's tries at going back: how many have failed, and for how long this one has been stuck.
+data Tries { failed: Int = 0, stuck_seconds: Int = 0 }
+
 // A simulated car that checks the rules about lines and gateways, from the orders alone.
 pub type WatchedCar {
   world: World,
   pub simulator: Simulator,
-  orders: List<Order> = [],      // those of this second
+  orders: List<Order> = [],  // those of this second
   disturbed: Set<Size> = Set(),  // units that have had a gateway go down since their first block
+  pub may_be_down: Set<Size> = Set(),  // units told to go down, and not heard running since
+  tries: Map<Size, Tries> = Map(),
 }
 
 pub fn WatchedCar.new(world: World, faults: [Fault] = []) -> WatchedCar {
@@ -93,15 +107,33 @@ pub fn WatchedCar.new(world: World, faults: [Fault] = []) -> WatchedCar {
 
 pub fn WatchedCar.carry_out(edit self, second: Int, order: Order) -> Reply {
   if second == @simulator.gauges().second { @orders.push(order) }
-  @simulator.carry_out(second, order)
+  reply = @simulator.carry_out(second, order)
+  if @takes_down(order) { @may_be_down.add(order.unit) }
+  if reply is :running(_) { @may_be_down.swap_remove(order.unit) }
+  if leads_to(order.command, "old") { @count_try(order, reply) }
+  reply
 }
 
-pub fn WatchedCar.next_second(edit self) {
-  going_down = @orders.filter_map(order => {
-    is_erased = order.command is :write(_) and not @world.vehicle.units[order.unit].has_spare
-    if is_erased or order.command is :restart(_) { order.unit } else { none }
-  })
+fn WatchedCar.takes_down(self, order: Order) -> Bool {
+  is_erased = order.command is :write(_) and not @world.vehicle.units[order.unit].has_spare
+  is_erased or order.command is :restart(_)
+}
 
+fn WatchedCar.count_try(edit self, order: Order, reply: Reply) {
+  restart_seconds = @world.vehicle.units[order.unit].restart_seconds
+  patience = if order.command is :restart(_) { restart_seconds + 30 } else { 30 }
+  edit tries = @tries.get_or_insert(order.unit, Tries {})
+  tries.stuck_seconds = if reply is :no_answer | :restarting { tries.stuck_seconds + 1 } else { 0 }
+  if reply is :failed or tries.stuck_seconds == patience {
+    tries = Tries { failed: tries.failed + 1 }
+  }
+}
+
+// How many tries at putting a unit back have failed, going by its orders and replies alone.
+pub fn WatchedCar.failed_tries(self, unit: Size) -> Int { @tries.get(unit)?.failed else 0 }
+
+pub fn WatchedCar.next_second(edit self) {
+  going_down = @orders.filter(order => @takes_down(order)).map(order => order.unit)
   var loads = List.filled(@world.vehicle.lines.size, 0)
   for unit in 0..@world.vehicle.units.size {
     gateways = @world.wiring.gateways_of(unit)

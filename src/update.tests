@@ -1,17 +1,14 @@
 // Whole updates of made-up cars. WatchedCar checks the lines and the gateways in every second.
 import random
 import ./faults { DamagedImage, Fault, Silence, WontStart }
-import ./link { Command }
-import ./random_cars { WatchedCar, World, random_world }
+import ./random_cars { WatchedCar, World, leads_to, random_world }
 
 // What happens to the worker. It loses `lost_percent` of the orders that install the new software.
 data Weather { lost_percent: Int = 0, stop_at: Int? = none }
 
 data Ending { watched: WatchedCar, news: Text }
 
-fn installs(command: Command) -> Bool {
-  command == :restart("new") or (command is :write(block) and block.image.version == "new")
-}
+fn Ending.is_lost(self, unit: Size) -> Bool { @news.contains("\n{unit}: can't be brought back") }
 
 fn run(world: World, faults: [Fault], weather: Weather, edit rng: random.Rng) -> Ending {
   var update = Update.new(world.vehicle, world.groups), watched = WatchedCar.new(world, faults)
@@ -23,7 +20,7 @@ fn run(world: World, faults: [Fault], weather: Weather, edit rng: random.Rng) ->
 
     var replies = List<Reply>()
     for order in orders {
-      is_lost = installs(order.command) and rng.below(100) < weather.lost_percent
+      is_lost = leads_to(order.command, "new") and rng.below(100) < weather.lost_percent
       replies.push(if is_lost { :no_answer } else { watched.carry_out(gauges.second, order) })
     }
 
@@ -40,19 +37,56 @@ fn expect_nothing_overdrawn(ending: Ending) {
 }
 
 // A group that has started is wholly new or wholly old, as the news says, and any other unit is as
-// it was found.
+// it was found. Only a unit that's reported lost is excused, and not the rest of its group.
 fn expect_whole_groups(world: World, ending: Ending) {
   var expected: List<Text> = world.vehicle.units.map(unit => copy unit.version)
   for group in world.groups {
     if not ending.news.contains("{group.name}: started") { continue }
     is_installed = ending.news.contains("{group.name}: installed")
-    expect is_installed != ending.news.contains("{group.name}: put back")
+    has_loss = group.changes.any(change => ending.is_lost(change.unit))
+    expect not (is_installed and has_loss)
+    expect ending.news.contains("{group.name}: couldn't be put back") == has_loss
+    expect ending.news.contains("{group.name}: put back") == not (is_installed or has_loss)
     for change in group.changes {
       expected[change.unit] = if is_installed { "new" } else { "old" }
     }
   }
 
-  for unit, version in expected { expect ending.watched.version_of(unit) == version }
+  for unit, version in expected {
+    expect ending.is_lost(unit) or ending.watched.version_of(unit) == version
+  }
+}
+
+// The most tries at putting a unit back that these faults could spoil.
+fn tries_spoiled(world: World, faults: [Fault], unit: Size) -> Int {
+  way = ([unit] + world.wiring.gateways_of(unit)).map(hop => "{hop}")
+  var spoiled = 0, silent_seconds = 0
+  for fault in faults {
+    match fault {
+      :damaged_image(damage) if damage.unit == way[0] => spoiled += damage.times
+      :wont_start(crash) if crash.unit == way[0] and crash.version == "old" => spoiled += 5
+      :silence(silence) if way.has(silence.unit) => silent_seconds += silence.seconds else (5 * 30)
+      else => {}
+    }
+  }
+
+  spoiled + silent_seconds / 30
+}
+
+// A unit is given up at its fifth failed try, or behind a lost gateway that may be down, and
+// no try fails through the worker's own doing.
+fn expect_no_needless_loss(world: World, faults: [Fault], ending: Ending) {
+  for unit in 0..world.vehicle.units.size {
+    failed = ending.watched.failed_tries(unit)
+    expect failed <= min(5, tries_spoiled(world, faults, unit))
+    if failed == 5 {
+      expect ending.is_lost(unit)
+    } else if ending.is_lost(unit) {
+      expect world.wiring.gateways_of(unit).any(gateway => {
+        ending.is_lost(gateway) and ending.watched.may_be_down.has(gateway)
+      })
+    }
+  }
 }
 
 test "if nothing fails, every group that starts is installed, within the supply" (seed: u32) {
@@ -88,32 +122,33 @@ test "however installs fail, drag on or are stopped, the reserve puts them back"
   }
 }
 
-test "whatever breaks, the update ends, and no group is left mixed without saying so" (seed: u32) {
+// A unit may have several faults at once.
+fn random_faults(world: World, edit rng: random.Rng) -> List<Fault> {
+  var faults = List<Fault>()
+  for _ in 0..rng.below(world.vehicle.units.size + 2) {
+    unit = "{rng.below(world.vehicle.units.size)}"
+    faults.push(match rng.below(7) {
+      0 | 1 => :damaged_image(DamagedImage { unit, times: 1 + rng.below(8) })
+      2 | 3 => :silence(Silence { unit, at: rng.below(60), seconds: rng.below(300) })
+      4 => :silence(Silence { unit, at: rng.below(60) })
+      5 => :wont_start(WontStart { unit, version: "new" })
+      else => :wont_start(WontStart { unit, version: "old" })
+    })
+  }
+
+  faults
+}
+
+test "whatever breaks, every group ends whole but for units that can't be saved" (seed: u32) {
   var rng = random.new(seed)
   for unit_count in 1..=7 {
     world = random_world(edit rng, unit_count)
-    var faults = List<Fault>()
-    for unit in world.vehicle.units {
-      name = unit.name
-      match rng.below(10) {
-        0 => faults.push(:damaged_image(DamagedImage { unit: name, times: 1 + rng.below(8) }))
-        1 => faults.push(:silence(Silence {
-          unit: name,
-          at: rng.below(60),
-          seconds: rng.below(300),
-        }))
-        2 => faults.push(:wont_start(WontStart { unit: name, version: "new" }))
-        3 => faults.push(:wont_start(WontStart { unit: name, version: "old" }))
-        else => {}
-      }
-    }
-
-    var ending = run(world, faults, Weather {}, edit rng)
-    if ending.news.contains("couldn't be put back") { continue }
-
-    // Any silence is over by the time that the units are asked.
-    while ending.watched.simulator.gauges().second < 360 { ending.watched.next_second() }
-    if ending.watched.simulator.gauges().is_flat { continue }
+    faults = random_faults(world, edit rng)
+    ending = run(world, faults, Weather {}, edit rng)
     expect_whole_groups(world, ending)
+    expect_no_needless_loss(world, faults, ending)
+
+    (_, after_loss) = ending.news.cut_text("can't be brought back")
+    expect not (after_loss else "").contains(": started")
   }
 }
