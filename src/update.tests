@@ -1,20 +1,25 @@
 // Whole updates of made-up cars. WatchedCar checks the lines and the gateways in every second.
 import random
-import ./faults { DamagedImage, Fault, Silence, WontStart }
+import ./faults { DamagedImage, Drain, EarlyReturn, Fault, Silence, WontStart }
 import ./random_cars { WatchedCar, World, leads_to, random_world }
 
 // What happens to the worker. It loses `lost_percent` of the orders that install the new software.
 data Weather { lost_percent: Int = 0, stop_at: Int? = none }
 
-data Ending { watched: WatchedCar, news: Text }
+// What was left at the start of a second, and the groups that were underway.
+data Reading { supply: Supply, underway: List<GroupId> }
+
+data Ending { watched: WatchedCar, news: Text, readings: List<Reading> }
 
 fn Ending.is_lost(self, unit: Size) -> Bool { @news.contains("\n{unit}: can't be brought back") }
 
 fn run(world: World, faults: [Fault], weather: Weather, edit rng: random.Rng) -> Ending {
   var update = Update.new(world.vehicle, world.groups), watched = WatchedCar.new(world, faults)
+  var readings = List<Reading>()
   loop {
     gauges = watched.simulator.gauges()
     expect gauges.second < 20_000  // It always ends.
+    readings.push(Reading { supply: gauges.supply, underway: update.groups_underway() })
     if weather.stop_at == gauges.second { update.stop() }
     orders = update.plan_second(gauges.supply) else break
 
@@ -28,7 +33,7 @@ fn run(world: World, faults: [Fault], weather: Weather, edit rng: random.Rng) ->
     update.hear(orders, replies)
   }
 
-  Ending { watched, news: update.take_news().join("\n") }
+  Ending { watched, news: update.take_news().join("\n"), readings }
 }
 
 fn expect_nothing_overdrawn(ending: Ending) {
@@ -76,9 +81,10 @@ fn tries_spoiled(world: World, faults: [Fault], unit: Size) -> Int {
 // A unit is given up at its fifth failed try, or behind a lost gateway that may be down, and
 // no try fails through the worker's own doing.
 fn expect_no_needless_loss(world: World, faults: [Fault], ending: Ending) {
+  is_flat = ending.watched.simulator.gauges().is_flat  // Then nothing answers.
   for unit in 0..world.vehicle.units.size {
     failed = ending.watched.failed_tries(unit)
-    expect failed <= min(5, tries_spoiled(world, faults, unit))
+    expect failed <= if is_flat { 5 } else { min(5, tries_spoiled(world, faults, unit)) }
     if failed == 5 {
       expect ending.is_lost(unit)
     } else if ending.is_lost(unit) {
@@ -96,6 +102,7 @@ test "if nothing fails, every group that starts is installed, within the supply"
     ending = run(world, [], Weather {}, edit rng)
     expect_nothing_overdrawn(ending)
     expect_whole_groups(world, ending)
+    expect_no_needless_loss(world, [], ending)
     for group in world.groups {
       if world.has_plenty() or ending.news.contains("{group.name}: started") {
         expect group.changes.all(change => ending.watched.version_of(change.unit) == "new")
@@ -119,6 +126,7 @@ test "however installs fail, drag on or are stopped, the reserve puts them back"
     ending = run(world, faults, Weather { lost_percent: 20 * rng.below(5), stop_at }, edit rng)
     expect_nothing_overdrawn(ending)
     expect_whole_groups(world, ending)
+    expect_no_needless_loss(world, faults, ending)
   }
 }
 
@@ -127,11 +135,13 @@ fn random_faults(world: World, edit rng: random.Rng) -> List<Fault> {
   var faults = List<Fault>()
   for _ in 0..rng.below(world.vehicle.units.size + 2) {
     unit = "{rng.below(world.vehicle.units.size)}"
-    faults.push(match rng.below(7) {
+    faults.push(match rng.below(9) {
       0 | 1 => :damaged_image(DamagedImage { unit, times: 1 + rng.below(8) })
       2 | 3 => :silence(Silence { unit, at: rng.below(60), seconds: rng.below(300) })
       4 => :silence(Silence { unit, at: rng.below(60) })
       5 => :wont_start(WontStart { unit, version: "new" })
+      6 => :drain(Drain { at: rng.below(60), watts: rng.below(10_000) })
+      7 => :early_return(EarlyReturn { at: rng.below(60), seconds: rng.below(60) })
       else => :wont_start(WontStart { unit, version: "old" })
     })
   }
@@ -150,5 +160,50 @@ test "whatever breaks, every group ends whole but for units that can't be saved"
 
     (_, after_loss) = ending.news.cut_text("can't be brought back")
     expect not (after_loss else "").contains(": started")
+  }
+}
+
+// The seconds and microjoules that undoing some groups takes, a unit at a time and with no margin.
+fn plain_undo(world: World, groups: [GroupId]) -> (Int, Int) {
+  var seconds = 0, microjoules = 0
+  for group in groups {
+    for change in world.groups[group].changes {
+      unit = world.vehicle.units[change.unit]
+      seconds += unit.restart_seconds + 1
+      if unit.has_spare and unit.version == "old" { continue }
+
+      var speed = unit.bytes_per_second
+      for line in world.wiring.lines_to(change.unit) {
+        speed = min(speed, world.vehicle.lines[line].bytes_per_second)
+      }
+
+      seconds += change.from.bytes.ceil_div(speed) + 1
+      microjoules += change.from.bytes * unit.joules_per_mb
+    }
+  }
+
+  (seconds, microjoules)
+}
+
+test "a drain or an early return that leaves just enough to go back does no harm" (seed: u32) {
+  var rng = random.new(seed)
+  for unit_count in 1..=7 {
+    // A run with no surprise shows how the update will stand when one comes.
+    world = random_world(edit rng, unit_count)
+    readings = run(world, [], Weather {}, edit rng).readings
+    at = rng.below(readings.size)
+    (undo_seconds, microjoules) = plain_undo(world, readings[at].underway)
+    seconds = undo_seconds + rng.below(2) * rng.below(undo_seconds + 1)
+
+    // This draw uses up the spare charge in that time.
+    supply = readings[at].supply
+    watts = (supply.microjoules - microjoules) / 1_000_000 / max(seconds, 1) - supply.watts
+    drain = Drain { at, watts: watts.clamp(0, 1_000_000) }
+    for surprise in [Fault.early_return(EarlyReturn { at, seconds }), :drain(drain)] {
+      ending = run(world, [surprise], Weather {}, edit rng)
+      expect_nothing_overdrawn(ending)
+      expect_whole_groups(world, ending)
+      expect_no_needless_loss(world, [], ending)
+    }
   }
 }
