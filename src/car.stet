@@ -43,6 +43,32 @@ pub type Car {
   pub readonly routes: List<Route>,  // one for each unit
   unit_ids: Map<Text, Size>,
 }
+  // A name means just one line, or one unit.
+  claim every i, line in @lines {
+    every j in 0..i { @lines[j].name != line.name }
+  }
+  claim every i, unit in @units {
+    every j in 0..i { @units[j].name != unit.name }
+  }
+
+  // The routes are the wiring that those names describe.
+  claim @routes.size == @units.size
+  claim every unit, route in @routes { follows_wiring(route, unit, @lines, @units) }
+
+// A route starts on its unit's line, goes through each line's gateway to the line that the gateway
+// is on, and ends on a line that's wired to the worker.
+spec fn follows_wiring(route: Route, unit: UnitId, lines: [Line], units: [Unit]) -> Bool {
+  route.lines.size == route.gateways.size + 1 and every hop, line in route.lines {
+    near = if hop == 0 { unit } else { route.gateways[hop - 1] }
+    near < units.size
+      and line < lines.size
+      and units[near].line == lines[line].name
+      and match route.gateways.get(hop) {
+        some(far) => far < units.size and lines[line].gateway == units[far].name
+        none => lines[line].gateway is none
+      }
+  }
+}
 
 pub fn parse(source: [u8]) -> Car {
   file = input.decode<CarFile>(source)
@@ -71,8 +97,16 @@ pub fn parse(source: [u8]) -> Car {
 
 // Follows the gateways from a unit to the worker. Returns none if they lead in a circle.
 fn find_route(unit: UnitId, line_of: [LineId], gateway_of: [UnitId?]) -> Route? {
+  claim if result is some(route) {
+    route.lines.size == route.gateways.size + 1 and follows_ids(route, unit, line_of, gateway_of)
+  }
+
   var route = Route {}, line = line_of[unit]
   while route.lines.size < gateway_of.size {
+    invariant route.lines.size == route.gateways.size
+      and follows_ids(route, unit, line_of, gateway_of)
+    invariant line_of.get(route.gateways.last() else unit) == line
+
     route.lines.push(line)
     gateway = gateway_of[line] else return route
     route.gateways.push(gateway)
@@ -82,10 +116,22 @@ fn find_route(unit: UnitId, line_of: [LineId], gateway_of: [UnitId?]) -> Route? 
   none
 }
 
+spec fn follows_ids(route: Route, unit: UnitId, line_of: [LineId], gateway_of: [UnitId?]) -> Bool {
+  route.lines.size <= route.gateways.size + 1 and every hop, line in route.lines {
+    near = if hop == 0 { unit } else { route.gateways[hop - 1] }
+    line_of.get(near) == line
+      and line < gateway_of.size
+      and gateway_of[line] == route.gateways.get(hop)
+  }
+}
+
 pub fn Car.find_unit(self, name: Str) -> UnitId? { @unit_ids.get(name) }
 
 // How fast a unit loads when it has its lines to itself.
 pub fn Car.top_speed(self, unit: UnitId) -> Rate {
+  claim result <= @units[unit].bytes_per_second
+  claim every line in @routes[unit].lines { result <= @lines[line].bytes_per_second }
+
   var speed = @units[unit].bytes_per_second
   for line in @routes[unit].lines { speed = min(speed, @lines[line].bytes_per_second) }
   speed

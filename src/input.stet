@@ -27,6 +27,14 @@ pub fn decode<T: Json + Owned>(source: [u8]) -> T {
 
 // Maps each name to its position. `things` says what they name, for the message about a repeat.
 pub fn positions(things: Str, names: [Text]) -> Map<Text, Size> {
+  claim if succeeds {
+    every position, name in names { result.get(name) == position }
+  }
+
+  claim if succeeds {
+    every name, position in result { names.get(position) == name }
+  }
+
   var found = Map<Text, Size>()
   for position, name in names {
     if found.has(name) { fail Invalid { why: "two {things} are named {name}" } }
