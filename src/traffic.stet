@@ -22,12 +22,15 @@ pub type Traffic { pub readonly routes: List<Route>, pub readonly activities: Li
     }
   }
 
+  claim every method { @routes == old @routes }
+
 fn is_route_to(unit: UnitId, route: Route, unit_count: Size) -> Bool {
   route.gateways.all(gateway => gateway < unit_count and gateway != unit)
 }
 
 pub fn Traffic.new(routes: [Route]) -> Traffic {
   require every unit, route in routes { is_route_to(unit, route, routes.size) }
+  claim result.routes == routes
 
   Traffic { routes: copy routes, activities: List.filled(routes.size, Activity.idle) }
 }

@@ -1,6 +1,6 @@
 // The whole update, one second at a time. It uses no ports: it gives orders and is told the
 // replies.
-import ./car { Car, UnitId }
+import ./car { Car, LineId, Route, UnitId }
 import ./lines { Transfer }
 import ./link { Block, Order, Reply }
 import ./release { Group }
@@ -11,6 +11,7 @@ import ./supply { Supply }
 import ./traffic { Traffic }
 
 pub type Update {
+  pub readonly vehicle: ProofOnly<Car>,
   capacities: List<Size>,
   rollouts: List<Rollout>,
   pub readonly schedule: Schedule,
@@ -18,10 +19,18 @@ pub type Update {
   news: List<Text> = [],
   closed_because: Text? = none,  // why no more groups may start
 }
+  // It goes by the wiring of the car that it was made for.
+  claim @traffic.routes == @vehicle.routes
+  claim @capacities.size == @vehicle.lines.size
+  claim every id, line in @vehicle.lines { @capacities[id] == line.bytes_per_second }
+  claim every method { identical(@vehicle, old @vehicle) }
 
 pub fn Update.new(vehicle: Car, groups: [Group]) -> Update {
+  claim identical(result.vehicle, vehicle)
+
   rollouts = groups.map(group => Rollout.new(vehicle, group))
   Update {
+    vehicle: proof_only(vehicle),
     capacities: vehicle.lines.map(line => Size(line.bytes_per_second)),
     schedule: Schedule.new(rollouts.map(rollout => rollout.estimate())),
     rollouts,
@@ -42,9 +51,16 @@ pub fn Update.plan_second(edit self, supply: Supply) -> List<Order>? {
     every restart in orders {
       every write in orders {
         if restart.command is :restart(_) and write.command is :write(_) {
-          not @traffic.routes[write.unit].gateways.has(restart.unit)
+          not @vehicle.routes[write.unit].gateways.has(restart.unit)
         }
       }
+    }
+  }
+
+  // No line is sent more than it can carry.
+  claim if result is some(orders) {
+    every id, line in @vehicle.lines {
+      bytes_on(id, orders, @vehicle.routes) <= line.bytes_per_second
     }
   }
 
@@ -101,10 +117,15 @@ fn Update.explain_waiting_groups(edit self, supply: Supply) {
 // One order for each busy unit that has a share of its lines, or needs none.
 fn Update.orders(self) -> List<Order> {
   claim every order in result { is_allowed(order, @traffic) }
+  claim every line, capacity in @capacities { bytes_on(line, result, @traffic.routes) <= capacity }
 
   var orders = List<Order>(), loads = List<(UnitId, Block)>()
   for rollout in @rollouts {
+    invariant every order in orders { order.command is :restart(_) }
+
     for job in rollout.jobs {
+      invariant every order in orders { order.command is :restart(_) }
+
       match @traffic.activities[job.unit] {
         :loading_spare | :rewriting => loads.push((job.unit, job.largest_block()))
         :restarting =>
@@ -118,7 +139,13 @@ fn Update.orders(self) -> List<Order> {
     Transfer { lines: @traffic.routes[unit].lines, wanted: block.size }
   })
 
-  for i, size in lines.divide(@capacities, transfers) {
+  shares = lines.divide(@capacities, transfers)
+  for i, size in shares {
+    invariant every line in 0..@capacities.size {
+      bytes_on(line, orders, @traffic.routes)
+        == range_list(0, i).sum(k => if transfers[k].lines.has(line) { Int(shares[k]) } else { 0 })
+    }
+
     (unit, block) = loads[i]
     if size > 0 {
       orders.push(Order { unit, command: :write(Block { ..block, size }) })
@@ -126,6 +153,18 @@ fn Update.orders(self) -> List<Order> {
   }
 
   orders
+}
+
+spec fn bytes_on(line: LineId, orders: [Order], routes: [Route]) -> Int {
+  orders.sum(order => {
+    if order.command is :write(block)
+        and routes.get(order.unit) is some(route)
+        and route.lines.has(line) {
+      Int(block.size)
+    } else {
+      0
+    }
+  })
 }
 
 spec fn is_allowed(order: Order, traffic: Traffic) -> Bool {
