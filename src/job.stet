@@ -4,7 +4,7 @@ import ./input { JoulesPerMegabyte, Name, PositiveSeconds, Rate, Version }
 import ./link { Block, Reply }
 import ./release { Change, Image }
 import ./schedule { Estimate }
-import ./supply { Work }
+import ./supply { Cost, Work }
 import ./traffic { Activity }
 
 // How many seconds a unit may leave its orders unanswered before its step has failed.
@@ -29,17 +29,54 @@ pub type Job {
   pub readonly name: Name,
   pub readonly has_spare: Bool,
   pub readonly step: Step,
-  change: Change,
+  pub readonly change: Change,
   top_speed: Rate,
   joules_per_mb: JoulesPerMegabyte,
   restart_seconds: PositiveSeconds,
-  runs: Version?,   // what the unit was found or last heard running, unless it may have stopped
+  // what the unit was found or last heard running, unless it may have stopped
+  pub readonly runs: Version?,
   keeps_old: Bool,  // whether its old software is safe in one of two copies
   tries_back: Int = 0,
   waited: Int = 0,  // seconds since the step last got any further
 }
+  claim @unit == @change.unit and @tries_back >= 0
+  claim @has_spare or not @keeps_old
+  claim if @step is :load(sent) { sent < @target().bytes }
+  claim every method { is_same_job(old self, self) }
+  claim every method except [turn_back, retry_or_give_up] { @tries_back == old @tries_back }
+
+  // A job is only done when its unit runs the right version, and only the unit can say so.
+  claim if @step is :done { @runs == @target().version }
+  claim every method except [hear] { @runs is none or @runs == old @runs }
+
+  // A unit can only be given up on its way back, after a failure.
+  claim if @step is :lost { @is_going_back() }
+  claim every method except [retry_or_give_up] { @step is not :lost or (old self).step is :lost }
+
+  // What's reserved for a unit covers going back from wherever its install has got to.
+  claim every method {
+    if not (old self).is_going_back() {
+      @undo_cost().seconds <= (old self).undo_cost().seconds
+        and @undo_cost().microjoules <= (old self).undo_cost().microjoules
+    }
+  }
+
+spec fn is_same_job(a: Job, b: Job) -> Bool {
+  a.change == b.change
+    and a.has_spare == b.has_spare
+    and a.top_speed == b.top_speed
+    and a.joules_per_mb == b.joules_per_mb
+    and a.restart_seconds == b.restart_seconds
+}
 
 pub fn Job.new(vehicle: Car, change: Change) -> Job {
+  spec found = vehicle.units[change.unit]
+  claim result.change == change and result.runs == found.version and not result.is_going_back()
+  claim result.has_spare == found.has_spare and result.top_speed == vehicle.top_speed(change.unit)
+  claim result.joules_per_mb == found.joules_per_mb
+  claim result.restart_seconds == found.restart_seconds
+  claim if result.keeps_old { found.version == change.from.version }
+
   unit = vehicle.units[change.unit]
   Job {
     unit: change.unit,
@@ -55,8 +92,10 @@ pub fn Job.new(vehicle: Car, change: Change) -> Job {
   }
 }
 
+pub fn Job.is_going_back(self) -> Bool { @tries_back > 0 }
+
 pub fn Job.target(self) -> read Image {
-  if @tries_back > 0 { @change.from } else { @change.to }
+  if @is_going_back() { @change.from } else { @change.to }
 }
 
 pub fn Job.has_work(self) -> Bool { @step is :load(_) | :restart }
@@ -86,12 +125,15 @@ pub fn Job.largest_block(self) -> Block {
 
 // Takes in the reply to this second's order. `block_size` is 0 for an order to restart.
 pub fn Job.hear(edit self, reply: Reply, block_size: Size) -> Progress {
+  require if @step is :load(sent) { block_size <= @target().bytes - sent }
+  claim @runs == old @runs or (reply is :running(version) and @runs == version)
+
   match (@step, reply) {
     (:load(sent), :stored) => {
       is_whole = sent + block_size == @target().bytes
       @step = if is_whole { :restart } else { :load(sent + block_size) }
       @waited = 0
-      if is_whole and @has_spare and @tries_back > 0 { @keeps_old = true }
+      if is_whole and @has_spare and @is_going_back() { @keeps_old = true }
       if is_whole { :loaded } else { :working }
     }
     (:load(_), :failed) => :failed(:bad_image)
@@ -114,12 +156,18 @@ fn Job.wait(edit self, limit: Int) -> Progress {
 
 // Heads for the old software, from the beginning.
 pub fn Job.turn_back(edit self) {
-  @tries_back += 1
+  claim @is_going_back() and @target() == @change.from
+
   @step = if @runs == @change.from.version { :done } else { @first_step_back() }
+  @tries_back += 1
 }
 
 // Follows a failure on the way back with another try, unless that's hopeless.
 pub fn Job.retry_or_give_up(edit self, trouble: Trouble) {
+  require @is_going_back()
+  claim (@step is :lost) == (trouble is :cut_off or old @tries_back == 5)
+  claim @tries_back == old @tries_back + if @step is :lost { 0 } else { 1 }
+
   if trouble is :cut_off or @tries_back == max_tries_back { @step = :lost } else { @turn_back() }
 }
 
@@ -127,8 +175,44 @@ fn Job.first_step_back(self) -> Step {
   if @keeps_old { :restart } else { :load(0) }
 }
 
+// Loading some bytes and then restarting, with a quarter more, rounded up.
+spec fn Job.cost_of(self, bytes: Int) -> Cost {
+  loading = if bytes > 0 { bytes.ceil_div(@top_speed) + 1 } else { 0 }
+  Cost {
+    seconds: (5 * (loading + @restart_seconds + 1) + 3) / 4,
+    microjoules: (5 * (bytes * @joules_per_mb) + 3) / 4,
+  }
+}
+
+spec fn Job.cost_left(self) -> Cost {
+  claim result.microjoules >= 0 and result.seconds >= 0 and (result.seconds > 0) == @has_work()
+
+  match @step {
+    :load(sent) => @cost_of(@target().bytes - sent)
+    :restart => @cost_of(0)
+    :done | :lost => Cost { seconds: 0, microjoules: 0 }
+  }
+}
+
+pub spec fn Job.install_cost(self) -> Cost {
+  if @is_going_back() { Cost { seconds: 0, microjoules: 0 } } else { @cost_left() }
+}
+
+pub spec fn Job.undo_cost(self) -> Cost {
+  if @is_going_back() { return @cost_left() }
+  @cost_of(if @keeps_old { 0 } else { @change.from.bytes })
+}
+
 pub fn Job.estimate(self) -> Estimate {
-  if @tries_back > 0 { return Estimate { undo: @work_from(@step, @change.from) } }
+  claim result.install.is_exactly(@install_cost()) and result.undo.is_exactly(@undo_cost())
+
+  // A unit with no spare is never short of the time or the charge to be rewritten.
+  claim if not @has_spare and not @is_going_back() {
+    (result.undo.seconds - @restart_seconds) * @top_speed >= @change.from.bytes
+      and result.undo.microjoules >= @change.from.bytes * @joules_per_mb
+  }
+
+  if @is_going_back() { return Estimate { undo: @work_from(@step, @change.from) } }
   Estimate {
     install: @work_from(@step, @change.to),
     undo: @work_from(@first_step_back(), @change.from),

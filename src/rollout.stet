@@ -4,21 +4,36 @@ import ./input { Name }
 import ./job { Job, Progress }
 import ./link { Reply }
 import ./release { Group }
-import ./schedule { Estimate, Stage }
+import ./schedule { Entry, Estimate, Stage }
 import ./traffic { Traffic }
 
 // A reply, and the size of the block that it answers, if any.
 pub data Answer { reply: Reply, block_size: Size = 0 }
 
 pub type Rollout {
+  pub readonly group: ProofOnly<Group>,
   pub readonly name: Name,
   pub readonly jobs: List<Job>,
-  is_going_back: Bool = false,
+  pub readonly is_going_back: Bool = false,
   held: Set<UnitId> = Set(),  // gateways whose present wait has been reported
 }
+  // All its units head the same way, and a group that has turned back never turns again.
+  claim every job in @jobs { job.is_going_back() == @is_going_back }
+  claim every method { @is_going_back or not old @is_going_back }
+
+  // It has a job for each of the group's changes.
+  claim @jobs.size == @group.changes.size
+  claim every i, job in @jobs { job.change == @group.changes[i] }
+  claim every method { @group == old @group }
 
 pub fn Rollout.new(vehicle: Car, group: Group) -> Rollout {
-  Rollout { name: group.name, jobs: group.changes.map(change => Job.new(vehicle, change)) }
+  claim result.group == group and not result.is_going_back
+
+  Rollout {
+    group: proof_only(group),
+    name: group.name,
+    jobs: group.changes.map(change => Job.new(vehicle, change)),
+  }
 }
 
 // An install does what's cheapest to undo first: it loads the spares, then rewrites the units that
@@ -30,6 +45,10 @@ fn round_of(job: Job) -> Int {
 
 // Begins every step whose turn has come and whose way is clear.
 pub fn Rollout.begin_steps(edit self, edit traffic: Traffic, edit news: List<Text>) {
+  claim every entry: Entry {
+    if (old self).is_described_by(entry) { @is_described_by(entry) }
+  }
+
   round = @jobs.filter_map(job => if job.has_work() { round_of(job) } else { none }).min()
   for edit job in @jobs {
     if not job.has_work() or traffic.activities[job.unit].is_busy { continue }
@@ -91,6 +110,7 @@ pub fn Rollout.hear(
 
 pub fn Rollout.turn_back(edit self, why: Str, edit traffic: Traffic, edit news: List<Text>) {
   require not @is_going_back
+  claim @is_going_back
 
   news.push("group {@name}: going back, because {why}")
   @is_going_back = true
@@ -101,9 +121,35 @@ pub fn Rollout.turn_back(edit self, why: Str, edit traffic: Traffic, edit news: 
 }
 
 pub fn Rollout.estimate(self) -> Estimate {
+  claim @is_estimated_by(result)
+
   var sum = Estimate {}
   for job in @jobs { sum = sum.plus(job.estimate()) }
   sum
+}
+
+spec fn Rollout.is_estimated_by(self, estimate: Estimate) -> Bool {
+  estimate.install.seconds == @jobs.sum(job => job.install_cost().seconds)
+    and estimate.install.microjoules == @jobs.sum(job => job.install_cost().microjoules)
+    and estimate.undo.seconds == @jobs.sum(job => job.undo_cost().seconds)
+    and estimate.undo.microjoules == @jobs.sum(job => job.undo_cost().microjoules)
+}
+
+// Whether an entry in the schedule has the work that the group has left, and the way that it heads.
+pub spec fn Rollout.is_described_by(self, entry: Entry) -> Bool {
+  has_work = @jobs.any(job => job.has_work())
+  @is_estimated_by(entry.estimate) and match entry.stage {
+    :waiting | :installing => has_work and not @is_going_back
+    :going_back => has_work and @is_going_back
+    :finished => not has_work
+  }
+}
+
+// The group's entry in the schedule, once it has started.
+pub fn Rollout.entry(self) -> Entry {
+  claim @is_described_by(result) and result.stage is not :waiting
+
+  Entry { stage: @stage(), estimate: @estimate() }
 }
 
 // Where the group stands, once it has started.
@@ -114,8 +160,23 @@ pub fn Rollout.stage(self) -> Stage {
 
 pub fn Rollout.has_lost_a_unit(self) -> Bool { @jobs.any(job => job.step is :lost) }
 
+// Whether all its units run their new versions, or all but the lost ones run their old.
+pub spec fn Rollout.is_whole(self) -> Bool {
+  @jobs.all(job => job.runs == job.change.to.version)
+    or @jobs.all(job => job.runs == job.change.from.version or job.step is :lost)
+}
+
 // How a finished group ended.
 pub fn Rollout.ending(self) -> Str {
+  proved require @stage() is :finished
+  claim if result == "installed" {
+    every job in @jobs { job.runs == job.change.to.version }
+  }
+
+  claim if result == "put back" {
+    every job in @jobs { job.runs == job.change.from.version }
+  }
+
   if @has_lost_a_unit() { return "couldn't be put back" }
   if @is_going_back { "put back" } else { "installed" }
 }

@@ -10,6 +10,13 @@ pub fn Work.plus(self, other: Work) -> Work {
   Work { seconds: @seconds + other.seconds, microjoules: @microjoules + other.microjoules }
 }
 
+// Work as a claim counts it, with no limit on its size.
+pub spec data Cost { seconds: Int, microjoules: Int }
+
+pub spec fn Work.is_exactly(self, cost: Cost) -> Bool {
+  @seconds == cost.seconds and @microjoules == cost.microjoules
+}
+
 // What the update may still spend. Both amounts go below zero once they're overdrawn.
 pub data Supply {
   seconds: Int,      // until the driver is back

@@ -6,12 +6,13 @@ import ./link { Block, Order, Reply }
 import ./release { Group }
 import ./report
 import ./rollout { Answer, Rollout }
-import ./schedule { Entry, GroupId, Schedule, covers_everything, is_reserve_safe, none_started }
+import ./schedule { GroupId, Schedule, covers_everything, is_reserve_safe, none_started }
 import ./supply { Supply }
 import ./traffic { Traffic }
 
 pub type Update {
   pub readonly vehicle: ProofOnly<Car>,
+  pub readonly groups: ProofOnly<List<Group>>,
   capacities: List<Size>,
   rollouts: List<Rollout>,
   pub readonly schedule: Schedule,
@@ -23,14 +24,32 @@ pub type Update {
   claim @traffic.routes == @vehicle.routes
   claim @capacities.size == @vehicle.lines.size
   claim every id, line in @vehicle.lines { @capacities[id] == line.bytes_per_second }
-  claim every method { identical(@vehicle, old @vehicle) }
+
+  // It has a rollout for each group of its release.
+  claim @rollouts.size == @groups.size
+  claim every id, rollout in @rollouts { rollout.group == @groups[id] }
+  claim every method { identical(@vehicle, old @vehicle) and @groups == old @groups }
+
+  // The schedule is never out of date, so the rules about its entries are rules about the real
+  // work.
+  claim @schedule.entries.size == @rollouts.size
+  claim every group, rollout in @rollouts { rollout.is_described_by(@schedule.entries[group]) }
+  claim every method except [plan_second, start_groups] { none_started(old @schedule, @schedule) }
+
+  // Once it's closed, it stays closed, and starts nothing.
+  claim every method {
+    if (old self).closed_because is not none {
+      @closed_because is not none and none_started(old @schedule, @schedule)
+    }
+  }
 
 pub fn Update.new(vehicle: Car, groups: [Group]) -> Update {
-  claim identical(result.vehicle, vehicle)
+  claim identical(result.vehicle, vehicle) and result.groups == groups
 
   rollouts = groups.map(group => Rollout.new(vehicle, group))
   Update {
     vehicle: proof_only(vehicle),
+    groups: proof_only(groups),
     capacities: vehicle.lines.map(line => Size(line.bytes_per_second)),
     schedule: Schedule.new(rollouts.map(rollout => rollout.estimate())),
     rollouts,
@@ -64,6 +83,13 @@ pub fn Update.plan_second(edit self, supply: Supply) -> List<Order>? {
     }
   }
 
+  // The update doesn't end until every group that started is installed whole or put back whole.
+  claim if result is none {
+    every group, rollout in @rollouts {
+      @schedule.entries[group].stage is :waiting or rollout.is_whole()
+    }
+  }
+
   @protect_reserve(supply)
   if @closed_because is none { @start_groups(supply) }
   underway = @groups_underway()
@@ -78,9 +104,14 @@ pub fn Update.plan_second(edit self, supply: Supply) -> List<Order>? {
 
 // Starts nothing more, and sends back the groups that are installing. It's safe to call again.
 pub fn Update.stop(edit self) {
+  claim @closed_because is not none
+  claim every entry in @schedule.entries { entry.stage is not :installing }
+
   why = "the update was interrupted"
   @closed_because = why
-  for group in @groups_underway() {
+  for group in 0..@rollouts.size {
+    invariant every done in 0..group { @schedule.entries[done].stage is not :installing }
+
     if @schedule.entries[group].stage is :installing { @turn_back(group, why) }
   }
 }
@@ -95,6 +126,7 @@ fn Update.protect_reserve(edit self, supply: Supply) {
 
 // A group that doesn't fit yet doesn't hold up a later one that does.
 fn Update.start_groups(edit self, supply: Supply) {
+  require @closed_because is none
   claim @schedule.entries == (old @schedule).entries
     or (covers_everything(supply, @schedule.entries) and is_reserve_safe(supply, @schedule.entries))
 
@@ -185,24 +217,28 @@ pub fn Update.hear(edit self, orders: [Order], replies: [Reply]) {
 
   for group in @groups_underway() {
     @rollouts[group].hear(answers, edit @traffic, edit @news)
-    @revise(group)
+    @schedule.revise(group, @rollouts[group].entry())
+    @note_outcome(group)
   }
 }
 
 fn Update.turn_back(edit self, group: GroupId, why: Str) {
+  claim @rollouts[group].is_going_back
+
   @rollouts[group].turn_back(why, edit @traffic, edit @news)
-  @revise(group)
+  @schedule.revise(group, @rollouts[group].entry())
+  @note_outcome(group)
 }
 
-fn Update.revise(edit self, group: GroupId) {
+fn Update.note_outcome(edit self, group: GroupId) {
   rollout = @rollouts[group]
-  stage = rollout.stage()
-  @schedule.revise(group, Entry { stage, estimate: rollout.estimate() })
-  if stage is :finished { @news.push("group {rollout.name}: {rollout.ending()}") }
+  if rollout.stage() is :finished { @news.push("group {rollout.name}: {rollout.ending()}") }
   if rollout.has_lost_a_unit() { @closed_because = "the car needs repair" }
 }
 
 fn Update.groups_underway(self) -> List<GroupId> {
+  claim every group, entry in @schedule.entries { result.has(group) == entry.stage.is_underway }
+
   var groups = List<GroupId>()
   for group, entry in @schedule.entries {
     if entry.stage.is_underway { groups.push(group) }
