@@ -1,7 +1,7 @@
 // Takes one unit to its new software, or back to its old: load an image, and then restart into it.
 import ./car { Car, UnitId }
 import ./input { JoulesPerMegabyte, Name, PositiveSeconds, Rate, Version }
-import ./link { Block, Reply }
+import ./link { Block, Order, Reply }
 import ./release { Change, Image }
 import ./schedule { Estimate }
 import ./supply { Cost, Work }
@@ -45,6 +45,12 @@ pub type Job {
   claim every method { is_same_job(old self, self) }
   claim every method except [turn_back, retry_or_give_up] { @tries_back == old @tries_back }
 
+  // A spare is only loaded while its unit runs, and the old software is there before any restart.
+  claim if @has_spare and @step is :load(_) { @runs is not none }
+  claim if @has_spare and not @keeps_old {
+    @runs is not none and @step is not :restart and (@is_going_back() or @step is :done)
+  }
+
   // A job is only done when its unit runs the right version, and only the unit can say so.
   claim if @step is :done { @runs == @target().version }
   claim every method except [hear] { @runs is none or @runs == old @runs }
@@ -70,6 +76,8 @@ spec fn is_same_job(a: Job, b: Job) -> Bool {
 }
 
 pub fn Job.new(vehicle: Car, change: Change) -> Job {
+  require vehicle.units[change.unit].version == change.from.version
+    or vehicle.units[change.unit].version == change.to.version
   spec found = vehicle.units[change.unit]
   claim result.change == change and result.runs == found.version and not result.is_going_back()
   claim result.has_spare == found.has_spare and result.top_speed == vehicle.top_speed(change.unit)
@@ -109,6 +117,31 @@ pub fn Job.activity(self) -> Activity {
   }
 }
 
+// Whether the traffic has the unit as down unless it's known to be running, as busy only with its
+// current step, and as busy from its first block to its last.
+pub spec fn Job.is_tracked_by(self, activities: [Activity]) -> Bool {
+  activity = activities.get(@unit) else return false
+  activity.is_down == (@runs is none) and match activity {
+    :loading_spare => @step is :load(_) and @has_spare
+    :rewriting => @step is :load(_) and not @has_spare
+    :restarting => @step is :restart
+    :idle | :halted | :lost => not @is_partly_loaded()
+  }
+}
+
+pub spec fn Job.is_partly_loaded(self) -> Bool { @step is :load(sent) and sent > 0 }
+
+// Whether an order is this job's next: more of its image, or the restart into it.
+pub spec fn Job.calls_for(self, order: Order) -> Bool {
+  order.unit == @unit and match order.command {
+    :write(block) => @step == :load(block.at)
+      and block.image == @target()
+      and block.at + block.size <= block.image.bytes
+    :restart(version) => @step is :restart and version == @target().version
+    :report => false
+  }
+}
+
 // Call this before a step's first order, since an order can take effect without being answered.
 pub fn Job.begin_step(edit self) {
   if @activity().is_down { @runs = none }
@@ -131,9 +164,9 @@ pub fn Job.hear(edit self, reply: Reply, block_size: Size) -> Progress {
   match (@step, reply) {
     (:load(sent), :stored) => {
       is_whole = sent + block_size == @target().bytes
+      if is_whole and @has_spare and @is_going_back() { @keeps_old = true }
       @step = if is_whole { :restart } else { :load(sent + block_size) }
       @waited = 0
-      if is_whole and @has_spare and @is_going_back() { @keeps_old = true }
       if is_whole { :loaded } else { :working }
     }
     (:load(_), :failed) => :failed(:bad_image)

@@ -36,6 +36,8 @@ fn load<T: Owned>(file: cli.File, parse: fn([u8]) -> T fails Invalid) -> T {
 }
 
 fn update_and_report(vehicle: Car, groups: [Group]) -> u8 {
+  proved require release.changes_no_unit_twice(groups)
+
   worker.drive(Update.new(vehicle, groups))
   findings = worker.inspect(vehicle.units.size)
   outcome = verdict.judge(groups, findings)

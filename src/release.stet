@@ -17,16 +17,53 @@ data GroupInFile is Json { name: Name, changes: List<ChangeInFile> }
 
 data ReleaseFile is Json { groups: List<GroupInFile> }
 
+pub spec fn Group.has_unit(self, unit: UnitId) -> Bool {
+  any change in @changes { change.unit == unit }
+}
+
+pub spec fn Group.has_no_repeats(self) -> Bool {
+  every i, change in @changes {
+    every j in 0..i { @changes[j].unit != change.unit }
+  }
+}
+
+pub spec fn changes_no_unit_twice(groups: [Group]) -> Bool {
+  every i, group in groups {
+    group.has_no_repeats() and every j in 0..i {
+      every change in group.changes { not groups[j].has_unit(change.unit) }
+    }
+  }
+}
+
 // Returns the groups, most important first. No unit is in two of them, and each unit runs one of
 // its two versions.
 pub fn parse(source: [u8], vehicle: Car) -> List<Group> {
+  claim if succeeds { changes_no_unit_twice(result) }
+
   file = input.decode<ReleaseFile>(source)
   _ = input.positions("groups", file.groups.map(group => copy group.name))
 
   var groups = List<Group>(), changed = Set<UnitId>()
   for group in file.groups {
+    invariant changes_no_unit_twice(groups)
+    invariant every earlier in groups {
+      every done in earlier.changes { changed.has(done.unit) }
+    }
+
     var changes = List<Change>()
     for change in group.changes {
+      invariant every earlier in groups {
+        every done in earlier.changes { changed.has(done.unit) }
+      }
+
+      invariant every i, done in changes {
+        changed.has(done.unit) and every j in 0..i { changes[j].unit != done.unit }
+      }
+
+      invariant every earlier in groups {
+        every done in changes { not earlier.has_unit(done.unit) }
+      }
+
       unit = find_unit(change, vehicle)
       if not changed.add(unit) { fail Invalid { why: "{change.unit} is changed twice" } }
       changes.push(Change { unit, from: change.from, to: change.to })

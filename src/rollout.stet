@@ -5,7 +5,7 @@ import ./job { Job, Progress }
 import ./link { Reply }
 import ./release { Group }
 import ./schedule { Entry, Estimate, Stage }
-import ./traffic { Traffic }
+import ./traffic { Activity, Traffic }
 
 // A reply, and the size of the block that it answers, if any.
 pub data Answer { reply: Reply, block_size: Size = 0 }
@@ -22,11 +22,12 @@ pub type Rollout {
   claim every method { @is_going_back or not old @is_going_back }
 
   // It has a job for each of the group's changes.
-  claim @jobs.size == @group.changes.size
+  claim @group.has_no_repeats() and @jobs.size == @group.changes.size
   claim every i, job in @jobs { job.change == @group.changes[i] }
   claim every method { @group == old @group }
 
 pub fn Rollout.new(vehicle: Car, group: Group) -> Rollout {
+  proved require group.has_no_repeats()
   claim result.group == group and not result.is_going_back
 
   Rollout {
@@ -34,6 +35,25 @@ pub fn Rollout.new(vehicle: Car, group: Group) -> Rollout {
     name: group.name,
     jobs: group.changes.map(change => Job.new(vehicle, change)),
   }
+}
+
+pub spec fn Rollout.is_tracked_by(self, activities: [Activity]) -> Bool {
+  every job in @jobs { job.is_tracked_by(activities) }
+}
+
+pub spec fn only_busy_answer(
+  group: Group,
+  answers: Map<UnitId, Answer>,
+  activities: [Activity],
+) -> Bool {
+  every unit, activity in activities {
+    if group.has_unit(unit) and answers.has(unit) { activity.is_busy }
+  }
+}
+
+pub spec fn only_changes(group: Group, before: [Activity], after: [Activity]) -> Bool {
+  after.size == before.size
+    and every unit, activity in before { group.has_unit(unit) or after[unit] == activity }
 }
 
 // An install does what's cheapest to undo first: it loads the spares, then rewrites the units that
@@ -45,12 +65,18 @@ fn round_of(job: Job) -> Int {
 
 // Begins every step whose turn has come and whose way is clear.
 pub fn Rollout.begin_steps(edit self, edit traffic: Traffic, edit news: List<Text>) {
+  proved require @is_tracked_by(traffic.activities)
+  claim @is_tracked_by(traffic.activities)
+  claim only_changes(@group, (old traffic).activities, traffic.activities)
   claim every entry: Entry {
     if (old self).is_described_by(entry) { @is_described_by(entry) }
   }
 
   round = @jobs.filter_map(job => if job.has_work() { round_of(job) } else { none }).min()
   for edit job in @jobs {
+    invariant every other in @jobs { other.is_tracked_by(traffic.activities) }
+    invariant only_changes(@group, (old traffic).activities, traffic.activities)
+
     if not job.has_work() or traffic.activities[job.unit].is_busy { continue }
     if not @is_going_back and round != round_of(job) { continue }
 
@@ -76,8 +102,19 @@ pub fn Rollout.hear(
   edit traffic: Traffic,
   edit news: List<Text>,
 ) {
+  proved require @is_tracked_by(traffic.activities)
+  proved require only_busy_answer(@group, answers, traffic.activities)
+  claim @is_tracked_by(traffic.activities)
+  claim only_changes(@group, (old traffic).activities, traffic.activities)
+
   var reason: Text? = none
-  for edit job in @jobs {
+  for at, edit job in @jobs {
+    invariant every other in @jobs { other.is_tracked_by(traffic.activities) }
+    invariant only_changes(@group, (old traffic).activities, traffic.activities)
+    invariant every i in at..@jobs.size {
+      if answers.has(@jobs[i].unit) { traffic.activities[@jobs[i].unit].is_busy }
+    }
+
     progress: Progress = if answers.get(job.unit) is some(answer) {
       job.hear(answer.reply, answer.block_size)
     } else if job.has_work() and traffic.is_cut_off(job.unit) {
@@ -94,9 +131,14 @@ pub fn Rollout.hear(
         news.push("{job.name}: running {job.target().version}")
       }
       :failed(trouble) => {
-        traffic.end(job.unit)
         news.push("{job.name}: {trouble.message}")
-        if @is_going_back { job.retry_or_give_up(trouble) } else { reason = "{job.name} failed" }
+        if not @is_going_back {
+          reason = "{job.name} failed"
+          continue
+        }
+
+        traffic.end(job.unit)
+        job.retry_or_give_up(trouble)
         if job.step is :lost {
           traffic.give_up(job.unit)
           news.push("{job.name}: can't be brought back")
@@ -110,11 +152,16 @@ pub fn Rollout.hear(
 
 pub fn Rollout.turn_back(edit self, why: Str, edit traffic: Traffic, edit news: List<Text>) {
   require not @is_going_back
-  claim @is_going_back
+  proved require @is_tracked_by(traffic.activities)
+  claim @is_going_back and @is_tracked_by(traffic.activities)
+  claim only_changes(@group, (old traffic).activities, traffic.activities)
 
   news.push("group {@name}: going back, because {why}")
   @is_going_back = true
   for edit job in @jobs {
+    invariant every other in @jobs { other.is_tracked_by(traffic.activities) }
+    invariant only_changes(@group, (old traffic).activities, traffic.activities)
+
     traffic.end(job.unit)
     job.turn_back()
   }

@@ -3,9 +3,9 @@
 import ./car { Car, LineId, Route, UnitId }
 import ./lines { Transfer }
 import ./link { Block, Order, Reply }
-import ./release { Group }
+import ./release { Group, changes_no_unit_twice }
 import ./report
-import ./rollout { Answer, Rollout }
+import ./rollout { Answer, Rollout, only_busy_answer, only_changes }
 import ./schedule { GroupId, Schedule, covers_everything, is_reserve_safe, none_started }
 import ./supply { Supply }
 import ./traffic { Traffic }
@@ -26,7 +26,7 @@ pub type Update {
   claim every id, line in @vehicle.lines { @capacities[id] == line.bytes_per_second }
 
   // It has a rollout for each group of its release.
-  claim @rollouts.size == @groups.size
+  claim changes_no_unit_twice(@groups) and @rollouts.size == @groups.size
   claim every id, rollout in @rollouts { rollout.group == @groups[id] }
   claim every method { identical(@vehicle, old @vehicle) and @groups == old @groups }
 
@@ -36,6 +36,9 @@ pub type Update {
   claim every group, rollout in @rollouts { rollout.is_described_by(@schedule.entries[group]) }
   claim every method except [plan_second, start_groups] { none_started(old @schedule, @schedule) }
 
+  // Nor is the traffic, so its rule about gateways is about the real transfers.
+  claim every rollout in @rollouts { rollout.is_tracked_by(@traffic.activities) }
+
   // Once it's closed, it stays closed, and starts nothing.
   claim every method {
     if (old self).closed_because is not none {
@@ -44,6 +47,7 @@ pub type Update {
   }
 
 pub fn Update.new(vehicle: Car, groups: [Group]) -> Update {
+  proved require changes_no_unit_twice(groups)
   claim identical(result.vehicle, vehicle) and result.groups == groups
 
   rollouts = groups.map(group => Rollout.new(vehicle, group))
@@ -76,6 +80,10 @@ pub fn Update.plan_second(edit self, supply: Supply) -> List<Order>? {
     }
   }
 
+  claim if result is some(orders) {
+    every order in orders { is_allowed(order, @traffic) }
+  }
+
   // No line is sent more than it can carry.
   claim if result is some(orders) {
     every id, line in @vehicle.lines {
@@ -98,7 +106,7 @@ pub fn Update.plan_second(edit self, supply: Supply) -> List<Order>? {
     return none
   }
 
-  for group in underway { @rollouts[group].begin_steps(edit @traffic, edit @news) }
+  for group in underway { @begin_steps(group) }
   @orders()
 }
 
@@ -135,6 +143,12 @@ fn Update.start_groups(edit self, supply: Supply) {
       @news.push("group {rollout.name}: started; {report.need_text(rollout.estimate(), supply)}")
     }
   }
+}
+
+fn Update.begin_steps(edit self, group: GroupId) {
+  require group < @rollouts.size, @schedule.entries[group].stage.is_underway
+
+  @rollouts[group].begin_steps(edit @traffic, edit @news)
 }
 
 fn Update.explain_waiting_groups(edit self, supply: Supply) {
@@ -203,23 +217,41 @@ spec fn is_allowed(order: Order, traffic: Traffic) -> Bool {
   order.unit < traffic.activities.size and match order.command {
     :write(_) => traffic.activities[order.unit] is :loading_spare | :rewriting
     :restart(_) => traffic.activities[order.unit] is :restarting
-    :report => true
+    :report => false
   }
 }
 
 // Takes in the replies to this second's orders, in the same order.
 pub fn Update.hear(edit self, orders: [Order], replies: [Reply]) {
+  proved require every order in orders { is_allowed(order, @traffic) }
+
   var answers = Map<UnitId, Answer>()
   for i, order in orders {
+    invariant every unit, activity in @traffic.activities {
+      activity.is_busy or not answers.has(unit)
+    }
+
     block_size = if order.command is :write(block) { block.size } else { 0 }
     answers[order.unit] = Answer { reply: replies[i], block_size }
   }
 
-  for group in @groups_underway() {
-    @rollouts[group].hear(answers, edit @traffic, edit @news)
-    @schedule.revise(group, @rollouts[group].entry())
-    @note_outcome(group)
+  for group in 0..@rollouts.size {
+    invariant every later in group..@groups.size {
+      only_busy_answer(@groups[later], answers, @traffic.activities)
+    }
+
+    if @schedule.entries[group].stage.is_underway { @hear_group(group, answers) }
   }
+}
+
+fn Update.hear_group(edit self, group: GroupId, answers: Map<UnitId, Answer>) {
+  proved require group < @groups.size
+    and only_busy_answer(@groups[group], answers, @traffic.activities)
+  claim only_changes(@groups[group], (old @traffic).activities, @traffic.activities)
+
+  @rollouts[group].hear(answers, edit @traffic, edit @news)
+  @schedule.revise(group, @rollouts[group].entry())
+  @note_outcome(group)
 }
 
 fn Update.turn_back(edit self, group: GroupId, why: Str) {
