@@ -25,6 +25,9 @@ pub type Rollout {
   claim @group.has_no_repeats() and @jobs.size == @group.changes.size
   claim every i, job in @jobs { job.change == @group.changes[i] }
   claim every method { @group == old @group }
+  claim every method {
+    every i, job in @jobs { job.has_spare == (old @jobs)[i].has_spare }
+  }
 
 pub fn Rollout.new(vehicle: Car, group: Group) -> Rollout {
   proved require group.has_no_repeats()
@@ -34,6 +37,12 @@ pub fn Rollout.new(vehicle: Car, group: Group) -> Rollout {
     group: proof_only(group),
     name: group.name,
     jobs: group.changes.map(change => Job.new(vehicle, change)),
+  }
+}
+
+pub spec fn Rollout.knows_spares_of(self, vehicle: Car) -> Bool {
+  every job in @jobs {
+    vehicle.units.get(job.unit) is some(unit) and unit.has_spare == job.has_spare
   }
 }
 

@@ -28,6 +28,7 @@ pub type Update {
   // It has a rollout for each group of its release.
   claim changes_no_unit_twice(@groups) and @rollouts.size == @groups.size
   claim every id, rollout in @rollouts { rollout.group == @groups[id] }
+  claim every rollout in @rollouts { rollout.knows_spares_of(@vehicle) }
   claim every method { identical(@vehicle, old @vehicle) and @groups == old @groups }
 
   // The schedule is never out of date, so the rules about its entries are rules about the real
@@ -38,6 +39,12 @@ pub type Update {
 
   // Nor is the traffic, so its rule about gateways is about the real transfers.
   claim every rollout in @rollouts { rollout.is_tracked_by(@traffic.activities) }
+
+  claim every group, rollout in @rollouts {
+    if @schedule.entries[group].stage is :waiting {
+      every job in rollout.jobs { @traffic.activities.get(job.unit) == :idle }
+    }
+  }
 
   // Once it's closed, it stays closed, and starts nothing.
   claim every method {
@@ -69,19 +76,33 @@ pub fn Update.plan_second(edit self, supply: Supply) -> List<Order>? {
   // No group goes on installing at the cost of the reserve.
   claim is_reserve_safe(supply, @schedule.entries)
 
-  // No gateway is told to restart in a second when a block passes through it.
+  // No gateway is restarted or erased in a second when a block passes through it.
   claim if result is some(orders) {
-    every restart in orders {
+    every order in orders {
       every write in orders {
-        if restart.command is :restart(_) and write.command is :write(_) {
-          not @vehicle.routes[write.unit].gateways.has(restart.unit)
+        if takes_down(order, @vehicle) and write.command is :write(_) {
+          not @vehicle.routes[write.unit].gateways.has(order.unit)
         }
       }
     }
   }
 
+  // Nor is one restarted or erased while a unit behind it has only part of its image.
   claim if result is some(orders) {
-    every order in orders { is_allowed(order, @traffic) }
+    every rollout in @rollouts {
+      every job in rollout.jobs {
+        every order in orders {
+          if job.is_partly_loaded() and @vehicle.routes[job.unit].gateways.has(order.unit) {
+            not takes_down(order, @vehicle)
+          }
+        }
+      }
+    }
+  }
+
+  // A unit is only sent the software that its group is heading for, and only once that has started.
+  claim if result is some(orders) {
+    every order in orders { @may_give(order) }
   }
 
   // No line is sent more than it can carry.
@@ -162,31 +183,18 @@ fn Update.explain_waiting_groups(edit self, supply: Supply) {
 
 // One order for each busy unit that has a share of its lines, or needs none.
 fn Update.orders(self) -> List<Order> {
-  claim every order in result { is_allowed(order, @traffic) }
+  claim every order in result { @may_give(order) }
   claim every line, capacity in @capacities { bytes_on(line, result, @traffic.routes) <= capacity }
 
-  var orders = List<Order>(), loads = List<(UnitId, Block)>()
-  for rollout in @rollouts {
-    invariant every order in orders { order.command is :restart(_) }
-
-    for job in rollout.jobs {
-      invariant every order in orders { order.command is :restart(_) }
-
-      match @traffic.activities[job.unit] {
-        :loading_spare | :rewriting => loads.push((job.unit, job.largest_block()))
-        :restarting =>
-          orders.push(Order { unit: job.unit, command: :restart(job.target().version) })
-        :idle | :halted | :lost => {}
-      }
-    }
-  }
-
+  (restarts, loads) = @restarts_and_loads()
   transfers = loads.map(((unit, block)) => {
     Transfer { lines: @traffic.routes[unit].lines, wanted: block.size }
   })
 
+  var orders = restarts
   shares = lines.divide(@capacities, transfers)
   for i, size in shares {
+    invariant every order in orders { @may_give(order) }
     invariant every line in 0..@capacities.size {
       bytes_on(line, orders, @traffic.routes)
         == range_list(0, i).sum(k => if transfers[k].lines.has(line) { Int(shares[k]) } else { 0 })
@@ -194,11 +202,40 @@ fn Update.orders(self) -> List<Order> {
 
     (unit, block) = loads[i]
     if size > 0 {
+      proof may_give_less(self, unit, block, size)
       orders.push(Order { unit, command: :write(Block { ..block, size }) })
     }
   }
 
   orders
+}
+
+// What the busy units would be sent if each had its lines to itself.
+fn Update.restarts_and_loads(self) -> (List<Order>, List<(UnitId, Block)>) {
+  claim @may_give_all(result.0, result.1)
+
+  var restarts = List<Order>(), loads = List<(UnitId, Block)>()
+  for rollout in @rollouts {
+    invariant @may_give_all(restarts, loads)
+
+    for job in rollout.jobs {
+      invariant @may_give_all(restarts, loads)
+
+      match @traffic.activities[job.unit] {
+        :loading_spare | :rewriting => loads.push((job.unit, job.largest_block()))
+        :restarting =>
+          restarts.push(Order { unit: job.unit, command: :restart(job.target().version) })
+        :idle | :halted | :lost => {}
+      }
+    }
+  }
+
+  (restarts, loads)
+}
+
+proof fn may_give_less(update: Update, unit: UnitId, block: Block, size: Size) {
+  require update.may_give(Order { unit, command: :write(block) }), size <= block.size
+  claim update.may_give(Order { unit, command: :write(Block { ..block, size }) })
 }
 
 spec fn bytes_on(line: LineId, orders: [Order], routes: [Route]) -> Int {
@@ -211,6 +248,28 @@ spec fn bytes_on(line: LineId, orders: [Order], routes: [Route]) -> Int {
       0
     }
   })
+}
+
+spec fn takes_down(order: Order, vehicle: Car) -> Bool {
+  match order.command {
+    :write(_) => not (vehicle.units.get(order.unit) is some(unit) and unit.has_spare)
+    :restart(_) => true
+    :report => false
+  }
+}
+
+// Whether an order is the next that a group underway needs, and its way is clear.
+pub spec fn Update.may_give(self, order: Order) -> Bool {
+  is_allowed(order, @traffic) and any group, rollout in @rollouts {
+    @schedule.entries.get(group) is some(entry)
+      and entry.stage.is_underway
+      and any job in rollout.jobs { job.calls_for(order) }
+  }
+}
+
+spec fn Update.may_give_all(self, restarts: [Order], loads: [(UnitId, Block)]) -> Bool {
+  restarts.all(order => order.command is :restart(_) and @may_give(order))
+    and loads.all(((unit, block)) => @may_give(Order { unit, command: :write(block) }))
 }
 
 spec fn is_allowed(order: Order, traffic: Traffic) -> Bool {
