@@ -29,6 +29,9 @@ type Speed = Int where 1 <= it, "must be at least 1"
 
 Options is cli.Cli { car as "CAR", release as "RELEASE" }
 
+// The worker's claims cover every order that the car gets.
+claim never uses Link.send except [worker.drive, worker.inspect]
+
 // Reads and parses a file, and names it in any complaint.
 fn load<T: Owned>(file: cli.File, parse: fn([u8]) -> T fails Invalid) -> T {
   source = io.read(file.path()) catch e { fail Invalid { why: e.unquoted() } }

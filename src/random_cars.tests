@@ -1,7 +1,7 @@
 // Makes up small cars and releases, and watches the orders that they're given.
 import random
 import ./car { Car }
-import ./faults { Fault }
+import ./faults { DamagedImage, Drain, EarlyReturn, Fault, Silence, WontStart }
 import ./link { Command, Order, Reply }
 import ./release { Change, Group, Image }
 import ./simulator { Simulator }
@@ -77,6 +77,25 @@ pub fn random_world(edit rng: random.Rng, unit_count: Size) -> World {
 // Whether there's the time and charge for all its groups.
 pub fn World.has_plenty(self) -> Bool {
   @vehicle.parked_seconds == 100_000 and @vehicle.battery.charge_wh > 1000
+}
+
+// A unit may have several faults at once.
+pub fn random_faults(world: World, edit rng: random.Rng) -> List<Fault> {
+  var faults = List<Fault>()
+  for _ in 0..rng.below(world.vehicle.units.size + 2) {
+    unit = "{rng.below(world.vehicle.units.size)}"
+    faults.push(match rng.below(9) {
+      0 | 1 => :damaged_image(DamagedImage { unit, times: 1 + rng.below(8) })
+      2 | 3 => :silence(Silence { unit, at: rng.below(60), seconds: rng.below(300) })
+      4 => :silence(Silence { unit, at: rng.below(60) })
+      5 => :wont_start(WontStart { unit, version: "new" })
+      6 => :drain(Drain { at: rng.below(60), watts: rng.below(10_000) })
+      7 => :early_return(EarlyReturn { at: rng.below(60), seconds: rng.below(60) })
+      else => :wont_start(WontStart { unit, version: "old" })
+    })
+  }
+
+  faults
 }
 
 // Whether a command loads this version, or restarts into it.

@@ -1,7 +1,7 @@
 // Whole updates of made-up cars. WatchedCar checks the lines and the gateways in every second.
 import random
-import ./faults { DamagedImage, Drain, EarlyReturn, Fault, Silence, WontStart }
-import ./random_cars { WatchedCar, World, leads_to, random_world }
+import ./faults { Drain, EarlyReturn, Fault, WontStart }
+import ./random_cars { WatchedCar, World, leads_to, random_faults, random_world }
 
 // What happens to the worker. It loses `lost_percent` of the orders that install the new software.
 data Weather { lost_percent: Int = 0, stop_at: Int? = none }
@@ -128,25 +128,6 @@ test "however installs fail, drag on or are stopped, the reserve puts them back"
     expect_whole_groups(world, ending)
     expect_no_needless_loss(world, faults, ending)
   }
-}
-
-// A unit may have several faults at once.
-fn random_faults(world: World, edit rng: random.Rng) -> List<Fault> {
-  var faults = List<Fault>()
-  for _ in 0..rng.below(world.vehicle.units.size + 2) {
-    unit = "{rng.below(world.vehicle.units.size)}"
-    faults.push(match rng.below(9) {
-      0 | 1 => :damaged_image(DamagedImage { unit, times: 1 + rng.below(8) })
-      2 | 3 => :silence(Silence { unit, at: rng.below(60), seconds: rng.below(300) })
-      4 => :silence(Silence { unit, at: rng.below(60) })
-      5 => :wont_start(WontStart { unit, version: "new" })
-      6 => :drain(Drain { at: rng.below(60), watts: rng.below(10_000) })
-      7 => :early_return(EarlyReturn { at: rng.below(60), seconds: rng.below(60) })
-      else => :wont_start(WontStart { unit, version: "old" })
-    })
-  }
-
-  faults
 }
 
 test "whatever breaks, every group ends whole but for units that can't be saved" (seed: u32) {

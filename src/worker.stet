@@ -10,6 +10,21 @@ import ./verdict { Findings }
 // Runs the update to its end, and prints its news as it goes. A cancel doesn't end it at once:
 // it first puts the unfinished groups back.
 pub fn drive(take update: Update) {
+  // It plans by the latest gauges, sends just what was planned, and passes on what came back.
+  claim before Update.plan_second(_, supply) {
+    last Link.gauges returned seen and seen.supply == supply
+  }
+
+  claim before send_all(_, sent) {
+    last Update.plan_second returned plan and plan is some(given) and given == sent
+  }
+
+  claim before Update.hear(_, given, heard) {
+    last send_all(_, sent) returned answered and sent == given and answered == heard
+  }
+
+  claim never uses Link.send except [send_all]
+
   loop {
     gauges = Link.gauges()
     if gauges.is_flat { return print_news(gauges.second, ["the battery is flat"]) }
@@ -32,6 +47,13 @@ fn print_news(second: Int, news: [Text]) {
 
 // Asks every unit what it runs, and is as patient with a silent one as during the update.
 pub fn inspect(unit_count: Size) -> Findings {
+  // It only asks, and changes nothing.
+  claim before send_all(_, sent) {
+    every order in sent { order.command is :report }
+  }
+
+  claim never uses Link.send except [send_all]
+
   var versions: List<Version?> = List.filled(unit_count, none)
   var questions = List.filled_by(unit_count, unit => Order { unit, command: :report })
   for _ in 0..job.patience {

@@ -2,7 +2,7 @@
 import random
 import system { FakeStdout }
 import ./link { Gauges }
-import ./random_cars { WatchedCar, World, random_world }
+import ./random_cars { WatchedCar, World, random_faults, random_world }
 import ./verdict { judge }
 
 shared type WatchedLink { watched: WatchedCar }
@@ -55,6 +55,25 @@ test "through any outage, the car is only called ready if its groups match"
   for group in world.groups {
     for change in group.changes {
       expect findings.versions[group.changes[0].unit] == Link.watched.version_of(change.unit)
+    }
+  }
+}
+
+test "whatever breaks, the version list is true, and a ready car is fit to drive" (seed: u32)
+    with Stdout, Console = FakeStdout.new() {
+  var rng = random.new(seed)
+  unit_count = 1 + rng.below(7)
+  world = random_world(edit rng, unit_count)
+  with Link = (WatchedLink { watched: WatchedCar.new(world, random_faults(world, edit rng)) }) {
+    drive(Update.new(world.vehicle, world.groups))
+    findings = inspect(unit_count)
+    really = List.filled_by(unit_count, unit => Link.watched.version_of(unit))
+    for unit, listed in findings.versions { expect listed is none or listed == really[unit] }
+
+    if judge(world.groups, findings) is :not_ready { return }
+    expect not really.has(none) and Link.gauges().supply.microjoules >= 0
+    for group in world.groups {
+      expect group.changes.all(change => really[change.unit] == really[group.changes[0].unit])
     }
   }
 }
