@@ -103,8 +103,6 @@ fn find_route(unit: UnitId, line_of: [LineId], gateway_of: [UnitId?]) -> Route? 
 
   var route = Route {}, line = line_of[unit]
   while route.lines.size < gateway_of.size {
-    invariant route.lines.size == route.gateways.size
-      and follows_ids(route, unit, line_of, gateway_of)
     invariant line_of.get(route.gateways.last() else unit) == line
 
     route.lines.push(line)

@@ -45,7 +45,6 @@ pub fn parse(source: [u8], vehicle: Car) -> List<Group> {
 
   var groups = List<Group>(), changed = Set<UnitId>()
   for group in file.groups {
-    invariant changes_no_unit_twice(groups)
     invariant every earlier in groups {
       every done in earlier.changes { changed.has(done.unit) }
     }

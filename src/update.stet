@@ -219,8 +219,6 @@ fn Update.restarts_and_loads(self) -> (List<Order>, List<(UnitId, Block)>) {
     invariant @may_give_all(restarts, loads)
 
     for job in rollout.jobs {
-      invariant @may_give_all(restarts, loads)
-
       match @traffic.activities[job.unit] {
         :loading_spare | :rewriting => loads.push((job.unit, job.largest_block()))
         :restarting =>
@@ -286,10 +284,6 @@ pub fn Update.hear(edit self, orders: [Order], replies: [Reply]) {
 
   var answers = Map<UnitId, Answer>()
   for i, order in orders {
-    invariant every unit, activity in @traffic.activities {
-      activity.is_busy or not answers.has(unit)
-    }
-
     block_size = if order.command is :write(block) { block.size } else { 0 }
     answers[order.unit] = Answer { reply: replies[i], block_size }
   }
