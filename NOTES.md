@@ -22,6 +22,7 @@
 3. A gateway never restarts, and is never erased, during a transfer through it.
 4. No data line is given more than it can carry.
 5. A group is installed whole or put back whole, unless one of its units can't be brought back.
+   Even then, its other units go back.
 6. The car is declared ready only when every group's versions match.
 
 ## Other rules that a user would notice

@@ -61,25 +61,45 @@ image `to` another, and an image has a `version` and a size in `bytes`.
 | `early_return` | `at`, `seconds` | The driver calls, and needs the car in that many seconds |
 
 ## What's proved, and what's tested
-Proved, for every input:
-- A group is only started if the estimates for installing and undoing it and all groups underway fit
-  the charge and time. No group is left installing unless the estimates for undoing them all would
-  still fit a second later. Making the estimates, keeping them current and acting on these two
-  decisions are only tested.
-- A gateway is never marked as restarting or erased while a unit behind it is marked as loading or
-  restarting, and no second's orders restart a gateway and send a block through it. Finding a unit's
-  gateways, and keeping it marked from its first block to its last, are only tested.
-- The shares of a line never add up to more than it can carry. Turning them into blocks, and that none
-  of a line is wasted, are only tested.
-- The verdict is "ready" exactly when each group's units are all on their old versions or all on their
-  new, every unit is running, and there's charge to start. Collecting the units' answers and printing
-  the verdict are only tested.
+Proved, for every car and release and whatever the units answer:
+- **Starts and the reserve.** A group only starts if the estimates for installing and undoing it and
+  all groups underway fit the latest reading of the charge and time. No group is left installing unless
+  the estimates for undoing them all would still fit a second later. The estimates are always the loads
+  and restarts that the worker counts as left, and a quarter more, and turning back never needs more
+  than was reserved for it. That a real undo takes no more than its estimate, and that a group which
+  fits does start, are only tested.
+- **Giving up.** A group that's given up never turns forward again, and its units are only sent their
+  old software. A group that hasn't started is sent none. Giving up at a failure or a signal is only
+  tested.
+- **Gateways.** No gateway is told to restart, or is erased, in a second when a block is sent through
+  it, or while a load behind it has been acknowledged in part and is still going on. The gateways on
+  the way to a unit are those that the car's wiring gives.
+- **Lines.** The blocks in a second's orders never add up to more than any line on their way can carry.
+  That the shares are fair, fit their units and waste none of a line is only tested.
+- **Whole groups.** Unless the battery goes flat, the update doesn't end until each group that started
+  has all its units on their new versions, or all but the lost ones on their old. A unit counts as on a
+  version if it was found or heard running it, and hasn't been told to restart or been erased since.
+  A unit is only lost on its way back, when the worker counts a fifth failed try or finds it cut off.
+  That it judges those two rightly, that it matches each reply to its order, and that the update ends
+  at all, are only tested.
+- **The verdict.** It's "ready" exactly when each group's units are all on their old versions or all on
+  their new, every unit is running, and there's charge to start. Collecting the units' answers, and
+  printing the list and the verdict, are only tested.
 
-Only tested, on random cars with an independent watch on the lines and gateways: the update ends, a
-group is installed whole or put back whole unless it reports otherwise, and the reserve really is
-enough when installs fail, drag on or are stopped. Other tests lose, delay and reorder the worker's
-orders, send signals, and run a car of 1,000 units. Indexes and arithmetic that the compiler can't
-prove safe are checked at run time.
+The proofs begin with the car and the groups as they were read, and stop where each second's orders
+are handed to the tasks that send them. Reading the files, those tasks and the simulated car are only
+tested.
+
+The tests run whole updates of random cars of up to seven units, with every kind of fault, an
+independent watch on the lines and gateways, and a look at what each unit really runs. They expect that:
+- every unit ends on the right version, unless it's reported lost. That takes five failed tries which
+  the faults explain, or a lost gateway.
+- nothing is overdrawn when installs fail, drag on or are stopped, or when a drain or an early return
+  leaves just enough to go back.
+- the versions that the worker collects are true, and a car that's called ready is fit to drive.
+
+Other tests lose, delay and reorder the worker's orders, send signals, and run a car of 1,000 units.
+Indexes, arithmetic and `require` lines that the compiler can't prove safe are checked at run time.
 
 ## The code
 src/worker.stet sends each second's orders as concurrent tasks, through the port in src/link.stet, to

@@ -50,6 +50,7 @@ pub spec fn Rollout.is_tracked_by(self, activities: [Activity]) -> Bool {
   every job in @jobs { job.is_tracked_by(activities) }
 }
 
+// Whether each of the group's units that has answered is one that's being worked on.
 pub spec fn only_busy_answer(
   group: Group,
   answers: Map<UnitId, Answer>,
@@ -60,6 +61,7 @@ pub spec fn only_busy_answer(
   }
 }
 
+// Whether every unit outside the group is left as it was.
 pub spec fn only_changes(group: Group, before: [Activity], after: [Activity]) -> Bool {
   after.size == before.size
     and every unit, activity in before { group.has_unit(unit) or after[unit] == activity }
@@ -142,7 +144,7 @@ pub fn Rollout.hear(
       :failed(trouble) => {
         news.push("{job.name}: {trouble.message}")
         if not @is_going_back {
-          reason = "{job.name} failed"
+          reason = "{job.name} failed"  // Turning back, below, ends its step.
           continue
         }
 

@@ -31,8 +31,7 @@ pub type Update {
   claim every rollout in @rollouts { rollout.knows_spares_of(@vehicle) }
   claim every method { identical(@vehicle, old @vehicle) and @groups == old @groups }
 
-  // The schedule is never out of date, so the rules about its entries are rules about the real
-  // work.
+  // The schedule is never out of date, so its rules are about the real work.
   claim @schedule.entries.size == @rollouts.size
   claim every group, rollout in @rollouts { rollout.is_described_by(@schedule.entries[group]) }
   claim every method except [plan_second, start_groups] { none_started(old @schedule, @schedule) }
@@ -40,6 +39,7 @@ pub type Update {
   // Nor is the traffic, so its rule about gateways is about the real transfers.
   claim every rollout in @rollouts { rollout.is_tracked_by(@traffic.activities) }
 
+  // Nothing is done to a group that's waiting.
   claim every group, rollout in @rollouts {
     if @schedule.entries[group].stage is :waiting {
       every job in rollout.jobs { @traffic.activities.get(job.unit) == :idle }
