@@ -209,6 +209,19 @@ test "a flat battery ends the update" with scenarios {
   })
 }
 
+test "a silent unit is only waited for while there's charge to spare" with scenarios {
+  with_tool(() => {
+    // There's 1 Wh to spare, which starts no group, and keeps the car awake for 18 s.
+    low = car_json.replace(`"charge_wh": 420`, `"charge_wh": 301`)
+    write_file("car", low.replace(`"awake_watts": 90`, `"awake_watts": 200`))
+    heard = run_with_faults(`[{"type": "silence", "unit": "lights", "at": 0, "seconds": 18}]`)
+    expect heard.exit_code == 1
+
+    unheard = run_with_faults(`[{"type": "silence", "unit": "lights", "at": 0, "seconds": 19}]`)
+    expect unheard.stdout.lines().last() == "NOT ready to drive. Not heard running: lights."
+  })
+}
+
 test "a second's orders are in flight together, and the speed changes nothing else" with scenarios {
   with_tool(() => {
     began = Clock.monotonic()
