@@ -54,6 +54,16 @@ pub fn inspect(unit_count: Size) -> Findings {
 
   claim never uses Link.send except [send_all]
 
+  // It never keeps the car awake on the charge that's needed to start it.
+  claim before Link.next_second {
+    last Link.gauges returned seen and seen.supply.microjoules >= seen.supply.watts * 1_000_000
+  }
+
+  // That reading is always of this second.
+  claim before Link.next_second {
+    after Link.next_second returned _ { Link.gauges called }
+  }
+
   var versions: List<Version?> = List.filled(unit_count, none)
   var questions = List.filled_by(unit_count, unit => Order { unit, command: :report })
   for _ in 0..job.patience {

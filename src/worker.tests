@@ -1,6 +1,7 @@
 // The worker's tasks, with their orders lost, held up, delivered late and reordered.
 import random
 import system { FakeStdout }
+import ./faults { Drain, Silence }
 import ./link { Gauges }
 import ./random_cars { WatchedCar, World, random_faults, random_world }
 import ./verdict { judge }
@@ -83,4 +84,21 @@ test "the last question is asked again until it's answered"
   Link.send.answer_next(:timed_out)
   for reply in [Reply.no_answer, :failed, :restarting] { Link.send.answer_next(:ok(reply)) }
   expect inspect(1).versions == ["old"]
+}
+
+test "asking for the versions waits as long as it can, and leaves the charge to start" (seed: u32) {
+  var rng = random.new(seed)
+  world = random_world(edit rng, 3)
+  silence = Silence { unit: "{rng.below(3)}", at: 0, seconds: rng.below(40) }
+  drain = Drain { at: rng.below(30), watts: rng.below(2000) }
+  with Link = (WatchedLink { watched: WatchedCar.new(world, [:silence(silence), :drain(drain)]) }) {
+    findings = inspect(3)
+    gauges = Link.gauges()
+    expect gauges.supply.microjoules >= 0 and findings.has_charge_to_start
+    if findings.versions.has(none) and gauges.second < 30 {
+      expect silence.lasts_over(gauges.second)
+      Link.next_second()
+      expect Link.gauges().supply.microjoules < 0
+    }
+  }
 }
