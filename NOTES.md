@@ -24,6 +24,7 @@
 5. A group is installed whole or put back whole, unless one of its units can't be brought back.
    Even then, its other units go back.
 6. The car is declared ready only when every group's versions match.
+7. The charge for starting is never spent, except to put a group back.
 
 ## Other rules that a user would notice
 - An estimate adds up every load and restart as if each ran alone, and adds a quarter. So it's
@@ -38,7 +39,8 @@
   restart time, for a restart) sends its group back.
 - Going back is tried five times for each unit. Once a unit can't be brought back, no more groups start.
 - The version list comes from asking the units. One that isn't heard running within 30 seconds is
-  "unknown", and makes the car not ready even if it isn't in the release.
+  "unknown", and makes the car not ready even if it isn't in the release. That wait may go past the
+  deadline, but it ends early if it would spend the charge for starting.
 - A unit that's found on its `to` version isn't installed again, but it goes back if its group does.
   It's sent the old image even if it has a spare, and the reserve covers that.
 - A release is refused if a unit runs neither of its two versions, or is changed twice.

@@ -33,8 +33,10 @@ pub fn Supply.charge_for(self, work: Work) -> i128 {
   work.microjoules + work.seconds * @watts * microjoules_per_joule
 }
 
+pub fn Supply.has_charge_for(self, work: Work) -> Bool { @charge_for(work) <= @microjoules }
+
 pub fn Supply.covers(self, work: Work) -> Bool {
   claim result == is_enough(self, work.seconds, work.microjoules)
 
-  work.seconds <= @seconds and @charge_for(work) <= @microjoules
+  work.seconds <= @seconds and @has_charge_for(work)
 }

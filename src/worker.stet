@@ -4,6 +4,7 @@ import ./input { Version }
 import ./job
 import ./link { Link, Order, Reply }
 import ./report
+import ./supply { Work }
 import ./update { Update }
 import ./verdict { Findings }
 
@@ -45,7 +46,8 @@ fn print_news(second: Int, news: [Text]) {
   for line in news { Console.print("{report.clock_text(second)}  {line}") }
 }
 
-// Asks every unit what it runs, and is as patient with a silent one as during the update.
+// Asks every unit what it runs. It's as patient with a silent one as during the update, if there's
+// the charge to wait.
 pub fn inspect(unit_count: Size) -> Findings {
   // It only asks, and changes nothing.
   claim before send_all(_, sent) {
@@ -67,12 +69,13 @@ pub fn inspect(unit_count: Size) -> Findings {
   var versions: List<Version?> = List.filled(unit_count, none)
   var questions = List.filled_by(unit_count, unit => Order { unit, command: :report })
   for _ in 0..job.patience {
-    for i, reply in send_all(Link.gauges().second, questions) {
+    now = Link.gauges()
+    for i, reply in send_all(now.second, questions) {
       if reply is :running(version) { versions[questions[i].unit] = version }
     }
 
     questions.retain(question => versions[question.unit] is none)
-    if questions.is_empty() { break }
+    if questions.is_empty() or not now.supply.has_charge_for(Work { seconds: 1 }) { break }
     Link.next_second()
   }
 
