@@ -191,6 +191,18 @@ test "a unit behind a lost gateway isn't waited for" with scenarios {
   })
 }
 
+test "a group that can't be heard isn't called mismatched" with scenarios {
+  with_tool(() => {
+    // Every group behind the gateway is installed before it goes silent.
+    result = run_with_faults(`[{"type": "silence", "unit": "central", "at": 200}]`)
+    expect result.exit_code == 3
+    expect result.stdout.contains("group driving: installed\n")
+    expect result.stdout.contains("\nbrakes    2.0   unknown  driving  unknown\n")
+    unheard = "central, brakes, steering, motor, door, mirror, lights"
+    expect result.stdout.ends_with("\nNOT ready to drive. Not heard running: {unheard}.\n")
+  })
+}
+
 test "with no warning, groups are still put back, late" with scenarios {
   with_tool(() => {
     result = run_with_faults(`[{"type": "early_return", "at": 70, "seconds": 0}]`)
