@@ -1,6 +1,6 @@
 // Judges the car by what its units say that they run, and not by what the worker believes it did.
 import ./input { Version }
-import ./release { Group }
+import ./release { Group, Image }
 
 // `versions` has an entry for each unit, which is none if it isn't running or doesn't answer.
 pub data Findings { versions: List<Version?>, has_charge_to_start: Bool }
@@ -25,10 +25,19 @@ spec fn runs_old(group: Group, versions: [Version?]) -> Bool {
   }
 }
 
+spec fn is_heard_off(image: Image, heard: Version?) -> Bool {
+  heard is some(version) and version != image.version
+}
+
 pub fn standing(group: Group, versions: [Version?]) -> Standing {
   require every change in group.changes { change.unit < versions.size }
   claim (result is :all_new) == runs_new(group, versions)
-  claim (result is not :mismatched) == (runs_new(group, versions) or runs_old(group, versions))
+  claim (result is :all_new | :all_old) == (runs_new(group, versions) or runs_old(group, versions))
+
+  // A group is called mismatched exactly when what was heard rules out both all new and all old.
+  claim (result is :mismatched)
+    == (group.changes.any(change => is_heard_off(change.to, versions[change.unit]))
+      and group.changes.any(change => is_heard_off(change.from, versions[change.unit])))
 
   if group.changes.all(change => versions[change.unit] == change.to.version) { return :all_new }
   if group.changes.all(change => versions[change.unit] == change.from.version) { return :all_old }
