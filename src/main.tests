@@ -171,9 +171,18 @@ test "a unit that never answers again leaves the car not ready" with scenarios {
     expect result.stdout.count("brakes: being rewritten with 2.0") == 5
     expect result.stdout.contains("group driving: couldn't be put back\n")
     expect result.stdout.contains("group display: not started; the car needs repair\n")
+    expect result.stdout.contains("\nsteering  7.3   7.3      driving  unknown\n")
+    expect result.stdout.ends_with("\nNOT ready to drive. Not heard running: brakes.\n")
+  })
+}
+
+test "a group is mismatched if the units that are heard disagree" with scenarios {
+  with_tool(() => {
+    write_file("car", car_json.replace(`"2.0"`, `"2.1"`).replace("3600", "0"))
+    result = run_with_faults(`[{"type": "silence", "unit": "motor", "at": 0}]`)
     expect result.stdout.contains("\nsteering  7.3   7.3      driving  MISMATCHED\n")
     expect result.stdout.ends_with(
-      "\nNOT ready to drive. Versions don't match in: driving. Not heard running: brakes.\n"
+      "\nNOT ready to drive. Versions don't match in: driving. Not heard running: motor.\n"
     )
   })
 }

@@ -37,6 +37,7 @@ pub fn version_list(vehicle: Car, groups: [Group], findings: Findings) -> Text {
       :all_new => "up to date"
       :all_old => "not updated"
       :mismatched => "MISMATCHED"
+      :unknown => "unknown"
     }
 
     for change in group.changes { notes[change.unit] = [group.name, note] }

@@ -5,7 +5,8 @@ import ./release { Group, Image }
 // `versions` has an entry for each unit, which is none if it isn't running or doesn't answer.
 pub data Findings { versions: List<Version?>, has_charge_to_start: Bool }
 
-pub type Standing = all_new | all_old | mismatched
+// A group is unknown if it may match, but some of its units weren't heard running.
+pub type Standing = all_new | all_old | mismatched | unknown
 
 pub table Verdict | exit_code: u8 {
   up_to_date      | 0
@@ -39,10 +40,14 @@ pub fn standing(group: Group, versions: [Version?]) -> Standing {
     == (group.changes.any(change => is_heard_off(change.to, versions[change.unit]))
       and group.changes.any(change => is_heard_off(change.from, versions[change.unit])))
 
-  if group.changes.all(change => versions[change.unit] == change.to.version) { return :all_new }
-  if group.changes.all(change => versions[change.unit] == change.from.version) { return :all_old }
-  :mismatched
+  may_be_new = group.changes.all(change => may_run(change.to, versions[change.unit]))
+  may_be_old = group.changes.all(change => may_run(change.from, versions[change.unit]))
+  if not may_be_new and not may_be_old { return :mismatched }
+  if group.changes.any(change => versions[change.unit] is none) { return :unknown }
+  if may_be_new { :all_new } else { :all_old }
 }
+
+fn may_run(image: Image, heard: Version?) -> Bool { heard is none or heard == image.version }
 
 pub fn judge(groups: [Group], findings: Findings) -> Verdict {
   require every group in groups {
