@@ -2,6 +2,7 @@
 """Runs the built program, $PROGRAM, on a car far larger than a real one, and on extreme numbers."""
 import json
 import os
+import resource
 import subprocess
 
 
@@ -50,6 +51,32 @@ def extreme_car(rate):
     return {"parked_seconds": 10**9, "battery": battery, "lines": lines, "units": units}, groups
 
 
+def crowded_car(sizes, parked_seconds):
+    """Each unit is a group of its own, and they all share a line that carries 1,000 bytes a second."""
+    lines = [{"name": "line", "bytes_per_second": 1000}]
+    units = [
+        {"name": f"unit-{i}", "line": "line", "version": "1", "has_spare": True,
+         "bytes_per_second": 1000, "joules_per_mb": 50, "restart_seconds": 1}
+        for i in range(len(sizes))
+    ]
+    groups = [{"name": f"group-{i}", "changes": [change(f"unit-{i}", size)]} for i, size in enumerate(sizes)]
+    battery = {"charge_wh": 10**5, "start_wh": 300, "awake_watts": 90}
+    return {"parked_seconds": parked_seconds, "battery": battery, "lines": lines, "units": units}, groups
+
+
+def waiting_car(count, seconds):
+    """One group loads for that long, and the rest wait all the while, since they never fit."""
+    return crowded_car([1000 * seconds] + [2000 * seconds] * (count - 1), 2 * seconds)
+
+
+def cpu_seconds(car, groups, exit_code):
+    before = resource.getrusage(resource.RUSAGE_CHILDREN)
+    result = run(car, groups)
+    after = resource.getrusage(resource.RUSAGE_CHILDREN)
+    assert result.returncode == exit_code, (result.returncode, result.stderr)
+    return after.ru_utime + after.ru_stime - before.ru_utime - before.ru_stime
+
+
 def expect(result, exit_code, last_line):
     assert result.returncode == exit_code, (result.returncode, result.stderr, result.stdout[-500:])
     assert result.stdout.splitlines()[-1] == last_line, result.stdout[-500:]
@@ -58,3 +85,6 @@ def expect(result, exit_code, last_line):
 expect(run(*large_car(1000)), 0, "Ready to drive. Every group is up to date.")
 expect(run(*extreme_car(1)), 1, "Ready to drive. Still to be updated: one, rest.")
 expect(run(*extreme_car(10**12)), 1, "Ready to drive. Still to be updated: rest.")
+
+night = cpu_seconds(*waiting_car(1000, 8 * 3600), 1)
+assert night < 10, f"a night with 999 groups waiting took {night:.1f} s"
