@@ -69,6 +69,23 @@ def waiting_car(count, seconds):
     return crowded_car([1000 * seconds] + [2000 * seconds] * (count - 1), 2 * seconds)
 
 
+def sharing_car(count, seconds):
+    """All the groups load at once, for that long."""
+    return crowded_car([1000 * seconds // count] * count, 10**6)
+
+
+def holding_car(count, seconds):
+    """The same, but a tenth of the units are gateways, which are soon held for the rest."""
+    car, groups = sharing_car(count, seconds)
+    gateways = count // 10
+    for i in range(gateways):
+        car["lines"].append({"name": f"line-{i}", "bytes_per_second": 1000, "gateway": f"unit-{i}"})
+        groups[i]["changes"] = [change(f"unit-{i}", 1)]
+    for i in range(gateways, count):
+        car["units"][i]["line"] = f"line-{i % gateways}"
+    return car, groups
+
+
 def cpu_seconds(car, groups, exit_code):
     before = resource.getrusage(resource.RUSAGE_CHILDREN)
     result = run(car, groups)
@@ -88,3 +105,9 @@ expect(run(*extreme_car(10**12)), 1, "Ready to drive. Still to be updated: rest.
 
 night = cpu_seconds(*waiting_car(1000, 8 * 3600), 1)
 assert night < 10, f"a night with 999 groups waiting took {night:.1f} s"
+
+# Whatever the groups are doing, a second's work grows with the car and not with its square. Ten
+# times the car should take about 10 times as long, and the square would make that 100.
+for make, seconds, exit_code in [(waiting_car, 7200, 1), (sharing_car, 900, 0), (holding_car, 900, 0)]:
+    small, large = (cpu_seconds(*make(count, seconds), exit_code) for count in (100, 1000))
+    assert large < 35 * small, f"{make.__name__}: ten times the car took {large / small:.0f} times as long"
