@@ -21,7 +21,7 @@ fn amounts_text(seconds: i128, tenths_of_wh: i128) -> Text {
 
 // A need is rounded up and a supply down, so that a group that doesn't fit never seems to.
 pub fn need_text(estimate: Estimate, supply: Supply) -> Text {
-  work = estimate.install.plus(estimate.undo)
+  work = estimate.both_ways()
   tenths = (supply.charge_for(work) + microjoules_per_tenth - 1) / microjoules_per_tenth
   "it needs {amounts_text(work.seconds, tenths)} to install and undo"
 }

@@ -19,11 +19,13 @@ pub fn Estimate.plus(self, other: Estimate) -> Estimate {
   Estimate { install: @install.plus(other.install), undo: @undo.plus(other.undo) }
 }
 
+pub fn Estimate.both_ways(self) -> Work { @install.plus(@undo) }
+
 pub data Entry { stage: Stage, estimate: Estimate }
 
 pub type Schedule { pub readonly entries: List<Entry> }
   // There's no other way for a group to start.
-  claim every method except [try_start] { none_started(old self, self) }
+  claim every method except [start_next] { none_started(old self, self) }
 
 pub spec fn none_started(before: Schedule, after: Schedule) -> Bool {
   after.entries.size == before.entries.size and every group, entry in before.entries {
@@ -71,24 +73,29 @@ pub fn Schedule.new(estimates: [Estimate]) -> Schedule {
   Schedule { entries }
 }
 
-// Starts a waiting group if, and only if, there's enough for it and for all groups underway.
-pub fn Schedule.try_start(edit self, group: GroupId, supply: Supply) -> Bool {
-  require group < @entries.size, @entries[group].stage is :waiting
-  require @entries[group].estimate.install.seconds > 0
-  claim if result { covers_everything(supply, @entries) } else { @entries == old @entries }
-  claim if result { is_reserve_safe(supply, @entries) }
+// Starts the first waiting group for which there's enough, along with all groups underway.
+pub fn Schedule.start_next(edit self, supply: Supply) -> GroupId? {
+  require @entries.all(entry => entry.stage is not :waiting or entry.estimate.install.seconds > 0)
+  claim if result is some(group) {
+    group < @entries.size
+      and covers_everything(supply, @entries)
+      and is_reserve_safe(supply, @entries)
+  }
+
+  claim if result is none { @entries == old @entries }
 
   underway = @underway()
-  own = @entries[group].estimate
-  need = underway.install.plus(underway.undo).plus(own.install).plus(own.undo)
-  if not supply.covers(need) { return false }
+  group = try @entries.find_where(entry => {
+    entry.stage is :waiting and supply.covers(underway.plus(entry.estimate).both_ways())
+  })
+
   @entries[group].stage = :installing
-  true
+  group
 }
 
 // The least important group that's installing, if going on would eat into the reserve.
 //
-// This asks for less than `try_start` does. The estimates add up work that really overlaps, so an
+// This asks for less than `start_next` does. The estimates add up work that really overlaps, so an
 // install that no longer fits on paper often still finishes, and trying costs nothing until here.
 pub fn Schedule.group_to_give_up(self, supply: Supply) -> GroupId? {
   claim (result is none) == is_reserve_safe(supply, @entries)

@@ -159,10 +159,9 @@ fn Update.start_groups(edit self, supply: Supply) {
   claim @schedule.entries == (old @schedule).entries
     or (covers_everything(supply, @schedule.entries) and is_reserve_safe(supply, @schedule.entries))
 
-  for group, rollout in @rollouts {
-    if @schedule.entries[group].stage is :waiting and @schedule.try_start(group, supply) {
-      @news.push("group {rollout.name}: started; {report.need_text(rollout.estimate(), supply)}")
-    }
+  while @schedule.start_next(supply) is some(group) {
+    rollout = @rollouts[group]
+    @news.push("group {rollout.name}: started; {report.need_text(rollout.estimate(), supply)}")
   }
 }
 
