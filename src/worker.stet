@@ -26,6 +26,22 @@ pub fn drive(take update: Update) {
 
   claim never uses Link.send except [send_all]
 
+  // Each second has a reading and a plan of its own, and its orders are only sent once.
+  claim before Update.plan_second {
+    after Link.next_second returned _ { Link.gauges called }
+  }
+
+  claim before send_all {
+    after send_all returned _ { Link.next_second called }
+  }
+
+  claim before send_all {
+    after Link.next_second returned _ { Update.plan_second called }
+  }
+
+  // It only ends when the plan does, or at a flat battery.
+  claim last Update.plan_second returned none or (last Link.gauges returned seen and seen.is_flat)
+
   loop {
     gauges = Link.gauges()
     if gauges.is_flat { return print_news(gauges.second, ["the battery is flat"]) }
@@ -65,6 +81,11 @@ pub fn inspect(unit_count: Size) -> Findings {
   claim before Link.next_second {
     after Link.next_second returned _ { Link.gauges called }
   }
+
+  // Whether the car can start is read from the gauges, after the last wait.
+  claim last Link.gauges returned seen
+    and result.has_charge_to_start == (seen.supply.microjoules >= 0 and not seen.is_flat)
+  claim after Link.next_second returned _ { Link.gauges called }
 
   var versions: List<Version?> = List.filled(unit_count, none)
   var questions = List.filled_by(unit_count, unit => Order { unit, command: :report })
