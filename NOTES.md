@@ -6,13 +6,25 @@
   without being up to date, and the exit code tells the two apart.
 - **What if a surprise takes the reserve away,** as when the driver comes back at once? Here the worker
   goes on putting groups back, past the deadline and into the charge for starting, since a late car
-  is better than one with half its software. Only a flat battery stops it.
+  is better than one with half its software. Only a flat battery stops it. It does so even when
+  finishing would be quicker: in the sample, a call at 131 s with 30 s of notice turns back a group
+  that's 1 s from done, and the car is 30 s late. A 10 kW drain then leaves it unable to start. Should
+  a group finish when that's cheaper than going back? And should the verdict say that the car was late?
 - **How much should the reserve cover?** Here it's one undo of every group underway, at the car's
-  present draw, and a quarter more. It doesn't cover an undo that itself fails and is tried again, and
-  a group behind a gateway that's lost can't be put back at all.
+  present draw, and a quarter more. It doesn't cover an undo that's tried again, or one that waits for
+  a silent unit: with `charge_wh` 302, 29 s of silence from central at 39 s leaves the sample unable to
+  start. Reserving for those would start fewer groups.
+- **Should a gateway wait for the whole of a group behind it?** Here it only waits for loads and
+  restarts. So it may be changed between two of them, and if it's then lost, that group can't be put back.
+- **Are five tries enough, when there's time for more?** Here 200 s of silence from the sample's brakes
+  at 70 s leaves them erased for good, with 55 minutes to spare. Trying on would cost charge.
+- **Should a unit that never answered be asked before it's rewritten?** Here one with no spare is taken
+  to be erased, so it's really erased and rewritten when it wakes, though it may have been untouched.
 - **What should become of a group that's found half changed?** Here it's finished if it can be, and
   otherwise all of it goes back, even a unit that the worker didn't change, since only a matching
   group can be driven. If there isn't enough to start it, it stays mixed and the car isn't ready.
+  It keeps its place in the release, so earlier groups can use up the time that would have mended it.
+  Should it go first?
 
 ## Rules that must always hold
 1. A group starts only if the estimated charge and time cover installing and undoing it, along with

@@ -83,8 +83,10 @@ Proved, for every car and release and whatever the units answer:
   That it judges those two rightly, that it matches each reply to its order, and that the update ends
   at all, are only tested.
 - **The verdict.** It's "ready" exactly when each group's units are all on their old versions or all on
-  their new, every unit is running, and there's charge to start. Collecting the units' answers, and
-  printing the list and the verdict, are only tested.
+  their new, every unit is running, and there's charge to start. A group is called mismatched exactly
+  when the versions that were heard can't be all old or all new. Waiting for those answers never spends
+  the charge for starting. Collecting the answers, printing the list and the verdict, and the exit code
+  are only tested.
 
 The proofs begin with the car and the groups as they were read, and stop where each second's orders
 are handed to the tasks that send them. Reading the files, those tasks and the simulated car are only
@@ -95,10 +97,10 @@ independent watch on the lines and gateways, and a look at what each unit really
 - every unit ends on the right version, unless it's reported lost. That takes five failed tries which
   the faults explain, or a lost gateway.
 - nothing is overdrawn when installs fail, drag on or are stopped, or when a drain or an early return
-  leaves just enough to go back.
+  leaves just enough to go back. A fault on the way back can still overdraw the charge or the time.
 - the versions that the worker collects are true, and a car that's called ready is fit to drive.
 
-Other tests lose, delay and reorder the worker's orders, send signals, and run a car of 1,000 units.
+Other tests lose, delay and reorder the worker's orders, send signals, and time cars of 1,000 units.
 Indexes, arithmetic and `require` lines that the compiler can't prove safe are checked at run time.
 
 ## The code
