@@ -176,6 +176,64 @@ test "a unit that never answers again leaves the car not ready" with scenarios {
   })
 }
 
+const long_silence: Str = embed "expected/long_silence.txt"
+
+test "a unit that's silent for more than five tries is still put back" with scenarios {
+  with_tool(() => {
+    expect run_with_faults(`[{"type": "silence", "unit": "brakes", "at": 70, "seconds": 200}]`)
+      == CommandResult { exit_code: 1, stdout: long_silence }
+  })
+}
+
+// The car draws 0.1 Wh a second. Each unit is a group, with estimates of 20 s to install and 20 s
+// to undo.
+fn write_small_car(names: [Str], parked_seconds: Int = 3600, charge_wh: Int = 420) {
+  var units = List<Text>(), groups = List<Text>()
+  for name in names {
+    units.push("""
+      \{"name": "{name}", "line": "body", "version": "1", "has_spare": false,
+      "bytes_per_second": 1000, "joules_per_mb": 0, "restart_seconds": 1}
+      """)
+
+    groups.push("""
+      \{"name": "{name}s", "changes": [\{"unit": "{name}",
+      "from": \{"version": "1", "bytes": 13000}, "to": \{"version": "2", "bytes": 13000}}]}
+      """)
+  }
+
+  write_file("release", "\{\"groups\": [{groups.join(",")}]}")
+  write_file(
+    "car",
+    """
+      \{"parked_seconds": {parked_seconds}, "units": [{units.join(",")}],
+      "battery": \{"charge_wh": {charge_wh}, "start_wh": 300, "awake_watts": 360},
+      "lines": [\{"name": "body", "bytes_per_second": 1000}]}
+      """,
+  )
+}
+
+const out_of_time: Str = embed "expected/out_of_time.txt"
+
+test "a silent unit is tried until there's no time for another try" with scenarios {
+  with_tool(() => {
+    write_small_car(["door"], parked_seconds: 280)
+    expect run_with_faults(`[{"type": "silence", "unit": "door", "at": 5}]`)
+      == CommandResult { exit_code: 3, stdout: out_of_time }
+  })
+}
+
+const five_rejections: Str = embed "expected/five_rejections.txt"
+
+test "a unit is lost at its fifth rejected image, however long it was silent" with scenarios {
+  with_tool(() => {
+    write_small_car(["door"])
+    silence = `{"type": "silence", "unit": "door", "at": 5, "seconds": 200}`
+    damage = `{"type": "damaged_image", "unit": "door", "times": 5}`
+    expect run_with_faults("[{silence}, {damage}]")
+      == CommandResult { exit_code: 3, stdout: five_rejections }
+  })
+}
+
 test "a group is mismatched if the units that are heard disagree" with scenarios {
   with_tool(() => {
     write_file("car", car_json.replace(`"2.0"`, `"2.1"`).replace("3600", "0"))
