@@ -107,8 +107,12 @@ pub fn leads_to(command: Command, version: Str) -> Bool {
   }
 }
 
-// A unit's tries at going back: how many have failed, and for how long this one has been stuck.
-data Tries { failed: Int = 0, stuck_seconds: Int = 0 }
+// A unit's tries at going back.
+pub data Tries {
+  failed_at: List<Int> = [],  // the second that follows each failure
+  rejected: Int = 0,          // how many of those weren't silences
+  stuck_seconds: Int = 0,
+}
 
 // A simulated car that checks the rules about lines and gateways, from the orders alone.
 pub type WatchedCar {
@@ -144,12 +148,14 @@ fn WatchedCar.count_try(edit self, order: Order, reply: Reply) {
   edit tries = @tries.get_or_insert(order.unit, Tries {})
   tries.stuck_seconds = if reply is :no_answer | :restarting { tries.stuck_seconds + 1 } else { 0 }
   if reply is :failed or tries.stuck_seconds == patience {
-    tries = Tries { failed: tries.failed + 1 }
+    tries.failed_at.push(@simulator.gauges().second + 1)
+    tries.stuck_seconds = 0
+    if reply is :failed { tries.rejected += 1 }
   }
 }
 
-// How many tries at putting a unit back have failed, going by its orders and replies alone.
-pub fn WatchedCar.failed_tries(self, unit: Size) -> Int { @tries.get(unit)?.failed else 0 }
+// The tries at putting a unit back, going by its orders and replies alone.
+pub fn WatchedCar.tries_of(self, unit: Size) -> Tries { @tries.get(unit) else Tries {} }
 
 pub fn WatchedCar.next_second(edit self) {
   going_down = @orders.filter(order => @takes_down(order)).map(order => order.unit)

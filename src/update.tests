@@ -18,7 +18,7 @@ fn run(world: World, faults: [Fault], weather: Weather, edit rng: random.Rng) ->
   var readings = List<Reading>()
   loop {
     gauges = watched.simulator.gauges()
-    expect gauges.second < 20_000  // It always ends.
+    expect gauges.second < 20_000 + 115 * 35 * world.vehicle.units.size  // It always ends.
     readings.push(Reading { supply: gauges.supply, underway: update.groups_underway() })
     if weather.stop_at == gauges.second { update.stop() }
     orders = update.plan_second(gauges.supply) else break
@@ -70,7 +70,8 @@ fn tries_spoiled(world: World, faults: [Fault], unit: Size) -> Int {
     match fault {
       :damaged_image(damage) if damage.unit == way[0] => spoiled += damage.times
       :wont_start(crash) if crash.unit == way[0] and crash.version == "old" => spoiled += 5
-      :silence(silence) if way.has(silence.unit) => silent_seconds += silence.seconds else (5 * 30)
+      :silence(silence) if way.has(silence.unit) =>
+        silent_seconds += silence.seconds else (120 * 30)
       else => {}
     }
   }
@@ -78,19 +79,44 @@ fn tries_spoiled(world: World, faults: [Fault], unit: Size) -> Int {
   spoiled + silent_seconds / 30
 }
 
-// A unit is given up at its fifth failed try, or behind a lost gateway that may be down, and
-// no try fails through the worker's own doing.
+fn can_afford(supply: Supply, seconds: Int, microjoules: Int) -> Bool {
+  seconds <= supply.seconds
+    and microjoules + seconds * supply.watts * 1_000_000 <= supply.microjoules
+}
+
+// Whether there were 30 s to spare, even if every group underway had to be undone from its worst.
+fn Ending.had_room_to_retry(self, world: World, second: Int) -> Bool {
+  groups = Set.of(@readings[second - 1].underway + @readings[second].underway).keys()
+  (seconds, microjoules) = plain_undo(world, groups)
+  rounding = world.vehicle.units.size
+  can_afford(@readings[second].supply, 30 + seconds * 5 / 4 + rounding, microjoules * 5 / 4)
+}
+
+// A unit is only given up if it's hopeless, cut off, or out of time or charge after five tries. A
+// later try is always paid for, and no try fails through the worker's own doing.
 fn expect_no_needless_loss(world: World, faults: [Fault], ending: Ending) {
   is_flat = ending.watched.simulator.gauges().is_flat  // Then nothing answers.
   for unit in 0..world.vehicle.units.size {
-    failed = ending.watched.failed_tries(unit)
-    expect failed <= if is_flat { 5 } else { min(5, tries_spoiled(world, faults, unit)) }
-    if failed == 5 {
+    tries = ending.watched.tries_of(unit)
+    failed = tries.failed_at.size
+    expect failed <= if is_flat { 120 } else { min(120, tries_spoiled(world, faults, unit)) }
+    expect tries.rejected <= 5
+    for i, second in tries.failed_at {
+      was_retried = i + 1 < failed or not ending.is_lost(unit)
+      if i + 1 >= 5 and was_retried {
+        restart_seconds = world.vehicle.units[unit].restart_seconds
+        expect can_afford(ending.readings[second].supply, 30 + restart_seconds, 0)
+      }
+    }
+
+    is_cut_off = world.wiring.gateways_of(unit).any(gateway => {
+      ending.is_lost(gateway) and ending.watched.may_be_down.has(gateway)
+    })
+
+    if failed == 120 or tries.rejected == 5 {
       expect ending.is_lost(unit)
-    } else if ending.is_lost(unit) {
-      expect world.wiring.gateways_of(unit).any(gateway => {
-        ending.is_lost(gateway) and ending.watched.may_be_down.has(gateway)
-      })
+    } else if ending.is_lost(unit) and not is_cut_off {
+      expect failed >= 5 and not ending.had_room_to_retry(world, tries.failed_at[failed - 1])
     }
   }
 }
