@@ -16,8 +16,6 @@
   start. Reserving for those would start fewer groups.
 - **Should a gateway wait for the whole of a group behind it?** Here it only waits for loads and
   restarts. So it may be changed between two of them, and if it's then lost, that group can't be put back.
-- **Are five tries enough, when there's time for more?** Here 200 s of silence from the sample's brakes
-  at 70 s leaves them erased for good, with 55 minutes to spare. Trying on would cost charge.
 - **Should a unit that never answered be asked before it's rewritten?** Here one with no spare is taken
   to be erased, so it's really erased and rewritten when it wakes, though it may have been untouched.
 - **What should become of a group that's found half changed?** Here it's finished if it can be, and
@@ -37,6 +35,8 @@
    Even then, its other units go back.
 6. The car is declared ready only when every group's versions match.
 7. The charge for starting is never spent, except to put a group back.
+8. A unit that's only been silent isn't given up while there's time and charge to try again, short of
+   120 tries or a lost gateway.
 
 ## Other rules that a user would notice
 - An estimate adds up every load and restart as if each ran alone, and adds a quarter. So it's
@@ -49,7 +49,13 @@
 - A gateway also waits for a restart behind it, so that the unit can be heard afterward.
 - An install is tried once. A damaged image, a failed start or 30 seconds of silence (on top of the
   restart time, for a restart) sends its group back.
-- Going back is tried five times for each unit. Once a unit can't be brought back, no more groups start.
+- Going back is tried five times for each unit, whatever is left. After that it's tried again if the
+  time and charge cover 30 seconds on top of the estimates for undoing all groups underway, the new try
+  included. Otherwise the unit is lost. It's also lost once five tries back have ended in a rejected
+  image or a failed start, after 120 failed tries back, or when it's cut off.
+- A second's failures are dealt with in the order of the groups and their units, once all the progress
+  of that second has been counted. So a unit that's lost leaves more for the next.
+- Once a unit can't be brought back, no more groups start.
 - The version list comes from asking the units. One that isn't heard running within 30 seconds is
   "unknown", and makes the car not ready even if it isn't in the release. That wait may go past the
   deadline, but it ends early if it would spend the charge for starting.

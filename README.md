@@ -79,9 +79,12 @@ Proved, for every car and release and whatever the units answer:
 - **Whole groups.** Unless the battery goes flat, the update doesn't end until each group that started
   has all its units on their new versions, or all but the lost ones on their old. A unit counts as on a
   version if it was found or heard running it, and hasn't been told to restart or been erased since.
-  A unit is only lost on its way back, when the worker counts a fifth failed try or finds it cut off.
-  That it judges those two rightly, that it matches each reply to its order, and that the update ends
-  at all, are only tested.
+  That the worker matches each reply to its order, and that the update ends at all, are only tested.
+- **Lost units.** A unit is only lost after a failed try on its way back. It's then lost exactly if it's
+  cut off, if that was its fifth rejected image or failed start, or its 120th try, or if it has had five
+  tries and what's left doesn't cover 30 seconds, another try and undoing the rest. Judging that a try
+  failed or a unit is cut off, and handing the reading and the other groups' total down to that
+  decision, are only tested.
 - **The verdict.** It's "ready" exactly when each group's units are all on their old versions or all on
   their new, every unit is running, and there's charge to start. A group is called mismatched exactly
   when the versions that were heard can't be all old or all new. Waiting for those answers never spends
@@ -94,8 +97,8 @@ tested.
 
 The tests run whole updates of random cars of up to seven units, with every kind of fault, an
 independent watch on the lines and gateways, and a look at what each unit really runs. They expect that:
-- every unit ends on the right version, unless it's reported lost. That takes five failed tries which
-  the faults explain, or a lost gateway.
+- every unit ends on the right version, unless it's reported lost. That takes one of the reasons
+  above, and failed tries which the faults explain.
 - nothing is overdrawn when installs fail, drag on or are stopped, or when a drain or an early return
   leaves just enough to go back. A fault on the way back can still overdraw the charge or the time.
 - the versions that the worker collects are true, and a car that's called ready is fit to drive.

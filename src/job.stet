@@ -4,14 +4,17 @@ import ./input { JoulesPerMegabyte, Name, PositiveSeconds, Rate, Version }
 import ./link { Block, Order, Reply }
 import ./release { Change, Image }
 import ./schedule { Estimate }
-import ./supply { Cost, Work }
+import ./supply { Cost, Supply, Work, is_enough }
 import ./traffic { Activity }
 
 // How many seconds a unit may leave its orders unanswered before its step has failed.
 pub const patience = 30
 
-// How many times a job tries to bring its unit back. An install is only tried once.
-const max_tries_back = 5
+// An install is only tried once. Going back is tried a few times whatever it costs, and then for as
+// long as the supply allows, unless the unit keeps rejecting its old software.
+const sure_tries_back = 5
+const max_tries_back = 120
+const max_rejections = 5
 
 pub type Step = load(sent: Size) | restart | done | lost
 
@@ -37,13 +40,15 @@ pub type Job {
   pub readonly runs: Version?,
   keeps_old: Bool,  // whether its old software is safe in one of two copies
   tries_back: Int = 0,
-  waited: Int = 0,  // seconds since the step last got any further
+  rejections: Int = 0,  // tries back that ended in a bad image or a bad start
+  waited: Int = 0,      // seconds since the step last got any further
 }
   claim @unit == @change.unit and @tries_back >= 0
   claim @has_spare or not @keeps_old
   claim if @step is :load(sent) { sent < @target().bytes }
   claim every method { is_same_job(old self, self) }
   claim every method except [turn_back, retry_or_give_up] { @tries_back == old @tries_back }
+  claim every method except [retry_or_give_up] { @rejections == old @rejections }
 
   // A spare is only loaded while its unit runs, and the old software is there before any restart.
   claim if @has_spare and @step is :load(_) { @runs is not none }
@@ -82,7 +87,7 @@ pub fn Job.new(vehicle: Car, change: Change) -> Job {
   claim result.change == change and result.runs == found.version and not result.is_going_back()
   claim result.has_spare == found.has_spare and result.top_speed == vehicle.top_speed(change.unit)
   claim result.joules_per_mb == found.joules_per_mb
-  claim result.restart_seconds == found.restart_seconds
+  claim result.restart_seconds == found.restart_seconds and result.rejections == 0
   claim if result.keeps_old { found.version == change.from.version }
 
   unit = vehicle.units[change.unit]
@@ -195,13 +200,43 @@ pub fn Job.turn_back(edit self) {
   @tries_back += 1
 }
 
-// Follows a failure on the way back with another try, unless that's hopeless.
-pub fn Job.retry_or_give_up(edit self, trouble: Trouble) {
+// Follows a failure on the way back with another try, unless that's hopeless or can't be afforded.
+// `others` is the work of undoing every other unit of the groups underway.
+pub fn Job.retry_or_give_up(edit self, trouble: Trouble, supply: Supply, others: Work) {
   require @is_going_back()
-  claim (@step is :lost) == (trouble is :cut_off or old @tries_back == 5)
+  claim (@step is :lost)
+    == (old self).is_lost_by(trouble, supply, others.seconds, others.microjoules)
   claim @tries_back == old @tries_back + if @step is :lost { 0 } else { 1 }
+  claim @rejections == (old self).rejections_after(trouble)
 
-  if trouble is :cut_off or @tries_back == max_tries_back { @step = :lost } else { @turn_back() }
+  if trouble is :bad_image | :bad_start { @rejections += 1 }
+  is_hopeless =
+    trouble is :cut_off or @rejections >= max_rejections or @tries_back >= max_tries_back
+
+  next_try = @work_from(@first_step_back(), @change.from)
+  is_affordable = @tries_back < sure_tries_back
+    or supply.covers(others.plus(next_try).plus(Work { seconds: patience }))
+  if is_affordable and not is_hopeless { @turn_back() } else { @step = :lost }
+}
+
+// Whether this failure is the unit's last, given what it would take to undo all the others.
+pub spec fn Job.is_lost_by(
+  self,
+  trouble: Trouble,
+  supply: Supply,
+  seconds: Int,
+  microjoules: Int,
+) -> Bool {
+  next_try = @cost_of(if @keeps_old { 0 } else { @change.from.bytes })
+  has_room = is_enough(supply, 30 + seconds + next_try.seconds, microjoules + next_try.microjoules)
+  trouble is :cut_off
+    or @rejections_after(trouble) >= 5
+    or @tries_back >= 120
+    or (@tries_back >= 5 and not has_room)
+}
+
+spec fn Job.rejections_after(self, trouble: Trouble) -> Int {
+  @rejections + if trouble is :bad_image | :bad_start { 1 } else { 0 }
 }
 
 fn Job.first_step_back(self) -> Step {

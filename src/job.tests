@@ -4,6 +4,8 @@ import ./samples { sample_car, sample_groups }
 fn brakes() -> Job { Job.new(sample_car(), sample_groups()[0].changes[0]) }
 fn motor() -> Job { Job.new(sample_car(), sample_groups()[0].changes[2]) }
 
+const plenty = Supply { seconds: 1000, microjoules: 1_000_000_000, watts: 0 }
+
 // Answers every block at full speed, and returns how many there were.
 fn Job.load_all(edit self) -> Int {
   @begin_step()
@@ -69,7 +71,7 @@ test "a spare that has been loaded to go back isn't loaded again" {
   job.turn_back()
   _ = job.load_all()
   job.begin_step()
-  job.retry_or_give_up(:bad_start)
+  job.retry_or_give_up(:bad_start, plenty, Work {})
   expect job.step == :restart
 }
 
@@ -84,4 +86,26 @@ test "a unit that comes up on the wrong version has failed" {
   var job = motor()
   _ = job.load_all()
   expect job.hear(:running("5.1"), 0) == :failed(:bad_start)
+}
+
+// How many tries back the brakes get, if each fails in the same way with that many seconds left.
+fn tries_until_lost(trouble: Trouble, seconds: Int) -> Int {
+  var job = brakes(), tries = 0
+  job.begin_step()
+  job.turn_back()
+  while job.step is not :lost {
+    job.retry_or_give_up(trouble, Supply { ..plenty, seconds }, Work {})
+    tries += 1
+  }
+
+  tries
+}
+
+test tries_until_lost {
+  :silence, -1      => 5
+  :silence, 53 + 29 => 5
+  :silence, 53 + 30 => 120
+  :bad_image, 1000  => 5
+  :bad_start, 1000  => 5
+  :cut_off, 1000    => 1
 }

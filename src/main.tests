@@ -168,7 +168,9 @@ test "a unit that never answers again leaves the car not ready" with scenarios {
     write_file("car", car_json.replace("3600", "800"))
     result = run_with_faults(`[{"type": "silence", "unit": "brakes", "at": 70}]`)
     expect result.exit_code == 3
-    expect result.stdout.count("brakes: being rewritten with 2.0") == 5
+
+    // They're tried from 100 s until 700 s, which leaves 30 s, 53 s for them and 17 s for central.
+    expect result.stdout.count("brakes: being rewritten with 2.0") == 21
     expect result.stdout.contains("group driving: couldn't be put back\n")
     expect result.stdout.contains("group display: not started; the car needs repair\n")
     expect result.stdout.contains("\nsteering  7.3   7.3      driving  unknown\n")
@@ -219,6 +221,21 @@ test "a silent unit is tried until there's no time for another try" with scenari
     write_small_car(["door"], parked_seconds: 280)
     expect run_with_faults(`[{"type": "silence", "unit": "door", "at": 5}]`)
       == CommandResult { exit_code: 3, stdout: out_of_time }
+  })
+}
+
+test "another try counts the other groups, but not one that ends in that second" with scenarios {
+  with_tool(() => {
+    // The door's fifth try fails at 185 s, which leaves just enough for it alone.
+    write_small_car(["door", "seat"], parked_seconds: 235)
+    door = `{"type": "silence", "unit": "door", "at": 5, "seconds": 190}`
+    seat = `{"type": "silence", "unit": "seat", "at": 5, "seconds": 163}`
+    saved = run_with_faults("[{door}, {seat}]")
+    expect saved.stdout.contains("0:03:05  group seats: put back\n") and saved.exit_code == 1
+
+    lost = run_with_faults("[{door}, {seat.replace("163", "164")}]")
+    expect lost.stdout.contains("0:03:05  door: can't be brought back\n")
+    expect lost.stdout.contains("0:03:06  group seats: put back\n")
   })
 }
 

@@ -1,10 +1,11 @@
 // Changes the units of one group together: if any of them fails, they all go back.
 import ./car { Car, UnitId }
 import ./input { Name }
-import ./job { Job, Progress }
+import ./job { Job, Progress, Trouble }
 import ./link { Reply }
 import ./release { Group }
 import ./schedule { Entry, Estimate, Stage }
+import ./supply { Supply, Work }
 import ./traffic { Activity, Traffic }
 
 // A reply, and the size of the block that it answers, if any.
@@ -106,19 +107,18 @@ fn doing(job: Job) -> Str {
   if job.has_spare { "loading its spare with" } else { "being rewritten with" }
 }
 
-// Takes in one second's answers, which are keyed by unit.
+// Takes in one second's answers, and adds each finished restart and each failure to `outcomes`.
 pub fn Rollout.hear(
   edit self,
   answers: Map<UnitId, Answer>,
   edit traffic: Traffic,
-  edit news: List<Text>,
+  edit outcomes: Map<UnitId, Progress>,
 ) {
   proved require @is_tracked_by(traffic.activities)
   proved require only_busy_answer(@group, answers, traffic.activities)
   claim @is_tracked_by(traffic.activities)
   claim only_changes(@group, (old traffic).activities, traffic.activities)
 
-  var reason: Text? = none
   for at, edit job in @jobs {
     invariant every other in @jobs { other.is_tracked_by(traffic.activities) }
     invariant only_changes(@group, (old traffic).activities, traffic.activities)
@@ -126,39 +126,92 @@ pub fn Rollout.hear(
       if answers.has(@jobs[i].unit) { traffic.activities[@jobs[i].unit].is_busy }
     }
 
-    progress: Progress = if answers.get(job.unit) is some(answer) {
-      job.hear(answer.reply, answer.block_size)
-    } else if job.has_work() and traffic.is_cut_off(job.unit) {
-      :failed(:cut_off)
-    } else {
-      :working
-    }
+    answer = answers.get(job.unit) else continue
+    progress = job.hear(answer.reply, answer.block_size)
+    if progress is :loaded { traffic.end(job.unit) }
+    if progress is :restarted { traffic.heard_running(job.unit) }
+    if progress is :restarted | :failed(_) { outcomes[job.unit] = progress }
+  }
+}
 
-    match progress {
-      :working => {}
-      :loaded => traffic.end(job.unit)
-      :restarted => {
-        traffic.heard_running(job.unit)
-        news.push("{job.name}: running {job.target().version}")
-      }
+// A unit behind a lost gateway fails without being asked.
+fn outcome_of(job: Job, outcomes: Map<UnitId, Progress>, traffic: Traffic) -> Progress {
+  if job.has_work() and traffic.is_cut_off(job.unit) { return :failed(:cut_off) }
+  outcomes.get(job.unit) else :working
+}
+
+pub fn Rollout.has_outcome(self, outcomes: Map<UnitId, Progress>, traffic: Traffic) -> Bool {
+  @jobs.any(job => outcome_of(job, outcomes, traffic) is not :working)
+}
+
+// Reports one second's outcomes, and acts on its failures. `others` is the work of undoing the
+// other groups underway.
+pub fn Rollout.respond(
+  edit self,
+  outcomes: Map<UnitId, Progress>,
+  supply: Supply,
+  others: Work,
+  edit traffic: Traffic,
+  edit news: List<Text>,
+) {
+  proved require @is_tracked_by(traffic.activities)
+  claim @is_tracked_by(traffic.activities)
+  claim only_changes(@group, (old traffic).activities, traffic.activities)
+
+  var reason: Text? = none
+  for at in 0..@jobs.size {
+    invariant every other in @jobs { other.is_tracked_by(traffic.activities) }
+    invariant only_changes(@group, (old traffic).activities, traffic.activities)
+
+    job = @jobs[at]
+    match outcome_of(job, outcomes, traffic) {
+      :working | :loaded => {}
+      :restarted => news.push("{job.name}: running {job.target().version}")
       :failed(trouble) => {
         news.push("{job.name}: {trouble.message}")
-        if not @is_going_back {
+        if @is_going_back {
+          @retry_or_give_up(at, trouble, supply, others, edit traffic, edit news)
+        } else {
           reason = "{job.name} failed"  // Turning back, below, ends its step.
-          continue
-        }
-
-        traffic.end(job.unit)
-        job.retry_or_give_up(trouble)
-        if job.step is :lost {
-          traffic.give_up(job.unit)
-          news.push("{job.name}: can't be brought back")
         }
       }
     }
   }
 
   if reason is some(why) { @turn_back(why, edit traffic, edit news) }
+}
+
+fn Rollout.retry_or_give_up(
+  edit self,
+  at: Size,
+  trouble: Trouble,
+  supply: Supply,
+  others: Work,
+  edit traffic: Traffic,
+  edit news: List<Text>,
+) {
+  require at < @jobs.size, @is_going_back
+  proved require @is_tracked_by(traffic.activities)
+  claim @is_tracked_by(traffic.activities)
+  claim only_changes(@group, (old traffic).activities, traffic.activities)
+
+  // The try is weighed along with all the other groups, and the rest of this one.
+  spec rest = (old @jobs).without(at)
+  claim (@jobs[at].step is :lost) == (old @jobs)[at].is_lost_by(
+    trouble,
+    supply,
+    others.seconds + rest.sum(other => other.undo_cost().seconds),
+    others.microjoules + rest.sum(other => other.undo_cost().microjoules),
+  )
+
+  partners = @estimate().undo.minus(@jobs[at].estimate().undo)
+  edit job = @jobs[at]
+  traffic.end(job.unit)
+  job.retry_or_give_up(trouble, supply, others.plus(partners))
+  if job.step is :lost {
+    traffic.give_up(job.unit)
+    news.push("{job.name}: can't be brought back")
+  }
 }
 
 pub fn Rollout.turn_back(edit self, why: Str, edit traffic: Traffic, edit news: List<Text>) {

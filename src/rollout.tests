@@ -17,7 +17,10 @@ fn story_of(group: Size, failing: Str = "") -> List<Text> {
       }
     }
 
-    rollout.hear(answers, edit traffic, edit news)
+    var outcomes = Map<UnitId, Progress>()
+    rollout.hear(answers, edit traffic, edit outcomes)
+    supply = Supply { seconds: 0, microjoules: 0, watts: 0 }
+    rollout.respond(outcomes, supply, Work {}, edit traffic, edit news)
   }
 
   news.filter(line => not line.contains(": running")) + [copy rollout.ending()]

@@ -106,11 +106,21 @@ pub fn Schedule.group_to_give_up(self, supply: Supply) -> GroupId? {
   @entries.find_last_where(entry => entry.stage is :installing)
 }
 
-// Records how a group that's underway stands now.
+// Records how a group stands now. Only one that's underway can change.
 pub fn Schedule.revise(edit self, group: GroupId, entry: Entry) {
-  require group < @entries.size, @entries[group].stage.is_underway
+  require group < @entries.size, @entries[group].stage.is_underway or @entries[group] == entry
 
   @entries[group] = entry
+}
+
+// What it would take to undo all groups underway but this one.
+pub fn Schedule.undo_without(self, group: GroupId) -> Work {
+  require group < @entries.size
+  claim result.seconds == total(@entries.without(group), it => it.undo.seconds)
+  claim result.microjoules == total(@entries.without(group), it => it.undo.microjoules)
+
+  entry = @entries[group]
+  @underway().undo.minus(if entry.stage.is_underway { entry.estimate.undo } else { Work {} })
 }
 
 fn Schedule.underway(self) -> Estimate {

@@ -10,6 +10,10 @@ pub fn Work.plus(self, other: Work) -> Work {
   Work { seconds: @seconds + other.seconds, microjoules: @microjoules + other.microjoules }
 }
 
+pub fn Work.minus(self, part: Work) -> Work {
+  Work { seconds: @seconds - part.seconds, microjoules: @microjoules - part.microjoules }
+}
+
 // Work as a claim counts it, with no limit on its size.
 pub spec data Cost { seconds: Int, microjoules: Int }
 

@@ -1,6 +1,7 @@
 // The whole update, one second at a time. It uses no ports: it gives orders and is told the
 // replies.
 import ./car { Car, LineId, Route, UnitId }
+import ./job { Progress }
 import ./lines { Transfer }
 import ./link { Block, Order, Reply }
 import ./release { Group, changes_no_unit_twice }
@@ -277,8 +278,8 @@ spec fn is_allowed(order: Order, traffic: Traffic) -> Bool {
   }
 }
 
-// Takes in the replies to this second's orders, in the same order.
-pub fn Update.hear(edit self, orders: [Order], replies: [Reply]) {
+// Takes in the replies to this second's orders, in the same order, and what that second has left.
+pub fn Update.hear(edit self, orders: [Order], replies: [Reply], supply: Supply) {
   proved require every order in orders { is_allowed(order, @traffic) }
 
   var answers = Map<UnitId, Answer>()
@@ -287,21 +288,41 @@ pub fn Update.hear(edit self, orders: [Order], replies: [Reply]) {
     answers[order.unit] = Answer { reply: replies[i], block_size }
   }
 
+  underway = @groups_underway()
+  var outcomes = Map<UnitId, Progress>()
   for group in 0..@rollouts.size {
     invariant every later in group..@groups.size {
       only_busy_answer(@groups[later], answers, @traffic.activities)
     }
 
-    if @schedule.entries[group].stage.is_underway { @hear_group(group, answers) }
+    if @schedule.entries[group].stage.is_underway { @hear_group(group, answers, edit outcomes) }
+  }
+
+  // Every group is heard first, since another try depends on the work that they all have left.
+  for group in underway {
+    if @rollouts[group].has_outcome(outcomes, @traffic) { @respond(group, outcomes, supply) }
   }
 }
 
-fn Update.hear_group(edit self, group: GroupId, answers: Map<UnitId, Answer>) {
+fn Update.hear_group(
+  edit self,
+  group: GroupId,
+  answers: Map<UnitId, Answer>,
+  edit outcomes: Map<UnitId, Progress>,
+) {
   proved require group < @groups.size
     and only_busy_answer(@groups[group], answers, @traffic.activities)
   claim only_changes(@groups[group], (old @traffic).activities, @traffic.activities)
 
-  @rollouts[group].hear(answers, edit @traffic, edit @news)
+  @rollouts[group].hear(answers, edit @traffic, edit outcomes)
+  @schedule.revise(group, @rollouts[group].entry())
+}
+
+fn Update.respond(edit self, group: GroupId, outcomes: Map<UnitId, Progress>, supply: Supply) {
+  require group < @rollouts.size, @schedule.entries[group].stage is not :waiting
+
+  others = @schedule.undo_without(group)
+  @rollouts[group].respond(outcomes, supply, others, edit @traffic, edit @news)
   @schedule.revise(group, @rollouts[group].entry())
   @note_outcome(group)
 }

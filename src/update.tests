@@ -30,7 +30,7 @@ fn run(world: World, faults: [Fault], weather: Weather, edit rng: random.Rng) ->
     }
 
     watched.next_second()
-    update.hear(orders, replies)
+    update.hear(orders, replies, watched.simulator.gauges().supply)
   }
 
   Ending { watched, news: update.take_news().join("\n"), readings }

@@ -20,7 +20,7 @@ pub fn drive(take update: Update) {
     last Update.plan_second returned plan and plan is some(given) and given == sent
   }
 
-  claim before Update.hear(_, given, heard) {
+  claim before Update.hear(_, given, heard, _) {
     last send_all(_, sent) returned answered and sent == given and answered == heard
   }
 
@@ -39,6 +39,15 @@ pub fn drive(take update: Update) {
     after Link.next_second returned _ { Update.plan_second called }
   }
 
+  // Another try is judged by what's left after the second in which the last one failed.
+  claim before Update.hear(_, _, _, supply) {
+    last Link.gauges returned seen and seen.supply == supply
+  }
+
+  claim before Update.hear {
+    after Link.next_second returned _ { Link.gauges called }
+  }
+
   // It only ends when the plan does, or at a flat battery.
   claim last Update.plan_second returned none or (last Link.gauges returned seen and seen.is_flat)
 
@@ -53,7 +62,7 @@ pub fn drive(take update: Update) {
 
     replies = send_all(gauges.second, orders)
     Link.next_second()
-    update.hear(orders, replies)
+    update.hear(orders, replies, Link.gauges().supply)
     print_news(gauges.second + 1, update.take_news())
   }
 }
