@@ -305,6 +305,25 @@ test "a flat battery ends the update" with scenarios {
   })
 }
 
+const low_charge: Str = embed "expected/low_charge.txt"
+
+test "a short silence doesn't strand a car that's low on charge" with scenarios {
+  with_tool(() => {
+    write_file("car", car_json.replace(`"charge_wh": 420`, `"charge_wh": 302`))
+    expect run_with_faults(`[{"type": "silence", "unit": "central", "at": 39, "seconds": 29}]`)
+      == CommandResult { exit_code: 1, stdout: low_charge }
+  })
+}
+
+const charge_for_one: Str = embed "expected/charge_for_one.txt"
+
+test "a group starts if it just fits beside the charge for 30 seconds" with scenarios {
+  with_tool(() => {
+    write_small_car(["door", "seat"], charge_wh: 307)
+    expect run_with_faults("[]") == CommandResult { exit_code: 1, stdout: charge_for_one }
+  })
+}
+
 test "a silent unit is only waited for while there's charge to spare" with scenarios {
   with_tool(() => {
     // There's 1 Wh to spare, which starts no group, and keeps the car awake for 18 s.
