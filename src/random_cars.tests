@@ -1,6 +1,7 @@
 // Makes up small cars and releases, and watches the orders that they're given.
+import json
 import random
-import ./car { Car }
+import ./car { Battery, Car }
 import ./faults { DamagedImage, Drain, EarlyReturn, Fault, Silence, WontStart }
 import ./link { Command, Order, Reply }
 import ./release { Change, Group, Image }
@@ -37,8 +38,9 @@ pub fn Wiring.lines_to(self, unit: Size) -> List<Size> {
 }
 
 // Half the worlds are short of time and half are short of charge, independently. One unit in eight
-// is found on its new version, and one in eight isn't in the release.
-pub fn random_world(edit rng: random.Rng, unit_count: Size) -> World {
+// is found on its new version, and one in eight isn't in the release. A `battery` replaces the random
+// one.
+pub fn random_world(edit rng: random.Rng, unit_count: Size, battery: Battery? = none) -> World {
   wiring = random_wiring(edit rng, unit_count)
   var lines = List<Text>(), units = List<Text>()
   for line, gateway in wiring.gateway_of {
@@ -65,9 +67,10 @@ pub fn random_world(edit rng: random.Rng, unit_count: Size) -> World {
 
   seconds = if rng.below(2) == 0 { rng.below(60 * unit_count) } else { 100_000 }
   spare_wh = if rng.below(2) == 0 { 1 + rng.below(3) } else { 10_000 }
+  usual = Battery { charge_wh: 100 + spare_wh, start_wh: 100, awake_watts: rng.below(90) }
   source = """
     \{"parked_seconds": {seconds}, "lines": [{lines.join(",")}], "units": [{units.join(",")}],
-    "battery": \{"charge_wh": {100 + spare_wh}, "start_wh": 100, "awake_watts": {rng.below(90)}}}
+    "battery": {json.encode(battery else usual)}}
     """
 
   vehicle = car.parse(source) catch e { panic("{e.why}") }

@@ -1,7 +1,8 @@
 // The worker's tasks, with their orders lost, held up, delivered late and reordered.
 import random
 import system { FakeStdout }
-import ./faults { Drain, Silence }
+import ./car { Battery }
+import ./faults { Drain, Fault, Silence }
 import ./link { Gauges }
 import ./random_cars { WatchedCar, World, random_faults, random_world }
 import ./verdict { judge }
@@ -100,5 +101,47 @@ test "asking for the versions waits as long as it can, and leaves the charge to 
       Link.next_second()
       expect Link.gauges().supply.microjoules < 0
     }
+  }
+}
+
+// Runs the update and the version check. The gauges are read after both.
+fn run_to_the_end(world: World, faults: [Fault]) -> (Findings, Gauges) {
+  with Link = (WatchedLink { watched: WatchedCar.new(world, faults) }) {
+    drive(Update.new(world.vehicle, world.groups))
+    (inspect(world.vehicle.units.size), Link.gauges())
+  }
+}
+
+// A world that draws so much that one watt more would start no group.
+fn tight_world(rng: random.Rng, unit_count: Size) -> World {
+  var low = 0, high = 4000
+  loop {
+    var same_rng = copy rng
+    awake_watts = (low + high) / 2
+    battery = Battery { charge_wh: 102, start_wh: 100, awake_watts }
+    world = random_world(edit same_rng, unit_count, battery)
+    if awake_watts == low { return world }
+
+    var update = Update.new(world.vehicle, world.groups)
+    supply = WatchedCar.new(world).simulator.gauges().supply
+    if update.plan_second(supply) is none { high = awake_watts } else { low = awake_watts }
+  }
+}
+
+test "one silence of under 30 seconds never leaves a car unable to start" (seed: u32)
+    with Stdout, Console = FakeStdout.new() {
+  var rng = random.new(seed)
+  unit_count = 1 + rng.below(4)
+  world = tight_world(rng, unit_count)
+  (_, undisturbed) = run_to_the_end(world, [])
+  for _ in 0..8 {
+    silence = Silence {
+      unit: "{rng.below(unit_count)}",
+      at: rng.below(undisturbed.second + 1),
+      seconds: 29 - rng.below(2) * rng.below(29),
+    }
+
+    (findings, _) = run_to_the_end(world, [:silence(silence)])
+    expect findings.has_charge_to_start
   }
 }
