@@ -10,10 +10,6 @@
   finishing would be quicker: in the sample, a call at 131 s with 30 s of notice turns back a group
   that's 1 s from done, and the car is 30 s late. A 10 kW drain then leaves it unable to start. Should
   a group finish when that's cheaper than going back? And should the verdict say that the car was late?
-- **How much should the reserve cover?** Here it's one undo of every group underway, at the car's
-  present draw, and a quarter more. It doesn't cover an undo that's tried again, or one that waits for
-  a silent unit: with `charge_wh` 302, 29 s of silence from central at 39 s leaves the sample unable to
-  start. Reserving for those would start fewer groups.
 - **Should a gateway wait for the whole of a group behind it?** Here it only waits for loads and
   restarts. So it may be changed between two of them, and if it's then lost, that group can't be put back.
 - **Should a unit that never answered be asked before it's rewritten?** Here one with no spare is taken
@@ -37,6 +33,8 @@
 7. The charge for starting is never spent, except to put a group back.
 8. A unit that's only been silent isn't given up while there's time and charge to try again, short of
    120 tries or a lost gateway.
+9. One silence of under 30 seconds, with no other fault, never leaves a car unable to start that could
+   start before.
 
 ## Other rules that a user would notice
 - An estimate adds up every load and restart as if each ran alone, and adds a quarter. So it's

@@ -35,6 +35,12 @@ usual. A second Ctrl-C ends it at once. Nothing is saved.
 | 2 | A wrong option or file. The car wasn't touched |
 | 3 | Not ready to drive |
 
+The charge for 30 seconds at the car's present draw is set aside, once for the whole car, so that one
+short silence can't leave it unable to start. Starting a group, going on installing and trying a unit's
+way back more than five times can't count on that charge, and the news shows what's left without it.
+Putting back and the final version check may spend it. Longer or repeated faults can still overdraw
+the charge for starting. A higher `start_wh` gives more margin.
+
 ## The files
 All three are JSON, with whole numbers, and examples/ has one of each.
 
@@ -64,7 +70,8 @@ image `to` another, and an image has a `version` and a size in `bytes`.
 Proved, for every car and release and whatever the units answer:
 - **Starts and the reserve.** A group only starts if the estimates for installing and undoing it and
   all groups underway fit the latest reading of the charge and time. No group is left installing unless
-  the estimates for undoing them all would still fit a second later. The estimates are always the loads
+  the estimates for undoing them all would still fit a second later. Neither counts on the charge that's
+  set aside, and nor does a sixth or later try at going back. The estimates are always the loads
   and restarts that the worker counts as left, and a quarter more, and turning back never needs more
   than was reserved for it. That a real undo takes no more than its estimate, and that a group which
   fits does start, are only tested.
@@ -101,6 +108,7 @@ independent watch on the lines and gateways, and a look at what each unit really
   above, and failed tries which the faults explain.
 - nothing is overdrawn when installs fail, drag on or are stopped, or when a drain or an early return
   leaves just enough to go back. A fault on the way back can still overdraw the charge or the time.
+- one silence of under 30 seconds leaves the charge to start, in a car that could only just start a group.
 - the versions that the worker collects are true, and a car that's called ready is fit to drive.
 
 Other tests lose, delay and reorder the worker's orders, send signals, and time cars of 1,000 units.

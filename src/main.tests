@@ -324,6 +324,17 @@ test "a group starts if it just fits beside the charge for 30 seconds" with scen
   })
 }
 
+test "a sixth try can't count on the charge that's set aside" with scenarios {
+  with_tool(() => {
+    // By 185 s the car has used 18.5 Wh. Another try needs 5 Wh, and 3 Wh are set aside.
+    charge_wh = each(326, 327)
+    write_small_car(["door"], charge_wh: charge_wh)
+    result = run_with_faults(`[{"type": "silence", "unit": "door", "at": 5, "seconds": 200}]`)
+    expect result.stdout.contains("0:03:05  door: can't be brought back\n") == (charge_wh == 326)
+    expect result.exit_code == if charge_wh == 326 { 3 } else { 1 }
+  })
+}
+
 test "a silent unit is only waited for while there's charge to spare" with scenarios {
   with_tool(() => {
     // There's 1 Wh to spare, which starts no group, and keeps the car awake for 18 s.

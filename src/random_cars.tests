@@ -38,8 +38,8 @@ pub fn Wiring.lines_to(self, unit: Size) -> List<Size> {
 }
 
 // Half the worlds are short of time and half are short of charge, independently. One unit in eight
-// is found on its new version, and one in eight isn't in the release. A `battery` replaces the random
-// one.
+// is found on its new version, and one in eight isn't in the release. A `battery` replaces the
+// random one.
 pub fn random_world(edit rng: random.Rng, unit_count: Size, battery: Battery? = none) -> World {
   wiring = random_wiring(edit rng, unit_count)
   var lines = List<Text>(), units = List<Text>()

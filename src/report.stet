@@ -27,7 +27,7 @@ pub fn need_text(estimate: Estimate, supply: Supply) -> Text {
 }
 
 pub fn supply_text(supply: Supply) -> Text {
-  amounts_text(max(supply.seconds, 0), max(supply.microjoules, 0) / microjoules_per_tenth)
+  amounts_text(max(supply.seconds, 0), max(supply.usable_charge(), 0) / microjoules_per_tenth)
 }
 
 pub fn version_list(vehicle: Car, groups: [Group], findings: Findings) -> Text {

@@ -8,9 +8,9 @@ fn three_groups() -> Schedule {
   Schedule.new([estimate, estimate, estimate])
 }
 
-// The car draws 2 W.
+// The car draws 2 W, and has 60 J set aside on top of `joules`.
 fn supply_of(seconds: Int, joules: Int) -> Supply {
-  Supply { seconds, microjoules: joules * 1_000_000, watts: 2 }
+  Supply { seconds, microjoules: (joules + 60) * 1_000_000, watts: 2 }
 }
 
 test "a group needs the time and the charge to install and to undo" {

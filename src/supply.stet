@@ -3,6 +3,9 @@
 pub const microjoules_per_joule = 1_000_000
 pub const microjoules_per_wh = 3600 * microjoules_per_joule
 
+// The charge for staying awake this long is set aside, so that a short silence can be waited out.
+const set_aside_seconds = 30
+
 // `microjoules` is the energy for writing images. Staying awake for `seconds` comes on top of it.
 pub data Work { seconds: i128 = 0, microjoules: i128 = 0 } where seconds >= 0 and microjoules >= 0
 
@@ -30,17 +33,23 @@ pub data Supply {
 
 pub spec fn is_enough(supply: Supply, seconds: Int, microjoules: Int) -> Bool {
   seconds <= supply.seconds
-    and microjoules + seconds * supply.watts * 1_000_000 <= supply.microjoules
+    and microjoules + (seconds + 30) * supply.watts * 1_000_000 <= supply.microjoules
 }
 
 pub fn Supply.charge_for(self, work: Work) -> i128 {
   work.microjoules + work.seconds * @watts * microjoules_per_joule
 }
 
+// The charge that a plan may count on.
+pub fn Supply.usable_charge(self) -> i128 {
+  @microjoules - @charge_for(Work { seconds: set_aside_seconds })
+}
+
+// Unlike `covers`, this may spend what's set aside.
 pub fn Supply.has_charge_for(self, work: Work) -> Bool { @charge_for(work) <= @microjoules }
 
 pub fn Supply.covers(self, work: Work) -> Bool {
   claim result == is_enough(self, work.seconds, work.microjoules)
 
-  work.seconds <= @seconds and @has_charge_for(work)
+  work.seconds <= @seconds and @charge_for(work) <= @usable_charge()
 }

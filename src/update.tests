@@ -79,9 +79,10 @@ fn tries_spoiled(world: World, faults: [Fault], unit: Size) -> Int {
   spoiled + silent_seconds / 30
 }
 
+// The charge for 30 s is set aside.
 fn can_afford(supply: Supply, seconds: Int, microjoules: Int) -> Bool {
   seconds <= supply.seconds
-    and microjoules + seconds * supply.watts * 1_000_000 <= supply.microjoules
+    and microjoules + (seconds + 30) * supply.watts * 1_000_000 <= supply.microjoules
 }
 
 // Whether there were 30 s to spare, even if every group underway had to be undone from its worst.
