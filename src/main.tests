@@ -348,6 +348,20 @@ test "a silent unit is only waited for while there's charge to spare" with scena
   })
 }
 
+test "waiting for a silent unit doesn't flatten a battery that needs nothing to start"
+    with scenarios {
+  with_tool(() => {
+    // The battery holds exactly 18 s.
+    battery = `"charge_wh": 1, "start_wh": 0, "awake_watts": 200`
+    write_file(
+      "car",
+      car_json.replace(`"charge_wh": 420, "start_wh": 300, "awake_watts": 90`, battery),
+    )
+    result = run_with_faults(`[{"type": "silence", "unit": "lights", "at": 0, "seconds": 19}]`)
+    expect result.stdout.lines().last() == "NOT ready to drive. Not heard running: lights."
+  })
+}
+
 test "a second's orders are in flight together, and the speed changes nothing else" with scenarios {
   with_tool(() => {
     began = Clock.monotonic()
