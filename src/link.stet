@@ -22,7 +22,10 @@ pub type Reply =
   | failed  // an image didn't pass its check, or the unit has no software that starts
   | no_answer
 
-pub data Gauges { second: Int, supply: Supply, is_flat: Bool }
+// `charge` is all that the battery holds, in microjoules.
+pub data Gauges { second: Int, supply: Supply, charge: Int }
+
+pub fn Gauges.is_flat(self) -> Bool { @charge == 0 }
 
 pub port Link {
   gauges() -> Gauges

@@ -40,7 +40,7 @@ pub fn Simulator.gauges(self) -> Gauges {
     watts,
   }
 
-  Gauges { second: @second, supply, is_flat: @microjoules == 0 }
+  Gauges { second: @second, supply, charge: @microjoules }
 }
 
 pub fn Simulator.carry_out(edit self, second: Int, order: Order) -> Reply {

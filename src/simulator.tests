@@ -74,6 +74,6 @@ test "staying awake and writing both use the battery, until it's flat" {
     == Supply { seconds: 3598, microjoules: (120 * 3600 - 190) * 1_000_000, watts: 90 }
 
   simulator.wait(5 * 3600)
-  expect simulator.gauges().is_flat
+  expect simulator.gauges().is_flat()
   expect simulator.tell("screen", :report) == :no_answer
 }

@@ -96,7 +96,7 @@ fn Ending.had_room_to_retry(self, world: World, second: Int) -> Bool {
 // A unit is only given up if it's hopeless, cut off, or out of time or charge after five tries. A
 // later try is always paid for, and no try fails through the worker's own doing.
 fn expect_no_needless_loss(world: World, faults: [Fault], ending: Ending) {
-  is_flat = ending.watched.simulator.gauges().is_flat  // Then nothing answers.
+  is_flat = ending.watched.simulator.gauges().is_flat()  // Then nothing answers.
   for unit in 0..world.vehicle.units.size {
     tries = ending.watched.tries_of(unit)
     failed = tries.failed_at.size

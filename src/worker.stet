@@ -49,11 +49,11 @@ pub fn drive(take update: Update) {
   }
 
   // It only ends when the plan does, or at a flat battery.
-  claim last Update.plan_second returned none or (last Link.gauges returned seen and seen.is_flat)
+  claim last Update.plan_second returned none or (last Link.gauges returned seen and seen.is_flat())
 
   loop {
     gauges = Link.gauges()
-    if gauges.is_flat { return print_news(gauges.second, ["the battery is flat"]) }
+    if gauges.is_flat() { return print_news(gauges.second, ["the battery is flat"]) }
 
     if tasks.is_canceled() { update.stop() }
     planned = update.plan_second(gauges.supply)
@@ -86,6 +86,11 @@ pub fn inspect(unit_count: Size) -> Findings {
     last Link.gauges returned seen and seen.supply.microjoules >= seen.supply.watts * 1_000_000
   }
 
+  // Nor until the battery is flat, which starts no car, however little it needs.
+  claim before Link.next_second {
+    last Link.gauges returned seen and seen.charge > seen.supply.watts * 1_000_000
+  }
+
   // That reading is always of this second.
   claim before Link.next_second {
     after Link.next_second returned _ { Link.gauges called }
@@ -93,7 +98,7 @@ pub fn inspect(unit_count: Size) -> Findings {
 
   // Whether the car can start is read from the gauges, after the last wait.
   claim last Link.gauges returned seen
-    and result.has_charge_to_start == (seen.supply.microjoules >= 0 and not seen.is_flat)
+    and result.has_charge_to_start == (seen.supply.microjoules >= 0 and not seen.is_flat())
   claim after Link.next_second returned _ { Link.gauges called }
 
   var versions: List<Version?> = List.filled(unit_count, none)
@@ -110,7 +115,10 @@ pub fn inspect(unit_count: Size) -> Findings {
   }
 
   gauges = Link.gauges()
-  Findings { versions, has_charge_to_start: gauges.supply.microjoules >= 0 and not gauges.is_flat }
+  Findings {
+    versions,
+    has_charge_to_start: gauges.supply.microjoules >= 0 and not gauges.is_flat(),
+  }
 }
 
 // A cancel mustn't reach these tasks, since it takes orders to put a group back.
