@@ -56,7 +56,7 @@
 - Once a unit can't be brought back, no more groups start.
 - The version list comes from asking the units. One that isn't heard running within 30 seconds is
   "unknown", and makes the car not ready even if it isn't in the release. That wait may go past the
-  deadline, but it ends early if it would spend the charge for starting.
+  deadline, but it ends early if it would spend the charge for starting, or leave the battery flat.
 - A group is listed as MISMATCHED only if the units that were heard disagree. Otherwise, if one of
   them wasn't heard, its state is "unknown".
 - A unit that's found on its `to` version isn't installed again, but it goes back if its group does.

@@ -95,8 +95,8 @@ Proved, for every car and release and whatever the units answer:
 - **The verdict.** It's "ready" exactly when each group's units are all on their old versions or all on
   their new, every unit is running, and there's charge to start. A group is called mismatched exactly
   when the versions that were heard can't be all old or all new. Waiting for those answers never spends
-  the charge for starting. Collecting the answers, printing the list and the verdict, and the exit code
-  are only tested.
+  the charge for starting, or flattens the battery. Collecting the answers, printing the list and the
+  verdict, and the exit code are only tested.
 
 The proofs begin with the car and the groups as they were read, and stop where each second's orders
 are handed to the tasks that send them. Reading the files, those tasks and the simulated car are only

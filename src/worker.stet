@@ -2,7 +2,7 @@
 import tasks
 import ./input { Version }
 import ./job
-import ./link { Link, Order, Reply }
+import ./link { Gauges, Link, Order, Reply }
 import ./report
 import ./supply { Work }
 import ./update { Update }
@@ -110,7 +110,7 @@ pub fn inspect(unit_count: Size) -> Findings {
     }
 
     questions.retain(question => versions[question.unit] is none)
-    if questions.is_empty() or not now.supply.has_charge_for(Work { seconds: 1 }) { break }
+    if questions.is_empty() or not can_wait_a_second(now) { break }
     Link.next_second()
   }
 
@@ -119,6 +119,12 @@ pub fn inspect(unit_count: Size) -> Findings {
     versions,
     has_charge_to_start: gauges.supply.microjoules >= 0 and not gauges.is_flat(),
   }
+}
+
+// Whether the car could still start after one more second awake.
+fn can_wait_a_second(gauges: Gauges) -> Bool {
+  wait = Work { seconds: 1 }
+  gauges.supply.has_charge_for(wait) and gauges.supply.charge_for(wait) < gauges.charge
 }
 
 // A cancel mustn't reach these tasks, since it takes orders to put a group back.

@@ -3,7 +3,6 @@ import random
 import system { FakeStdout }
 import ./car { Battery }
 import ./faults { Drain, Fault, Silence }
-import ./link { Gauges }
 import ./random_cars { WatchedCar, World, random_faults, random_world }
 import ./verdict { judge }
 
