@@ -102,6 +102,21 @@ test "a group that's found half changed is finished, or else the car isn't ready
   })
 }
 
+const half_changed_first: Str = embed "expected/half_changed.txt"
+
+test "a group that's found half changed goes first, though it's listed last" with scenarios {
+  with_tool(() => {
+    write_file("car", car_json.replace(`"2.0"`, `"2.1"`).replace("3600", "300"))
+    driving_at = release_json.find_bytes(`{ "name": "driving"`) else panic("it's in the sample")
+    network_at = release_json.find_bytes(`{ "name": "network"`) else panic("it's in the sample")
+    driving = release_json[driving_at..network_at]
+    without_driving = release_json.replace(driving, "")
+    (others, _) = without_driving.cut_last(']')
+    write_file("release", "{others}, {driving.trim().trim_suffix(",")}]}")
+    expect run_command("car release") == CommandResult { exit_code: 1, stdout: half_changed_first }
+  })
+}
+
 fn run_with_faults(faults: Str) -> CommandResult {
   write_file("faults", faults)
   run_command("car release --faults faults")
