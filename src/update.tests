@@ -171,6 +171,30 @@ test "whatever breaks, every group ends whole but for units that can't be saved"
   }
 }
 
+test "no optional work comes before a half-changed group, wherever that's listed" (seed: u32) {
+  var rng = random.new(seed)
+  for unit_count in 5..=7 {
+    world = random_world(edit rng, unit_count)
+    var mixed = List<Group>(), whole = List<Group>()
+    for group in world.groups {
+      found = Set.of(group.changes.map(change => copy world.vehicle.units[change.unit].version))
+      if found.size > 1 { mixed.push(group) } else { whole.push(group) }
+    }
+
+    // The first is mended if it would have been with nothing else to do.
+    first = mixed.first() else continue
+    mended = "{first.name}: installed"
+    if run(World { ..world, groups: [first] }, [], Weather {}, edit rng).news.contains(mended) {
+      expect run(world, [], Weather {}, edit rng).news.contains(mended)
+    }
+
+    // An early return shows the order of giving up too.
+    call = Fault.early_return(EarlyReturn { at: rng.below(60), seconds: rng.below(200) })
+    expect run(world, [call], Weather {}, edit rng).news
+      == run(World { ..world, groups: mixed + whole }, [call], Weather {}, edit rng).news
+  }
+}
+
 // The seconds and microjoules that undoing some groups takes, a unit at a time and with no margin.
 fn plain_undo(world: World, groups: [GroupId]) -> (Int, Int) {
   var seconds = 0, microjoules = 0
