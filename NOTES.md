@@ -14,11 +14,6 @@
   restarts. So it may be changed between two of them, and if it's then lost, that group can't be put back.
 - **Should a unit that never answered be asked before it's rewritten?** Here one with no spare is taken
   to be erased, so it's really erased and rewritten when it wakes, though it may have been untouched.
-- **What should become of a group that's found half changed?** Here it's finished if it can be, and
-  otherwise all of it goes back, even a unit that the worker didn't change, since only a matching
-  group can be driven. If there isn't enough to start it, it stays mixed and the car isn't ready.
-  It keeps its place in the release, so earlier groups can use up the time that would have mended it.
-  Should it go first?
 
 ## Rules that must always hold
 1. A group starts only if the estimated charge and time cover installing and undoing it, along with
@@ -39,8 +34,13 @@
 ## Other rules that a user would notice
 - An estimate adds up every load and restart as if each ran alone, and adds a quarter. So it's
   cautious, and a group that doesn't fit at first may start when others have finished.
-- Groups are considered in the release's order, but one that doesn't fit doesn't hold up a later one.
-- When only the reserve is left, the last group in the release that's installing goes back first.
+- Groups that are found with both old and new units come first, and then the rest, each in the release's
+  order. That order is for starting, sharing lines, giving up and the news. The verdict names groups in
+  the release's own order.
+- A group that doesn't fit doesn't hold up a later one.
+- A half-changed group needs the whole reserve to start. Without that it stays mixed, and the car isn't
+  ready. If it goes back, all of it does, even a unit that the worker didn't change.
+- When only the reserve is left, the last group that's installing goes back first.
 - Each transfer gets an equal part of its most crowded line. What's left over goes to earlier groups.
 - A group loads its spares, then rewrites and restarts its units that have none, and then switches to
   the spares. Going back has no such order.

@@ -54,7 +54,8 @@ All three are JSON, with whole numbers, and examples/ has one of each.
   by a restart. Any other is erased by the first block, and has to be rewritten to go back.
 
 **The release** lists `groups`, most important first. Each has `changes` that take a `unit` `from` one
-image `to` another, and an image has a `version` and a size in `bytes`.
+image `to` another, and an image has a `version` and a size in `bytes`. Groups that are found half
+changed are treated as if they were listed first, since the car can't be driven until they're mended.
 
 **The faults** are a list of surprises for the worker. `at` is a second of the car's time.
 
@@ -75,6 +76,9 @@ Proved, for every car and release and whatever the units answer:
   and restarts that the worker counts as left, and a quarter more, and turning back never needs more
   than was reserved for it. That a real undo takes no more than its estimate, and that a group which
   fits does start, are only tested.
+- **Half-changed groups.** The worker's list has all the release's groups, with the half-changed ones
+  ahead of the rest. That it otherwise keeps the release's order, and that starts, shares, giving up and
+  the news follow the list, are only tested.
 - **Giving up.** A group that's given up never turns forward again, and its units are only sent their
   old software. A group that hasn't started is sent none. Giving up at a failure or a signal is only
   tested.

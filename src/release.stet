@@ -87,3 +87,32 @@ fn find_unit(change: ChangeInFile, vehicle: Car) -> UnitId {
 
   unit
 }
+
+// Whether the car was found with some of the group's units old and some new.
+pub fn Group.is_half_changed(self, vehicle: Car) -> Bool {
+  @changes.any(change => is_found_on(change.from, change.unit, vehicle))
+    and @changes.any(change => is_found_on(change.to, change.unit, vehicle))
+}
+
+fn is_found_on(image: Image, unit: UnitId, vehicle: Car) -> Bool {
+  vehicle.units.get(unit) is some(found) and found.version == image.version
+}
+
+// Whether no group that the car could be driven without comes before one that it needs.
+pub spec fn has_half_changed_first(groups: [Group], vehicle: Car) -> Bool {
+  every i, group in groups {
+    if group.is_half_changed(vehicle) {
+      every earlier in 0..i { groups[earlier].is_half_changed(vehicle) }
+    }
+  }
+}
+
+// The car can't be driven until its half-changed groups are mended, so they come before the rest.
+pub fn in_working_order(groups: [Group], vehicle: Car) -> List<Group> {
+  proved require changes_no_unit_twice(groups)
+  claim changes_no_unit_twice(result) and is_permutation(result, groups)
+  claim has_half_changed_first(result, vehicle)
+
+  groups.filter(group => group.is_half_changed(vehicle))
+    + groups.filter(group => not group.is_half_changed(vehicle))
+}

@@ -233,6 +233,7 @@ pub fn Rollout.turn_back(edit self, why: Str, edit traffic: Traffic, edit news: 
 
 pub fn Rollout.estimate(self) -> Estimate {
   claim @is_estimated_by(result)
+  claim @is_going_back or (result.install.seconds > 0) == @jobs.any(job => job.has_work())
 
   var sum = Estimate {}
   for job in @jobs { sum = sum.plus(job.estimate()) }

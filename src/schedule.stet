@@ -1,7 +1,7 @@
 // Decides when a group may start, and when it has to be given up to keep the reserve.
 import ./supply { Supply, Work, is_enough }
 
-// A position in the release's list of groups.
+// A position in the list of groups, in the order that they're worked on.
 pub type GroupId = Size
 
 pub table Stage | is_underway: Bool {

@@ -4,7 +4,7 @@ import ./car { Car, LineId, Route, UnitId }
 import ./job { Progress }
 import ./lines { Transfer }
 import ./link { Block, Order, Reply }
-import ./release { Group, changes_no_unit_twice }
+import ./release { Group, changes_no_unit_twice, has_half_changed_first, in_working_order }
 import ./report
 import ./rollout { Answer, Rollout, only_busy_answer, only_changes }
 import ./schedule { GroupId, Schedule, covers_everything, is_reserve_safe, none_started }
@@ -54,10 +54,12 @@ pub type Update {
     }
   }
 
-pub fn Update.new(vehicle: Car, groups: [Group]) -> Update {
-  proved require changes_no_unit_twice(groups)
-  claim identical(result.vehicle, vehicle) and result.groups == groups
+pub fn Update.new(vehicle: Car, listed: [Group]) -> Update {
+  proved require changes_no_unit_twice(listed)
+  claim identical(result.vehicle, vehicle) and is_permutation(result.groups, listed)
+  claim has_half_changed_first(result.groups, vehicle)
 
+  groups = in_working_order(listed, vehicle)
   rollouts = groups.map(group => Rollout.new(vehicle, group))
   Update {
     vehicle: proof_only(vehicle),

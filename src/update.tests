@@ -6,12 +6,16 @@ import ./random_cars { WatchedCar, World, leads_to, random_faults, random_world 
 // What happens to the worker. It loses `lost_percent` of the orders that install the new software.
 data Weather { lost_percent: Int = 0, stop_at: Int? = none }
 
-// What was left at the start of a second, and the groups that were underway.
-data Reading { supply: Supply, underway: List<GroupId> }
+// What was left at the start of a second, and the units of the groups that were underway.
+data Reading { supply: Supply, underway: List<UnitId> }
 
 data Ending { watched: WatchedCar, news: Text, readings: List<Reading> }
 
 fn Ending.is_lost(self, unit: Size) -> Bool { @news.contains("\n{unit}: can't be brought back") }
+
+fn Update.units_underway(self) -> List<UnitId> {
+  @groups_underway().flat_map(group => @rollouts[group].jobs.map(job => job.unit))
+}
 
 fn run(world: World, faults: [Fault], weather: Weather, edit rng: random.Rng) -> Ending {
   var update = Update.new(world.vehicle, world.groups), watched = WatchedCar.new(world, faults)
@@ -19,7 +23,7 @@ fn run(world: World, faults: [Fault], weather: Weather, edit rng: random.Rng) ->
   loop {
     gauges = watched.simulator.gauges()
     expect gauges.second < 20_000 + 115 * 35 * world.vehicle.units.size  // It always ends.
-    readings.push(Reading { supply: gauges.supply, underway: update.groups_underway() })
+    readings.push(Reading { supply: gauges.supply, underway: update.units_underway() })
     if weather.stop_at == gauges.second { update.stop() }
     orders = update.plan_second(gauges.supply) else break
 
@@ -87,8 +91,8 @@ fn can_afford(supply: Supply, seconds: Int, microjoules: Int) -> Bool {
 
 // Whether there were 30 s to spare, even if every group underway had to be undone from its worst.
 fn Ending.had_room_to_retry(self, world: World, second: Int) -> Bool {
-  groups = Set.of(@readings[second - 1].underway + @readings[second].underway).keys()
-  (seconds, microjoules) = plain_undo(world, groups)
+  units = @readings[second - 1].underway + @readings[second].underway
+  (seconds, microjoules) = plain_undo(world, units)
   rounding = world.vehicle.units.size
   can_afford(@readings[second].supply, 30 + seconds * 5 / 4 + rounding, microjoules * 5 / 4)
 }
@@ -195,11 +199,12 @@ test "no optional work comes before a half-changed group, wherever that's listed
   }
 }
 
-// The seconds and microjoules that undoing some groups takes, a unit at a time and with no margin.
-fn plain_undo(world: World, groups: [GroupId]) -> (Int, Int) {
+// The seconds and microjoules that undoing some units takes, one at a time and with no margin.
+fn plain_undo(world: World, units: [UnitId]) -> (Int, Int) {
   var seconds = 0, microjoules = 0
-  for group in groups {
-    for change in world.groups[group].changes {
+  for group in world.groups {
+    for change in group.changes {
+      if not units.has(change.unit) { continue }
       unit = world.vehicle.units[change.unit]
       seconds += unit.restart_seconds + 1
       if unit.has_spare and unit.version == "old" { continue }
