@@ -312,6 +312,28 @@ test "with no warning, groups are still put back, late" with scenarios {
   })
 }
 
+const late: Str = embed "expected/late.txt"
+
+test "a car that's finished after it's needed is called late" with scenarios {
+  with_tool(() => {
+    expect run_with_faults(`[{"type": "early_return", "at": 131, "seconds": 30}]`)
+      == CommandResult { exit_code: 1, stdout: late }
+  })
+}
+
+test "the version check counts toward being late, but its last second and later calls don't"
+    with scenarios {
+  with_tool(() => {
+    // The update ends at 497 s, and the lights are then waited for until 510 s.
+    silence = `{"type": "silence", "unit": "lights", "at": 490, "seconds": 20}`
+    (at, ending) = each((509, " Finished 0:00:01 late."), (510, ""), (511, ""))
+    call = `{"type": "early_return", "seconds": 0, "at": ` + "{at}}"
+    result = run_with_faults("[{silence}, {call}]")
+    expect result.exit_code == 0
+    expect result.stdout.lines().last() == "Ready to drive. Every group is up to date.{ending}"
+  })
+}
+
 test "a flat battery ends the update" with scenarios {
   with_tool(() => {
     result = run_with_faults(`[{"type": "drain", "at": 70, "watts": 1000000}]`)
