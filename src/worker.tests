@@ -2,7 +2,7 @@
 import random
 import system { FakeStdout }
 import ./car { Battery }
-import ./faults { Drain, Fault, Silence }
+import ./faults { Drain, EarlyReturn, Fault, Silence }
 import ./random_cars { WatchedCar, World, random_faults, random_world }
 import ./verdict { judge }
 
@@ -142,5 +142,27 @@ test "one silence of under 30 seconds never leaves a car unable to start" (seed:
 
     (findings, _) = run_to_the_end(world, [:silence(silence)])
     expect findings.has_charge_to_start
+  }
+}
+
+test "the verdict says late exactly when the run ended after the car was needed" (seed: u32)
+    with Stdout, Console = FakeStdout.new() {
+  var rng = random.new(seed)
+  unit_count = 1 + rng.below(4)
+  world = random_world(edit rng, unit_count)
+  var faults = random_faults(world, edit rng)
+  faults.push(:early_return(EarlyReturn { at: rng.below(60), seconds: rng.below(10) }))
+  (findings, ended) = run_to_the_end(world, faults)
+
+  var needed_at: Int = world.vehicle.parked_seconds
+  for fault in faults {
+    if fault is :early_return(call) { needed_at = min(needed_at, call.at + call.seconds) }
+  }
+
+  line = report.verdict_line(judge(world.groups, findings), world.vehicle, world.groups, findings)
+  if ended.second > needed_at {
+    expect line.ends_with(". Finished {report.clock_text(ended.second - needed_at)} late.")
+  } else {
+    expect not line.contains("late")
   }
 }
