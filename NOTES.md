@@ -9,7 +9,7 @@
   is better than one with half its software. Only a flat battery stops it. It does so even when
   finishing would be quicker: in the sample, a call at 131 s with 30 s of notice turns back a group
   that's 1 s from done, and the car is 30 s late. A 10 kW drain then leaves it unable to start. Should
-  a group finish when that's cheaper than going back? And should the verdict say that the car was late?
+  a group finish when that's cheaper than going back?
 - **Should a gateway wait for the whole of a group behind it?** Here it only waits for loads and
   restarts. So it may be changed between two of them, and if it's then lost, that group can't be put back.
 - **Should a unit that never answered be asked before it's rewritten?** Here one with no spare is taken
@@ -30,6 +30,7 @@
    120 tries or a lost gateway.
 9. One silence of under 30 seconds, with no other fault, never leaves a car unable to start that could
    start before.
+10. The verdict says "late" exactly when the run ended after the car was needed.
 
 ## Other rules that a user would notice
 - An estimate adds up every load and restart as if each ran alone, and adds a quarter. So it's

@@ -28,6 +28,10 @@ The times are the car's. It runs as fast as it can, or with `--speed N` at up to
 with the same result. Ctrl-C, SIGTERM or SIGHUP puts the unfinished groups back and then reports as
 usual. A second Ctrl-C ends it at once. Nothing is saved.
 
+If the run, with its final version check, ends after the car is needed, the verdict ends with a sentence
+like `Finished 0:00:30 late.` Ending on the very second isn't late, a call that comes after the run
+doesn't count, and being late doesn't change the exit code.
+
 | Exit code | Meaning |
 |-|-|
 | 0 | Ready to drive, and every group is up to date |
@@ -100,7 +104,7 @@ Proved, for every car and release and whatever the units answer:
   their new, every unit is running, and there's charge to start. A group is called mismatched exactly
   when the versions that were heard can't be all old or all new. Waiting for those answers never spends
   the charge for starting, or flattens the battery. Collecting the answers, printing the list and the
-  verdict, and the exit code are only tested.
+  verdict, saying that it's late, and the exit code are only tested.
 
 The proofs begin with the car and the groups as they were read, and stop where each second's orders
 are handed to the tasks that send them. Reading the files, those tasks and the simulated car are only

@@ -271,9 +271,8 @@ test "a group is mismatched if the units that are heard disagree" with scenarios
     write_file("car", car_json.replace(`"2.0"`, `"2.1"`).replace("3600", "0"))
     result = run_with_faults(`[{"type": "silence", "unit": "motor", "at": 0}]`)
     expect result.stdout.contains("\nsteering  7.3   7.3      driving  MISMATCHED\n")
-    expect result.stdout.ends_with(
-      "\nNOT ready to drive. Versions don't match in: driving. Not heard running: motor.\n"
-    )
+    problems = "Versions don't match in: driving. Not heard running: motor."
+    expect result.stdout.ends_with("\nNOT ready to drive. {problems} Finished 0:00:30 late.\n")
   })
 }
 

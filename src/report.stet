@@ -53,6 +53,12 @@ pub fn version_list(vehicle: Car, groups: [Group], findings: Findings) -> Text {
 }
 
 pub fn verdict_line(outcome: Verdict, vehicle: Car, groups: [Group], findings: Findings) -> Text {
+  line = readiness(outcome, vehicle, groups, findings)
+  if findings.seconds_left >= 0 { return line }
+  "{line} Finished {clock_text(-findings.seconds_left)} late."
+}
+
+fn readiness(outcome: Verdict, vehicle: Car, groups: [Group], findings: Findings) -> Text {
   match outcome {
     :up_to_date => "Ready to drive. Every group is up to date."
     :ready => {

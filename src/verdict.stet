@@ -3,7 +3,11 @@ import ./input { Version }
 import ./release { Group, Image }
 
 // `versions` has an entry for each unit, which is none if it isn't running or doesn't answer.
-pub data Findings { versions: List<Version?>, has_charge_to_start: Bool }
+pub data Findings {
+  versions: List<Version?>,
+  has_charge_to_start: Bool,
+  seconds_left: Int,  // until the car is needed, and below zero if it's late
+}
 
 // A group is unknown if it may match, but some of its units weren't heard running.
 pub type Standing = all_new | all_old | mismatched | unknown

@@ -96,9 +96,11 @@ pub fn inspect(unit_count: Size) -> Findings {
     after Link.next_second returned _ { Link.gauges called }
   }
 
-  // Whether the car can start is read from the gauges, after the last wait.
+  // Whether the car can start, and whether it's late, are read from the gauges, after the last
+  // wait.
   claim last Link.gauges returned seen
     and result.has_charge_to_start == (seen.supply.microjoules >= 0 and not seen.is_flat())
+    and result.seconds_left == seen.supply.seconds
   claim after Link.next_second returned _ { Link.gauges called }
 
   var versions: List<Version?> = List.filled(unit_count, none)
@@ -118,6 +120,7 @@ pub fn inspect(unit_count: Size) -> Findings {
   Findings {
     versions,
     has_charge_to_start: gauges.supply.microjoules >= 0 and not gauges.is_flat(),
+    seconds_left: gauges.supply.seconds,
   }
 }
 
