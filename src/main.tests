@@ -178,6 +178,16 @@ test "a fault has to name a unit of the car" with scenarios {
   })
 }
 
+test "a fault with a mistyped version is refused" with scenarios {
+  with_tool(() => {
+    expect run_with_faults(`[{"type": "wont_start", "unit": "motor", "version": "6.00"}]`)
+      == CommandResult {
+        exit_code: 2,
+        stderr: "carupdate: faults: the release has no version 6.00 for motor, only 5.1 and 6.0\n",
+      }
+  })
+}
+
 test "a unit that never answers again leaves the car not ready" with scenarios {
   with_tool(() => {
     write_file("car", car_json.replace("3600", "800"))
