@@ -1,6 +1,6 @@
 // These tests run the real main on a simulated machine.
 import server/scenarios { CommandResult, run_command, start_command, wait, write_file }
-import ./samples { car_json, release_json }
+import ./samples { car_json, release_json, sample_car, sample_groups }
 
 fn with_tool(scene: fn()) {
   scenarios.run(
@@ -185,6 +185,30 @@ test "a fault with a mistyped version is refused" with scenarios {
         exit_code: 2,
         stderr: "carupdate: faults: the release has no version 6.00 for motor, only 5.1 and 6.0\n",
       }
+  })
+}
+
+test "a unit that the release changes can only fail to start one of its own two versions"
+    with scenarios {
+  with_tool(() => {
+    changes = sample_groups().flat_map(group => copy group.changes)
+    images = changes.flat_map(change => [(change.unit, change.from), (change.unit, change.to)])
+    unit = each(0..sample_car().units.size)
+    name = sample_car().units[unit].name
+    is_changed = changes.any(change => change.unit == unit)
+    for (owner, image) in images {
+      result = run_with_faults("""
+        [\{"type": "early_return", "at": 0, "seconds": 0},
+        \{"type": "wont_start", "unit": "{name}", "version": "{image.version}"}]
+        """)
+
+      if is_changed and owner != unit {
+        expect result.exit_code == 2 and result.stdout == ""
+        expect result.stderr.contains("version {image.version} for {name}")
+      } else {
+        expect result.exit_code == 1  // The early return only keeps the run short.
+      }
+    }
   })
 }
 
