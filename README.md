@@ -66,7 +66,7 @@ changed are treated as if they were listed first, since the car can't be driven 
 | `type` | Fields | What happens |
 |-|-|-|
 | `damaged_image` | `unit`, optional `times` | The first image that the unit receives, or the first `times`, fail their check |
-| `wont_start` | `unit`, `version` | The unit doesn't come up when it restarts into that version |
+| `wont_start` | `unit`, `version` | The unit doesn't come up when it restarts into that version. If the release changes the unit, a version that's neither its `from` nor its `to` is refused |
 | `silence` | `unit`, `at`, optional `seconds` | It neither answers nor passes anything on, for a while or for good |
 | `drain` | `at`, `watts` | Something else starts to draw on the battery |
 | `early_return` | `at`, `seconds` | The driver calls, and needs the car in that many seconds |

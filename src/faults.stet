@@ -1,7 +1,8 @@
 // Things that go wrong in the simulated car. The worker isn't told of them.
 import json { Json }
-import ./car { Car }
+import ./car { Car, UnitId }
 import ./input { Invalid, Name, Seconds, Version, Watts }
+import ./release { Group }
 
 // The next `times` images that the unit receives fail their check.
 pub data DamagedImage { unit: Name, times: Times = 1 }
@@ -27,15 +28,27 @@ pub type Fault =
 
 pub Fault is Json { tag = :member("type") }
 
-pub fn parse(source: [u8], vehicle: Car) -> List<Fault> {
+pub fn parse(source: [u8], vehicle: Car, groups: [Group]) -> List<Fault> {
   faults = input.decode<List<Fault>>(source)
   for fault in faults {
-    if fault.unit() is some(name) and vehicle.find_unit(name) is none {
-      fail Invalid { why: "the car has no unit {name}" }
-    }
+    name = fault.unit() else continue
+    unit = vehicle.find_unit(name) else fail Invalid { why: "the car has no unit {name}" }
+    if fault is :wont_start(crash) { check_version(crash, unit, groups) }
   }
 
   faults
+}
+
+// A unit is only restarted into its two versions in the release, so any other is a mistake.
+fn check_version(crash: WontStart, unit: UnitId, groups: [Group]) {
+  for group in groups {
+    change = group.changes.first_where(change => change.unit == unit) else continue
+    if crash.version == change.from.version or crash.version == change.to.version { return }
+    known = "{change.from.version} and {change.to.version}"
+    fail Invalid {
+      why: "the release has no version {crash.version} for {crash.unit}, only {known}",
+    }
+  }
 }
 
 // The unit that a fault strikes, or none if it's about the whole car.

@@ -53,7 +53,7 @@ fn run(options: Options) -> u8 {
   vehicle = load(options.car, car.parse)
   groups = load(options.release, source => release.parse(source, vehicle))
   mishaps = if options.faults is some(file) {
-    load(file, source => faults.parse(source, vehicle))
+    load(file, source => faults.parse(source, vehicle, groups))
   } else {
     []
   }
