@@ -1,19 +1,7 @@
 # Notes
 
 ## Open questions about the spec
-- **What does "match" mean for a group that wasn't installed?** Here a group matches if all its units
-  run the release's `to` versions, or all run its `from` versions. So a car can be ready to drive
-  without being up to date, and the exit code tells the two apart.
-- **What if a surprise takes the reserve away,** as when the driver comes back at once? Here the worker
-  goes on putting groups back, past the deadline and into the charge for starting, since a late car
-  is better than one with half its software. Only a flat battery stops it. It does so even when
-  finishing would be quicker: in the sample, a call at 131 s with 30 s of notice turns back a group
-  that's 1 s from done, and the car is 30 s late. A 10 kW drain then leaves it unable to start. Should
-  a group finish when that's cheaper than going back?
-- **Should a gateway wait for the whole of a group behind it?** Here it only waits for loads and
-  restarts. So it may be changed between two of them, and if it's then lost, that group can't be put back.
-- **Should a unit that never answered be asked before it's rewritten?** Here one with no spare is taken
-  to be erased, so it's really erased and rewritten when it wakes, though it may have been untouched.
+None.
 
 ## Rules that must always hold
 1. A group starts only if the estimated charge and time cover installing and undoing it, along with
@@ -33,6 +21,12 @@
 10. The verdict says "late" exactly when the run ended after the car was needed.
 
 ## Other rules that a user would notice
+- A group matches if all its units run the release's `to` versions, or all run its `from` versions.
+- When a surprise takes the reserve, a group goes back even if it's nearly done, and even past the
+  deadline or into the charge for starting. Only a flat battery stops its first five tries.
+- A gateway waits only for the loads and restarts behind it. So it may be changed between two steps of
+  a group behind it, and if it's then lost, that group can't be put back.
+- A unit with no spare that never answered is taken to be erased, and is rewritten when it wakes.
 - An estimate adds up every load and restart as if each ran alone, and adds a quarter. So it's
   cautious, and a group that doesn't fit at first may start when others have finished.
 - Groups that are found with both old and new units come first, and then the rest, each in the release's
