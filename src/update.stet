@@ -290,18 +290,19 @@ pub fn Update.hear(edit self, orders: [Order], replies: [Reply], supply: Supply)
     answers[order.unit] = Answer { reply: replies[i], block_size }
   }
 
-  underway = @groups_underway()
-  var outcomes = Map<UnitId, Progress>()
+  var heard = List<GroupId>(), outcomes = Map<UnitId, Progress>()
   for group in 0..@rollouts.size {
     invariant every later in group..@groups.size {
       only_busy_answer(@groups[later], answers, @traffic.activities)
     }
 
-    if @schedule.entries[group].stage.is_underway { @hear_group(group, answers, edit outcomes) }
+    if not @schedule.entries[group].stage.is_underway { continue }
+    @hear_group(group, answers, edit outcomes)
+    heard.push(group)
   }
 
   // Every group is heard first, since another try depends on the work that they all have left.
-  for group in underway {
+  for group in heard {
     if @rollouts[group].has_outcome(outcomes, @traffic) { @respond(group, outcomes, supply) }
   }
 }
