@@ -81,8 +81,8 @@ Proved, for every car and release and whatever the units answer:
   than was reserved for it. That a real undo takes no more than its estimate, and that a group which
   fits does start, are only tested.
 - **Half-changed groups.** The worker's list has all the release's groups, with the half-changed ones
-  ahead of the rest. That it otherwise keeps the release's order, and that starts, shares, giving up and
-  the news follow the list, are only tested.
+  ahead of the rest, and otherwise in the release's order. Telling which are half changed, and that
+  starts, shares, giving up and the news follow the list, are only tested.
 - **Giving up.** A group that's given up never turns forward again, and its units are only sent their
   old software. A group that hasn't started is sent none. Giving up at a failure or a signal is only
   tested.

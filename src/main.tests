@@ -114,6 +114,10 @@ test "a group that's found half changed goes first, though it's listed last" wit
     (others, _) = without_driving.cut_last(']')
     write_file("release", "{others}, {driving.trim().trim_suffix(",")}]}")
     expect run_command("car release") == CommandResult { exit_code: 1, stdout: half_changed_first }
+
+    // The verdict still names it last.
+    put_back = run_with_faults(`[{"type": "early_return", "at": 1, "seconds": 100}]`)
+    expect put_back.stdout.ends_with("Still to be updated: network, doors, display, driving.\n")
   })
 }
 

@@ -107,11 +107,19 @@ pub spec fn has_half_changed_first(groups: [Group], vehicle: Car) -> Bool {
   }
 }
 
+// Whether the half-changed groups keep their listed order, and so do the rest.
+pub spec fn keeps_listed_order(groups: [Group], listed: [Group], vehicle: Car) -> Bool {
+  every is_half_changed: Bool {
+    groups.filter(group => group.is_half_changed(vehicle) == is_half_changed)
+      == listed.filter(group => group.is_half_changed(vehicle) == is_half_changed)
+  }
+}
+
 // The car can't be driven until its half-changed groups are mended, so they come before the rest.
 pub fn in_working_order(groups: [Group], vehicle: Car) -> List<Group> {
   proved require changes_no_unit_twice(groups)
   claim changes_no_unit_twice(result) and is_permutation(result, groups)
-  claim has_half_changed_first(result, vehicle)
+  claim has_half_changed_first(result, vehicle) and keeps_listed_order(result, groups, vehicle)
 
   groups.filter(group => group.is_half_changed(vehicle))
     + groups.filter(group => not group.is_half_changed(vehicle))

@@ -4,7 +4,7 @@ import ./car { Car, LineId, Route, UnitId }
 import ./job { Progress }
 import ./lines { Transfer }
 import ./link { Block, Order, Reply }
-import ./release { Group, changes_no_unit_twice, has_half_changed_first, in_working_order }
+import ./release { Group, changes_no_unit_twice, in_working_order }
 import ./report
 import ./rollout { Answer, Rollout, only_busy_answer, only_changes }
 import ./schedule { GroupId, Schedule, covers_everything, is_reserve_safe, none_started }
@@ -57,7 +57,8 @@ pub type Update {
 pub fn Update.new(vehicle: Car, listed: [Group]) -> Update {
   proved require changes_no_unit_twice(listed)
   claim identical(result.vehicle, vehicle) and is_permutation(result.groups, listed)
-  claim has_half_changed_first(result.groups, vehicle)
+  claim release.has_half_changed_first(result.groups, vehicle)
+  claim release.keeps_listed_order(result.groups, listed, vehicle)
 
   groups = in_working_order(listed, vehicle)
   rollouts = groups.map(group => Rollout.new(vehicle, group))
