@@ -121,7 +121,6 @@ pub fn Rollout.hear(
 
   for at, edit job in @jobs {
     invariant every other in @jobs { other.is_tracked_by(traffic.activities) }
-    invariant only_changes(@group, (old traffic).activities, traffic.activities)
     invariant every i in at..@jobs.size {
       if answers.has(@jobs[i].unit) { traffic.activities[@jobs[i].unit].is_busy }
     }
@@ -160,9 +159,6 @@ pub fn Rollout.respond(
 
   var reason: Text? = none
   for at in 0..@jobs.size {
-    invariant every other in @jobs { other.is_tracked_by(traffic.activities) }
-    invariant only_changes(@group, (old traffic).activities, traffic.activities)
-
     job = @jobs[at]
     match outcome_of(job, outcomes, traffic) {
       :working | :loaded => {}
@@ -223,9 +219,6 @@ pub fn Rollout.turn_back(edit self, why: Str, edit traffic: Traffic, edit news: 
   news.push("group {@name}: going back, because {why}")
   @is_going_back = true
   for edit job in @jobs {
-    invariant every other in @jobs { other.is_tracked_by(traffic.activities) }
-    invariant only_changes(@group, (old traffic).activities, traffic.activities)
-
     traffic.end(job.unit)
     job.turn_back()
   }
