@@ -8,7 +8,8 @@ None.
    all groups underway.
 2. The worker never goes on installing when that would use up the charge or time that it needs to put
    the unfinished groups back.
-3. A gateway never restarts, and is never erased, during a transfer through it.
+3. A gateway never restarts, and is never erased, during a transfer through it. A load that's paused, or
+   not yet resumed, isn't a transfer.
 4. No data line is given more than it can carry.
 5. A group is installed whole or put back whole, unless one of its units can't be brought back.
    Even then, its other units go back.
@@ -19,6 +20,9 @@ None.
 9. One silence of under 30 seconds, with no other fault, never leaves a car unable to start that could
    start before.
 10. The verdict says "late" exactly when the run ended after the car was needed.
+11. A saved car never shows a version that wasn't heard, or a byte that its spare doesn't hold.
+12. Loading ahead never erases or restarts a unit, delays a group, or spends the charge for starting.
+13. No unit is restarted into an image that's incomplete, or pieced together from different images.
 
 ## Other rules that a user would notice
 - A group matches if all its units run the release's `to` versions, or all run its `from` versions.
@@ -56,6 +60,14 @@ None.
   them wasn't heard, its state is "unknown".
 - A unit that's found on its `to` version isn't installed again, but it goes back if its group does.
   It's sent the old image even if it has a spare, and the reserve covers that.
+- Loading ahead stops short of a second that would leave the battery exactly flat, since that starts no
+  car (rules 9 and 12). This only matters if `start_wh` and the car's draw are both 0.
+- The 30 seconds of silence are counted afresh when loading ahead resumes, and when the group starts.
+- The first block of an image erases the spare. So once one is sent, even unanswered, what the spare
+  held before isn't saved. That goes for a new try at the same image too (rule 11).
+- "Loaded for next time" lists every saved spare, even one that counts for nothing in this release. It
+  isn't printed if the file couldn't be written.
+- The car is saved before the version list is printed, and even if the output's reader has gone.
 - A release is refused if a unit runs neither of its two versions, or is changed twice.
 - Unknown fields are refused. So are numbers too large for exact arithmetic: over 10^12 bytes, 10^9
   seconds or watt-hours, or 10^6 watts or joules per megabyte.
