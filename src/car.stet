@@ -123,6 +123,15 @@ spec fn follows_ids(route: Route, unit: UnitId, line_of: [LineId], gateway_of: [
   }
 }
 
+// The same car, with whichever of these are given in place of its own.
+pub fn Car.at_stop(self, parked_seconds: Seconds?, charge_wh: WattHours?) -> Car {
+  Car {
+    ..self,
+    parked_seconds: parked_seconds else @parked_seconds,
+    battery: Battery { ..@battery, charge_wh: charge_wh else @battery.charge_wh },
+  }
+}
+
 pub fn Car.find_unit(self, name: Str) -> UnitId? { @unit_ids.get(name) }
 
 // How fast a unit loads when it has its lines to itself.

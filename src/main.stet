@@ -1,4 +1,4 @@
-// carupdate CAR RELEASE [--faults FILE] [--speed N]
+// carupdate CAR RELEASE [--faults FILE] [--speed N] [--parked SECONDS] [--charge WH]
 //
 // Reads the files, connects the worker to a simulated car, and prints how it went.
 import cli
@@ -8,7 +8,7 @@ import system
 import ./bench { Bench, SimulatedCar }
 import ./car { Car }
 import ./faults
-import ./input { Invalid }
+import ./input { Invalid, Seconds, WattHours }
 import ./link { Link }
 import ./release { Group }
 import ./report
@@ -19,15 +19,22 @@ import ./worker
 
 // Updates the control units of a simulated, parked car.
 data Options {
-  car: cli.File,      // the car's battery, lines and units, in JSON
-  release: cli.File,  // the groups of units to change, in JSON
-  faults: cli.File?,  // what goes wrong in the car, in JSON
-  speed: Speed?,      // run at N times real time, and not as fast as possible
+  car: cli.File,       // the car's battery, lines and units, in JSON
+  release: cli.File,   // the groups of units to change, in JSON
+  faults: cli.File?,   // what goes wrong in the car, in JSON
+  speed: Speed?,       // run at N times real time, and not as fast as possible
+  parked: Seconds?,    // the time until the car is needed, in place of its parked_seconds
+  charge: WattHours?,  // the battery's charge, in place of its charge_wh
 }
 
 type Speed = Int where 1 <= it, "must be at least 1"
 
-Options is cli.Cli { car as "CAR", release as "RELEASE" }
+Options is cli.Cli {
+  car as "CAR"
+  release as "RELEASE"
+  parked as "--parked SECONDS"
+  charge as "--charge WH"
+}
 
 // The worker's claims cover every order that the car gets.
 claim never uses Link.send except [worker.drive, worker.inspect]
@@ -50,7 +57,7 @@ fn update_and_report(vehicle: Car, groups: [Group]) -> u8 {
 }
 
 fn run(options: Options) -> u8 {
-  vehicle = load(options.car, car.parse)
+  vehicle = load(options.car, car.parse).at_stop(options.parked, options.charge)
   groups = load(options.release, source => release.parse(source, vehicle))
   mishaps = if options.faults is some(file) {
     load(file, source => faults.parse(source, vehicle, groups))

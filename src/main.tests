@@ -466,3 +466,16 @@ test "a reader that goes away ends the tool with 141" with scenarios {
     expect process.wait_for_exit(1m) == 141
   })
 }
+
+test "--parked and --charge stand in for the car's own, with the same limits" with scenarios {
+  with_tool(() => {
+    (option, own) = each(("--parked", "3600"), ("--charge", "420"))
+    value = each(-1, 0, 306, 1_000_000_000, 1_000_000_001)
+    given = run_command("car release {option} {value}")
+    expect (given.exit_code == 2) == (value < 0 or value > 1_000_000_000)
+
+    write_file("car", car_json.replace(own, "{value}"))
+    in_file = run_command("car release")
+    expect given.exit_code == in_file.exit_code and given.stdout == in_file.stdout
+  })
+}
