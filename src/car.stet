@@ -1,6 +1,6 @@
 // Describes a car: its battery, its data lines and the control units on them.
 import json { Json }
-import ./input { Invalid, Name, Rate, Seconds, Version, WattHours, Watts }
+import ./input { ImageSize, Invalid, Name, Rate, Seconds, Version, WattHours, Watts }
 
 // A position in `Car.units`, and one in `Car.lines`.
 pub type UnitId = Size
@@ -15,6 +15,10 @@ pub data Battery is Json {
 // A line with no gateway is wired to the worker itself.
 pub data Line is Json { name: Name, bytes_per_second: Rate, gateway: Name? = none }
 
+// What a unit's spare holds: the first `loaded` bytes of an image.
+pub data Spare is Json { version: Version, bytes: ImageSize, loaded: ImageSize }
+  where loaded <= bytes, "has more loaded than its bytes"
+
 pub data Unit is Json {
   name: Name,
   line: Name,
@@ -23,7 +27,8 @@ pub data Unit is Json {
   bytes_per_second: Rate,
   joules_per_mb: input.JoulesPerMegabyte,
   restart_seconds: input.PositiveSeconds,
-}
+  spare: Spare? = none,
+} where has_spare or spare is none, "has a spare, but has_spare is false"
 
 data CarFile is Json {
   parked_seconds: Seconds,

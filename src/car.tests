@@ -1,4 +1,4 @@
-import ./samples { car_json, id_of, sample_car }
+import ./samples { car_json, id_of, sample_car, with_spare }
 
 // Why the sample is refused, once a part of it is replaced.
 fn refusal(part: Str, replacement: Str) -> Text {
@@ -34,4 +34,17 @@ test "a wrong field or value is refused" {
   expect refusal("60000", "0").contains("lines[1].bytes_per_second")
   expect refusal(`"11.2"`, `"11\n2"`).contains("control characters")
   expect refusal(`"screen"`, `" "`).contains("blank")
+}
+
+fn accepts_spare(unit: Str, loaded: Int) -> Bool {
+  _ = parse(with_spare(car_json, unit, "9", 100, loaded)) catch _ { return false }
+  true
+}
+
+test accepts_spare {
+  "motor", 0   => false
+  "motor", 1   => true
+  "motor", 100 => true
+  "motor", 101 => false
+  "brakes", 50 => false
 }

@@ -38,7 +38,8 @@ pub type Job {
   restart_seconds: PositiveSeconds,
   // what the unit was found or last heard running, unless it may have stopped
   pub readonly runs: Version?,
-  keeps_old: Bool,  // whether its old software is safe in one of two copies
+  keeps_old: Bool,                       // whether its old software is safe in one of two copies
+  pub readonly has_begun: Bool = false,  // whether its group has begun any of its steps
   tries_back: Int = 0,
   rejections: Int = 0,  // tries back that ended in a bad image or a bad start
   waited: Int = 0,      // seconds since the step last got any further
@@ -49,6 +50,7 @@ pub type Job {
   claim every method { is_same_job(old self, self) }
   claim every method except [turn_back, retry_or_give_up] { @tries_back == old @tries_back }
   claim every method except [retry_or_give_up] { @rejections == old @rejections }
+  claim every method except [begin_step] { @has_begun == old @has_begun }
 
   // A spare is only loaded while its unit runs, and the old software is there before any restart.
   claim if @has_spare and @step is :load(_) { @runs is not none }
@@ -90,12 +92,19 @@ pub fn Job.new(vehicle: Car, change: Change) -> Job {
   claim result.restart_seconds == found.restart_seconds and result.rejections == 0
   claim if result.keeps_old { found.version == change.from.version }
 
+  // It goes on from just what the spare holds of the new image.
+  claim if found.version != change.to.version {
+    loaded = change.to.bytes_in(found.spare)
+    result.step == if loaded == change.to.bytes { Step.restart } else { Step.load(loaded) }
+  }
+
   unit = vehicle.units[change.unit]
+  first_step = step_after(change.to.bytes_in(unit.spare), change.to)
   Job {
     unit: change.unit,
     name: unit.name,
     has_spare: unit.has_spare,
-    step: if unit.version == change.to.version { :done } else { :load(0) },
+    step: if unit.version == change.to.version { :done } else { first_step },
     change,
     top_speed: vehicle.top_speed(change.unit),
     joules_per_mb: unit.joules_per_mb,
@@ -103,6 +112,10 @@ pub fn Job.new(vehicle: Car, change: Change) -> Job {
     runs: unit.version,
     keeps_old: unit.has_spare and unit.version == change.from.version,
   }
+}
+
+fn step_after(loaded: Size, image: Image) -> Step {
+  if loaded == image.bytes { :restart } else { :load(loaded) }
 }
 
 pub fn Job.is_going_back(self) -> Bool { @tries_back > 0 }
@@ -123,18 +136,21 @@ pub fn Job.activity(self) -> Activity {
 }
 
 // Whether the traffic has the unit as down unless it's known to be running, as busy only with its
-// current step, and as busy from its first block to its last.
+// current step, and as busy from the first block that its group sends to the last.
 pub spec fn Job.is_tracked_by(self, activities: [Activity]) -> Bool {
   activity = activities.get(@unit) else return false
-  activity.is_down == (@runs is none) and match activity {
+  activity.is_down == (@runs is none) and (@has_begun or not activity.is_busy) and match activity {
     :loading_spare => @step is :load(_) and @has_spare
     :rewriting => @step is :load(_) and not @has_spare
     :restarting => @step is :restart
-    :idle | :halted | :lost => not @is_partly_loaded()
+    :idle | :halted | :lost => not @is_in_mid_transfer()
   }
 }
 
-pub spec fn Job.is_partly_loaded(self) -> Bool { @step is :load(sent) and sent > 0 }
+// A load that's paused, or not yet resumed, isn't a transfer.
+pub spec fn Job.is_in_mid_transfer(self) -> Bool {
+  @has_begun and @step is :load(sent) and sent > 0
+}
 
 // Whether an order is this job's next: more of its image, or the restart into it.
 pub spec fn Job.calls_for(self, order: Order) -> Bool {
@@ -150,6 +166,7 @@ pub spec fn Job.calls_for(self, order: Order) -> Bool {
 // Call this before a step's first order, since an order can take effect without being answered.
 pub fn Job.begin_step(edit self) {
   if @activity().is_down { @runs = none }
+  @has_begun = true
   @waited = 0
 }
 
@@ -170,7 +187,7 @@ pub fn Job.hear(edit self, reply: Reply, block_size: Size) -> Progress {
     (:load(sent), :stored) => {
       is_whole = sent + block_size == @target().bytes
       if is_whole and @has_spare and @is_going_back() { @keeps_old = true }
-      @step = if is_whole { :restart } else { :load(sent + block_size) }
+      @step = step_after(sent + block_size, @target())
       @waited = 0
       if is_whole { :loaded } else { :working }
     }

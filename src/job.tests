@@ -1,4 +1,4 @@
-import ./samples { sample_car, sample_groups }
+import ./samples { car_json, sample_car, sample_groups, with_spare }
 
 // The brakes have no spare, and the motor has one.
 fn brakes() -> Job { Job.new(sample_car(), sample_groups()[0].changes[0]) }
@@ -108,4 +108,27 @@ test tries_until_lost {
   :bad_image, 1000  => 5
   :bad_start, 1000  => 5
   :cut_off, 1000    => 1
+}
+
+fn motor_with_spare(runs: Str, version: Str, bytes: Int, loaded: Int) -> Job {
+  source = with_spare(car_json.replace("5.1", runs), "motor", version, bytes, loaded)
+  Job.new(car.parse(source) catch e { panic("{e.why}") }, sample_groups()[0].changes[2])
+}
+
+fn first_step_with_spare(runs: Str, version: Str, bytes: Int, loaded: Int) -> Step {
+  motor_with_spare(runs, version, bytes, loaded).step
+}
+
+test first_step_with_spare {
+  "5.1", "6.0", 3_000_000, 7         => :load(7)
+  "5.1", "6.0", 3_000_000, 3_000_000 => :restart
+  "5.1", "6.0", 3_000_001, 3_000_000 => :load(0)
+  "5.1", "6.1", 3_000_000, 3_000_000 => :load(0)
+  "6.0", "6.0", 3_000_000, 7         => :done
+}
+
+test "a spare of the old image doesn't shorten the way back" {
+  var job = motor_with_spare("6.0", "5.1", 2_900_000, each(7, 2_900_000))
+  job.turn_back()
+  expect job.step == :load(0)
 }

@@ -1,6 +1,6 @@
 // These tests run the real main on a simulated machine.
 import server/scenarios { CommandResult, run_command, start_command, wait, write_file }
-import ./samples { car_json, release_json, sample_car, sample_groups }
+import ./samples { car_json, release_json, sample_car, sample_groups, with_spare }
 
 fn with_tool(scene: fn()) {
   scenarios.run(
@@ -477,5 +477,22 @@ test "--parked and --charge stand in for the car's own, with the same limits" wi
     write_file("car", car_json.replace(own, "{value}"))
     in_file = run_command("car release")
     expect given.exit_code == in_file.exit_code and given.stdout == in_file.stdout
+  })
+}
+
+const spares_found: Str = embed "expected/spares_found.txt"
+
+test "a spare of the right image is resumed, even after its gateway has restarted" with scenarios {
+  with_tool(() => {
+    var source = with_spare(car_json, "central", "4.1", 24_000_000, 24_000_000)
+    source = with_spare(source, "screen", "12.0", 800_000_000, 800_000_000)
+    write_file("car", with_spare(source, "motor", "6.0", 3_000_000, 300_000))
+
+    // The network is now listed before driving.
+    var pieces = release_json.split_text(`{ "name"`).map(piece => copy piece)
+    pieces.swap(1, 2)
+    write_file("release", pieces.join(`{ "name"`))
+    expect run_command("car release --parked 400")
+      == CommandResult { exit_code: 1, stdout: spares_found }
   })
 }

@@ -1,7 +1,7 @@
 // Makes up small cars and releases, and watches the orders that they're given.
 import json
 import random
-import ./car { Battery, Car }
+import ./car { Battery, Car, Spare }
 import ./faults { DamagedImage, Drain, EarlyReturn, Fault, Silence, WontStart }
 import ./link { Command, Order, Reply }
 import ./release { Change, Group, Image }
@@ -37,6 +37,13 @@ pub fn Wiring.lines_to(self, unit: Size) -> List<Size> {
   ([unit] + @gateways_of(unit)).map(hop => @line_of[hop])
 }
 
+// Half the spares are empty, and some of the rest hold an image that's of no use.
+fn random_spare(edit rng: random.Rng, from: Image, to: Image) -> Spare? {
+  image = try [to, to, from, Image { ..to, bytes: to.bytes + 1 }].get(rng.below(8))
+  loaded = if rng.below(3) == 0 { Int(image.bytes) } else { 1 + rng.below(image.bytes) }
+  Spare { version: image.version, bytes: image.bytes, loaded }
+}
+
 // Half the worlds are short of time and half are short of charge, independently. One unit in eight
 // is found on its new version, and one in eight isn't in the release. A `battery` replaces the
 // random one.
@@ -53,15 +60,17 @@ pub fn random_world(edit rng: random.Rng, unit_count: Size, battery: Battery? = 
   var groups = List.filled_by(4, i => Group { name: "group {i}", changes: [] })
   for unit, line in wiring.line_of {
     version = if rng.below(8) == 0 { "new" } else { "old" }
+    from = Image { version: "old", bytes: 1 + rng.below(60) }
+    to = Image { version: "new", bytes: 1 + rng.below(60) }
+    has_spare = rng.below(2) == 0
+    spare = if has_spare { random_spare(edit rng, from, to) } else { none }
     units.push("""
-      \{"name": "{unit}", "line": "{line}", "version": "{version}",
-      "has_spare": {rng.below(2) == 0}, "bytes_per_second": {1 + rng.below(12)},
+      \{"name": "{unit}", "line": "{line}", "version": "{version}", "spare": {json.encode(spare)},
+      "has_spare": {has_spare}, "bytes_per_second": {1 + rng.below(12)},
       "joules_per_mb": {rng.below(3) * 500_000}, "restart_seconds": {1 + rng.below(5)}}
       """)
 
     if rng.below(8) == 0 { continue }
-    from = Image { version: "old", bytes: 1 + rng.below(60) }
-    to = Image { version: "new", bytes: 1 + rng.below(60) }
     groups[rng.below(4)].changes.push(Change { unit, from, to })
   }
 
@@ -117,18 +126,26 @@ pub data Tries {
   stuck_seconds: Int = 0,
 }
 
-// A simulated car that checks the rules about lines and gateways, from the orders alone.
+// A simulated car that checks the rules about lines, gateways and images, from the orders alone.
 pub type WatchedCar {
   world: World,
   pub simulator: Simulator,
   orders: List<Order> = [],  // those of this second
+  loading: Set<Size> = Set(),  // units that have been sent a block
+  written: Map<Size, List<Image>>,  // the image that each byte of a unit's load came from
   disturbed: Set<Size> = Set(),  // units that have had a gateway go down since their first block
   pub may_be_down: Set<Size> = Set(),  // units told to go down, and not heard running since
   tries: Map<Size, Tries> = Map(),
 }
 
 pub fn WatchedCar.new(world: World, faults: [Fault] = []) -> WatchedCar {
-  WatchedCar { world, simulator: Simulator.new(world.vehicle, faults) }
+  var written = Map<Size, List<Image>>()
+  for id, unit in world.vehicle.units {
+    spare = unit.spare else continue
+    written[id] = List.filled(spare.loaded, Image { version: spare.version, bytes: spare.bytes })
+  }
+
+  WatchedCar { world, simulator: Simulator.new(world.vehicle, faults), written }
 }
 
 pub fn WatchedCar.carry_out(edit self, second: Int, order: Order) -> Reply {
@@ -137,7 +154,24 @@ pub fn WatchedCar.carry_out(edit self, second: Int, order: Order) -> Reply {
   if @takes_down(order) { @may_be_down.add(order.unit) }
   if reply is :running(_) { @may_be_down.swap_remove(order.unit) }
   if leads_to(order.command, "old") { @count_try(order, reply) }
+  @watch_image(order, reply)
   reply
+}
+
+// A unit is only restarted into its new software when it has every byte, and all of that one image.
+fn WatchedCar.watch_image(edit self, order: Order, reply: Reply) {
+  edit written = @written.get_or_insert(order.unit, [])
+  if order.command is :write(block) and reply is :stored | :failed {
+    written.truncate(block.at)
+    written.grow_by(block.size, block.image)
+    if reply is :failed { written.clear() }
+  }
+
+  if order.command != :restart("new") { return }
+  for group in @world.groups {
+    change = group.changes.first_where(change => change.unit == order.unit) else continue
+    expect written == List.filled(change.to.bytes, change.to)
+  }
 }
 
 fn WatchedCar.takes_down(self, order: Order) -> Bool {
@@ -167,7 +201,10 @@ pub fn WatchedCar.next_second(edit self) {
     gateways = @world.wiring.gateways_of(unit)
     command = @orders.first_where(order => order.unit == unit)?.command
     if command is some(:write(block)) and block.at == 0 { @disturbed.swap_remove(unit) }
-    if gateways.any(gateway => going_down.has(gateway)) { @disturbed.add(unit) }
+    if command is some(:write(_)) { @loading.add(unit) }
+    if @loading.has(unit) and gateways.any(gateway => going_down.has(gateway)) {
+      @disturbed.add(unit)
+    }
 
     some(:write(block)) = command else continue
     expect not @disturbed.has(unit)

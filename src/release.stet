@@ -1,9 +1,20 @@
 // Describes a release: groups of units that must change together.
 import json { Json }
-import ./car { Car, UnitId }
+import ./car { Car, Spare, UnitId }
 import ./input { ImageSize, Invalid, Name, Version }
 
 pub data Image is Json { version: Version, bytes: ImageSize }
+
+// How much of this image a spare holds. Any other image counts for nothing.
+pub fn Image.bytes_in(self, spare: Spare?) -> Size {
+  claim result <= @bytes
+  claim every loaded in 1..=@bytes {
+    (result == loaded) == (spare == Spare { version: @version, bytes: @bytes, loaded })
+  }
+
+  held = spare else return 0
+  if held.version == @version and held.bytes == @bytes { held.loaded } else { 0 }
+}
 
 // A release carries the old image too, since a unit with no spare has to be rewritten to go back.
 pub data Change { unit: UnitId, from: Image, to: Image }

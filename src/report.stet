@@ -1,6 +1,7 @@
 // Words the amounts in the news, the version list and the verdict.
 import unicode
 import ./car { Car }
+import ./input { ImageSize }
 import ./release { Group }
 import ./schedule { Estimate }
 import ./supply { Supply, microjoules_per_wh }
@@ -29,6 +30,9 @@ pub fn need_text(estimate: Estimate, supply: Supply) -> Text {
 pub fn supply_text(supply: Supply) -> Text {
   amounts_text(max(supply.seconds, 0), max(supply.usable_charge(), 0) / microjoules_per_tenth)
 }
+
+// It's rounded down, so that only a whole image shows 100%.
+pub fn percent_text(loaded: ImageSize, bytes: ImageSize) -> Text { "{loaded * 100 / bytes}%" }
 
 pub fn version_list(vehicle: Car, groups: [Group], findings: Findings) -> Text {
   var notes = List.filled(vehicle.units.size, ["-", "not in the release"])

@@ -4,6 +4,7 @@ import ./input { Name }
 import ./job { Job, Progress, Trouble }
 import ./link { Reply }
 import ./release { Group }
+import ./report
 import ./schedule { Entry, Estimate, Stage }
 import ./supply { Supply, Work }
 import ./traffic { Activity, Traffic }
@@ -95,7 +96,7 @@ pub fn Rollout.begin_steps(edit self, edit traffic: Traffic, edit news: List<Tex
     if traffic.begin(job.unit, job.activity()) {
       job.begin_step()
       @held.swap_remove(job.unit)
-      news.push("{job.name}: {doing(job)} {job.target().version}")
+      news.push("{job.name}: {doing(job)} {target_text(job)}")
     } else if traffic.is_reachable(job.unit) and @held.add(job.unit) {
       news.push("{job.name}: held steady for the units behind it")
     }
@@ -105,6 +106,15 @@ pub fn Rollout.begin_steps(edit self, edit traffic: Traffic, edit news: List<Tex
 fn doing(job: Job) -> Str {
   if job.step is :restart { return "restarting into" }
   if job.has_spare { "loading its spare with" } else { "being rewritten with" }
+}
+
+fn target_text(job: Job) -> Text {
+  image = job.target()
+  if job.step is :load(sent) and sent > 0 {
+    return "{image.version}, from {report.percent_text(sent, image.bytes)}"
+  }
+
+  image.version
 }
 
 // Takes in one second's answers, and adds each finished restart and each failure to `outcomes`.

@@ -18,7 +18,8 @@ pub type SimulatedUnit {
   restart_seconds: Int,
   state: State,
   kept: Version?,  // the software that it still holds beside the download
-  download: Download? = none,
+  download: Download?,
+  is_receiving: Bool = false,  // whether it has had a block in this second
   faults: List<Fault>,
   images_received: Int = 0,
 }
@@ -30,6 +31,12 @@ pub fn SimulatedUnit.new(unit: Unit, faults: [Fault]) -> SimulatedUnit {
     restart_seconds: unit.restart_seconds,
     state: :running(unit.version),
     kept: unit.version,
+    download: unit.spare.map(spare => {
+      Download {
+        image: Image { version: spare.version, bytes: spare.bytes },
+        received: spare.loaded,
+      }
+    }),
     faults: faults.filter(fault => fault.unit() == unit.name),
   }
 }
@@ -49,6 +56,7 @@ pub fn SimulatedUnit.report(self) -> Reply {
 }
 
 pub fn SimulatedUnit.write(edit self, block: Block) -> Reply {
+  @is_receiving = true
   if block.at == 0 { @begin_download(block.image) }
   edit download = @download else return :failed
   if download.image != block.image or block.at > download.received { return :failed }
@@ -94,12 +102,15 @@ fn SimulatedUnit.holds(self, version: Version) -> Bool {
     and download.received == download.image.bytes
 }
 
-// A transfer can't be resumed once a gateway on its way has gone down.
+// A transfer can't be resumed once a gateway on its way has gone down. But a spare keeps a load
+// that was paused.
 pub fn SimulatedUnit.lose_connection(edit self) {
+  if @has_spare and not @is_receiving { return }
   if @download is some(download) and download.received < download.image.bytes { @download = none }
 }
 
 pub fn SimulatedUnit.next_second(edit self) {
+  @is_receiving = false
   :restarting(version, seconds_left) = @state else return
   @state = if seconds_left > 1 {
     :restarting(version, seconds_left - 1)

@@ -59,6 +59,17 @@ test "a gateway's restart breaks a transfer through it" {
   expect simulator.tell("motor", part(40_000, 40_000)) == :failed
 }
 
+test "a paused load survives a gateway's restart, but only in a spare" {
+  (unit, reply) = each(("motor", Reply.stored), ("brakes", Reply.failed))
+  var simulator = new_car()
+  expect simulator.tell("central", part(0, 80_000)) == :stored
+  expect simulator.tell(unit, part(0, 40_000)) == :stored
+  simulator.wait(1)
+  expect simulator.tell("central", :restart("new")) == :restarting
+  simulator.wait(12)
+  expect simulator.tell(unit, part(40_000, 40_000)) == reply
+}
+
 test "a late order is ignored" {
   var simulator = new_car()
   simulator.wait(1)

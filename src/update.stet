@@ -91,12 +91,12 @@ pub fn Update.plan_second(edit self, supply: Supply) -> List<Order>? {
     }
   }
 
-  // Nor is one restarted or erased while a unit behind it has only part of its image.
+  // Nor is one restarted or erased in the middle of a transfer to a unit behind it.
   claim if result is some(orders) {
     every rollout in @rollouts {
       every job in rollout.jobs {
         every order in orders {
-          if job.is_partly_loaded() and @vehicle.routes[job.unit].gateways.has(order.unit) {
+          if job.is_in_mid_transfer() and @vehicle.routes[job.unit].gateways.has(order.unit) {
             not takes_down(order, @vehicle)
           }
         }
