@@ -1,5 +1,5 @@
 // Takes one unit to its new software, or back to its old: load an image, and then restart into it.
-import ./car { Car, UnitId }
+import ./car { Car, Spare, UnitId }
 import ./input { JoulesPerMegabyte, Name, PositiveSeconds, Rate, Version }
 import ./link { Block, Order, Reply }
 import ./release { Change, Image }
@@ -38,6 +38,7 @@ pub type Job {
   restart_seconds: PositiveSeconds,
   // what the unit was found or last heard running, unless it may have stopped
   pub readonly runs: Version?,
+  pub readonly spare: Spare?,            // what its spare is known to hold
   keeps_old: Bool,                       // whether its old software is safe in one of two copies
   pub readonly has_begun: Bool = false,  // whether its group has begun any of its steps
   tries_back: Int = 0,
@@ -56,6 +57,16 @@ pub type Job {
   claim if @has_spare and @step is :load(_) { @runs is not none }
   claim if @has_spare and not @keeps_old {
     @runs is not none and @step is not :restart and (@is_going_back() or @step is :done)
+  }
+
+  // Only a reply changes what the spare is known to hold.
+  claim @has_spare or @spare is none
+  claim every method except [hear] { @spare == old @spare }
+
+  // A block only follows on from the same image, and an install only switches to a whole one.
+  claim if @has_spare and @step is :load(sent) and sent > 0 { @target().bytes_in(@spare) == sent }
+  claim if @has_spare and @step is :restart and @runs is not none and not @is_going_back() {
+    @change.to.bytes_in(@spare) == @change.to.bytes
   }
 
   // A job is only done when its unit runs the right version, and only the unit can say so.
@@ -93,6 +104,7 @@ pub fn Job.new(vehicle: Car, change: Change) -> Job {
   claim if result.keeps_old { found.version == change.from.version }
 
   // It goes on from just what the spare holds of the new image.
+  claim result.spare == found.spare
   claim if found.version != change.to.version {
     loaded = change.to.bytes_in(found.spare)
     result.step == if loaded == change.to.bytes { Step.restart } else { Step.load(loaded) }
@@ -110,6 +122,7 @@ pub fn Job.new(vehicle: Car, change: Change) -> Job {
     joules_per_mb: unit.joules_per_mb,
     restart_seconds: unit.restart_seconds,
     runs: unit.version,
+    spare: unit.spare,
     keeps_old: unit.has_spare and unit.version == change.from.version,
   }
 }
@@ -180,9 +193,18 @@ pub fn Job.largest_block(self) -> Block {
 
 // Takes in the reply to this second's order. `block_size` is 0 for an order to restart.
 pub fn Job.hear(edit self, reply: Reply, block_size: Size) -> Progress {
-  require if @step is :load(sent) { block_size <= @target().bytes - sent }
+  require if @step is :load(sent) { 1 <= block_size <= @target().bytes - sent }
+  proved require if @step is :restart { @runs is none }
   claim @runs == old @runs or (reply is :running(version) and @runs == version)
 
+  // A spare has all that was acknowledged, until it's rejected, restarted into or begun afresh.
+  claim match (old @step, reply) {
+    (:load(sent), :stored) if @has_spare => @target().bytes_in(@spare) == sent + block_size
+    (:load(sent), _) if sent > 0 and reply is not :failed => @spare == old @spare
+    else => @spare is none
+  }
+
+  @spare = @spare_after(reply, block_size)
   match (@step, reply) {
     (:load(sent), :stored) => {
       is_whole = sent + block_size == @target().bytes
@@ -202,6 +224,14 @@ pub fn Job.hear(edit self, reply: Reply, block_size: Size) -> Progress {
     (:restart, _) => @wait(@restart_seconds + patience)
     (:done | :lost, _) => panic("a finished job gives no orders")
   }
+}
+
+// An order can take effect without being answered, and a first block erases what was there.
+fn Job.spare_after(self, reply: Reply, block_size: Size) -> Spare? {
+  :load(sent) = @step else return none
+  loaded = if reply is :stored { sent + block_size } else { sent }
+  if not @has_spare or reply is :failed or loaded == 0 { return none }
+  Spare { version: @target().version, bytes: @target().bytes, loaded }
 }
 
 fn Job.wait(edit self, limit: Int) -> Progress {

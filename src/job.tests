@@ -85,6 +85,7 @@ test "a silent unit is probed for 30 seconds" {
 test "a unit that comes up on the wrong version has failed" {
   var job = motor()
   _ = job.load_all()
+  job.begin_step()
   expect job.hear(:running("5.1"), 0) == :failed(:bad_start)
 }
 
@@ -131,4 +132,13 @@ test "a spare of the old image doesn't shorten the way back" {
   var job = motor_with_spare("6.0", "5.1", 2_900_000, each(7, 2_900_000))
   job.turn_back()
   expect job.step == :load(0)
+}
+
+test "an unanswered block only costs the spare if it's the first of an image" {
+  version = each("6.0", "5.9")
+  var job = motor_with_spare("5.1", version, 3_000_000, 7)
+  job.begin_step()
+  expect job.spare == Spare { version, bytes: 3_000_000, loaded: 7 }
+  expect job.hear(:no_answer, 1) == :working
+  expect job.spare?.loaded == if version == "6.0" { some(7) } else { none }
 }

@@ -133,6 +133,7 @@ pub type WatchedCar {
   orders: List<Order> = [],  // those of this second
   loading: Set<Size> = Set(),  // units that have been sent a block
   written: Map<Size, List<Image>>,  // the image that each byte of a unit's load came from
+  pub spares: List<Spare?>,  // what a saved car should show
   disturbed: Set<Size> = Set(),  // units that have had a gateway go down since their first block
   pub may_be_down: Set<Size> = Set(),  // units told to go down, and not heard running since
   tries: Map<Size, Tries> = Map(),
@@ -145,7 +146,8 @@ pub fn WatchedCar.new(world: World, faults: [Fault] = []) -> WatchedCar {
     written[id] = List.filled(spare.loaded, Image { version: spare.version, bytes: spare.bytes })
   }
 
-  WatchedCar { world, simulator: Simulator.new(world.vehicle, faults), written }
+  spares = world.vehicle.units.map(unit => copy unit.spare)
+  WatchedCar { world, simulator: Simulator.new(world.vehicle, faults), written, spares }
 }
 
 pub fn WatchedCar.carry_out(edit self, second: Int, order: Order) -> Reply {
@@ -155,6 +157,7 @@ pub fn WatchedCar.carry_out(edit self, second: Int, order: Order) -> Reply {
   if reply is :running(_) { @may_be_down.swap_remove(order.unit) }
   if leads_to(order.command, "old") { @count_try(order, reply) }
   @watch_image(order, reply)
+  if @world.vehicle.units[order.unit].has_spare { @watch_spare(order, reply) }
   reply
 }
 
@@ -171,6 +174,17 @@ fn WatchedCar.watch_image(edit self, order: Order, reply: Reply) {
   for group in @world.groups {
     change = group.changes.first_where(change => change.unit == order.unit) else continue
     expect written == List.filled(change.to.bytes, change.to)
+  }
+}
+
+fn WatchedCar.watch_spare(edit self, order: Order, reply: Reply) {
+  edit spare = @spares[order.unit]
+  if order.command is :restart(_) { spare = none }
+  :write(block) = order.command else return
+  if block.at == 0 or reply is :failed { spare = none }
+  if reply is :stored {
+    image = block.image
+    spare = Spare { version: image.version, bytes: image.bytes, loaded: block.at + block.size }
   }
 }
 

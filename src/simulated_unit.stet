@@ -11,14 +11,14 @@ type State =
   | crashed(Version)
   | erased
 
-data Download { image: Image, received: Size = 0 }
+pub data Download { image: Image, received: Size = 0 }
 
 pub type SimulatedUnit {
   has_spare: Bool,
   restart_seconds: Int,
   state: State,
   kept: Version?,  // the software that it still holds beside the download
-  download: Download?,
+  pub readonly download: Download?,
   is_receiving: Bool = false,  // whether it has had a block in this second
   faults: List<Fault>,
   images_received: Int = 0,

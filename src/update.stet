@@ -1,6 +1,6 @@
 // The whole update, one second at a time. It uses no ports: it gives orders and is told the
 // replies.
-import ./car { Car, LineId, Route, UnitId }
+import ./car { Car, LineId, Route, Spare, UnitId }
 import ./job { Progress }
 import ./lines { Transfer }
 import ./link { Block, Order, Reply }
@@ -354,6 +354,18 @@ fn Update.groups_underway(self) -> List<GroupId> {
   }
 
   groups
+}
+
+// What each unit's spare is known to hold now.
+pub fn Update.spares(self, vehicle: Car) -> List<Spare?> {
+  claim result.size == vehicle.units.size
+
+  var spares = vehicle.units.map(unit => copy unit.spare)
+  for rollout in @rollouts {
+    for job in rollout.jobs { spares[job.unit] = job.spare }
+  }
+
+  spares
 }
 
 // Returns what has happened since the last call, a line for each event.

@@ -1,7 +1,8 @@
-// Whole updates of made-up cars. WatchedCar checks the lines and the gateways in every second.
+// Whole updates of made-up cars. WatchedCar checks the lines, gateways and images in every second.
 import random
 import ./faults { Drain, EarlyReturn, Fault, WontStart }
 import ./random_cars { WatchedCar, World, leads_to, random_faults, random_world }
+import ./release { Image }
 
 // What happens to the worker. It loses `lost_percent` of the orders that install the new software.
 data Weather { lost_percent: Int = 0, stop_at: Int? = none }
@@ -37,7 +38,19 @@ fn run(world: World, faults: [Fault], weather: Weather, edit rng: random.Rng) ->
     update.hear(orders, replies, watched.simulator.gauges().supply)
   }
 
+  expect_true_spares(update.spares(world.vehicle), watched)
   Ending { watched, news: update.take_news().join("\n"), readings }
+}
+
+// The spares are all that was acknowledged, and no byte that a unit doesn't really hold.
+fn expect_true_spares(spares: [Spare?], watched: WatchedCar) {
+  expect spares == watched.spares
+  for unit, known in spares {
+    spare = known else continue
+    really = watched.simulator.units[unit].download
+    expect really?.image == Image { version: spare.version, bytes: spare.bytes }
+    expect really?.received == spare.loaded
+  }
 }
 
 fn expect_nothing_overdrawn(ending: Ending) {
