@@ -67,7 +67,7 @@ None.
   held before isn't saved. That goes for a new try at the same image too (rule 11).
 - "Loaded for next time" lists every saved spare, even one that counts for nothing in this release. It
   isn't printed if the file couldn't be written.
-- The car is saved before the version list is printed, and even if the output's reader has gone.
+- The car is saved before the verdict is printed, and even if the output's reader has gone.
 - A release is refused if a unit runs neither of its two versions, or is changed twice.
 - Unknown fields are refused. So are numbers too large for exact arithmetic: over 10^12 bytes, 10^9
   seconds or watt-hours, or 10^6 watts or joules per megabyte.

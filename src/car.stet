@@ -19,10 +19,10 @@ pub data Line is Json { name: Name, bytes_per_second: Rate, gateway: Name? = non
 pub data Spare is Json { version: Version, bytes: ImageSize, loaded: ImageSize }
   where loaded <= bytes, "has more loaded than its bytes"
 
-pub data Unit is Json {
+pub data UnitWith<V> {
   name: Name,
   line: Name,
-  version: Version,
+  version: V,
   has_spare: Bool,  // whether it keeps running its old software while it loads the new
   bytes_per_second: Rate,
   joules_per_mb: input.JoulesPerMegabyte,
@@ -30,12 +30,21 @@ pub data Unit is Json {
   spare: Spare? = none,
 } where has_spare or spare is none, "has a spare, but has_spare is false"
 
-data CarFile is Json {
+pub UnitWith<V: Json> is Json
+
+pub type Unit = UnitWith<Version>
+
+// A saved car has null for a unit that wasn't heard, which is some(none). A plain none is left out.
+type SavedVersion = Version??
+
+data CarFile<V> {
   parked_seconds: Seconds,
   battery: Battery,
   lines: List<Line>,
-  units: List<Unit>,
+  units: List<UnitWith<V>>,
 }
+
+CarFile<V: Json> is Json { is_saved = true }
 
 // All that a transfer to one unit passes through, from the unit's end to the worker's.
 pub data Route { lines: List<LineId> = [], gateways: List<UnitId> = [] }
@@ -76,7 +85,11 @@ spec fn follows_wiring(route: Route, unit: UnitId, lines: [Line], units: [Unit])
 }
 
 pub fn parse(source: [u8]) -> Car {
-  file = input.decode<CarFile>(source)
+  file = input.decode<CarFile<Version>>(source) catch e {
+    name = unheard_unit(source) else fail e
+    fail Invalid { why: "{name} has no version, since it wasn't heard at the last stop" }
+  }
+
   line_ids = input.positions("lines", file.lines.map(line => copy line.name))
   unit_ids = input.positions("units", file.units.map(unit => copy unit.name))
 
@@ -98,6 +111,32 @@ pub fn parse(source: [u8]) -> Car {
 
   CarFile { parked_seconds, battery, lines, units } = take file
   Car { parked_seconds, battery, lines, units, routes, unit_ids }
+}
+
+fn unheard_unit(source: [u8]) -> Name? {
+  saved = input.decode<CarFile<SavedVersion>>(source) catch _ { return none }
+  (try saved.units.first_where(unit => unit.version is some(none))).name
+}
+
+// The car's file for the next run. There's a version and a spare for each unit.
+pub fn Car.next_file(self, charge_wh: WattHours, versions: [Version?], spares: [Spare?]) -> Text {
+  var units = List<UnitWith<SavedVersion>>()
+  for id, unit in @units {
+    units.push(UnitWith<SavedVersion> {
+      name: unit.name,
+      line: unit.line,
+      version: some(versions[id]),
+      has_spare: unit.has_spare,
+      bytes_per_second: unit.bytes_per_second,
+      joules_per_mb: unit.joules_per_mb,
+      restart_seconds: unit.restart_seconds,
+      spare: spares[id],
+    })
+  }
+
+  battery = Battery { ..@battery, charge_wh }
+  file = CarFile { parked_seconds: @parked_seconds, battery, lines: @lines, units }
+  "{json.pretty(json.encode(file))}\n"
 }
 
 // Follows the gateways from a unit to the worker. Returns none if they lead in a circle.

@@ -34,6 +34,7 @@ test "a wrong field or value is refused" {
   expect refusal("60000", "0").contains("lines[1].bytes_per_second")
   expect refusal(`"11.2"`, `"11\n2"`).contains("control characters")
   expect refusal(`"screen"`, `" "`).contains("blank")
+  expect refusal(`"version": "11.2", `, "") == `"units[1].version": is needed`
 }
 
 fn accepts_spare(unit: Str, loaded: Int) -> Bool {

@@ -1,20 +1,22 @@
-// carupdate CAR RELEASE [--faults FILE] [--speed N] [--parked SECONDS] [--charge WH]
+// carupdate CAR RELEASE [--faults FILE] [--speed N] [--parked SECONDS] [--charge WH] [--save FILE]
 //
 // Reads the files, connects the worker to a simulated car, and prints how it went.
 import cli
 import io
 import sockets
 import system
+import tasks
 import ./bench { Bench, SimulatedCar }
-import ./car { Car }
+import ./car { Car, Spare }
 import ./faults
 import ./input { Invalid, Seconds, WattHours }
 import ./link { Link }
 import ./release { Group }
 import ./report
 import ./simulator { Simulator }
+import ./supply { microjoules_per_wh }
 import ./update { Update }
-import ./verdict
+import ./verdict { Findings }
 import ./worker
 
 // Updates the control units of a simulated, parked car.
@@ -25,6 +27,7 @@ data Options {
   speed: Speed?,       // run at N times real time, and not as fast as possible
   parked: Seconds?,    // the time until the car is needed, in place of its parked_seconds
   charge: WattHours?,  // the battery's charge, in place of its charge_wh
+  save: cli.File?,     // write the car for the next run, which may replace CAR
 }
 
 type Speed = Int where 1 <= it, "must be at least 1"
@@ -45,19 +48,37 @@ fn load<T: Owned>(file: cli.File, parse: fn([u8]) -> T fails Invalid) -> T {
   parse(source) catch e { fail Invalid { why: "{file.text()}: {e.why}" } }
 }
 
-fn update_and_report(vehicle: Car, groups: [Group]) -> u8 {
+// Saves even after a signal, and then says which spares were saved.
+fn save(file: cli.File, as_read: Car, findings: Findings, spares: [Spare?]) {
+  text = as_read.next_file(findings.charge / microjoules_per_wh, findings.versions, spares)
+  tasks.uncanceled(forever, () => io.save(file.path(), text))
+  if report.spares_line(as_read, spares) is some(line) { Console.print(line) }
+}
+
+// `as_read` is the car without this stop's options.
+fn update_and_report(vehicle: Car, as_read: Car, groups: [Group], save_to: cli.File?) -> u8 {
   proved require release.changes_no_unit_twice(groups)
 
-  worker.drive(Update.new(vehicle, groups))
+  ended = worker.drive(Update.new(vehicle, groups))
   findings = worker.inspect(vehicle.units.size)
   outcome = verdict.judge(groups, findings)
   Console.print("\n{report.version_list(vehicle, groups, findings)}")
+
+  var exit_code = outcome.exit_code
+  if save_to is some(file) {
+    save(file, as_read, findings, ended.spares(vehicle)) catch e {
+      io.print_error("carupdate: the car wasn't saved: {e.unquoted()}")
+      if outcome is not :not_ready { exit_code = 4 }
+    }
+  }
+
   Console.print(report.verdict_line(outcome, vehicle, groups, findings))
-  outcome.exit_code
+  exit_code
 }
 
 fn run(options: Options) -> u8 {
-  vehicle = load(options.car, car.parse).at_stop(options.parked, options.charge)
+  as_read = load(options.car, car.parse)
+  vehicle = as_read.at_stop(options.parked, options.charge)
   groups = load(options.release, source => release.parse(source, vehicle))
   mishaps = if options.faults is some(file) {
     load(file, source => faults.parse(source, vehicle, groups))
@@ -68,7 +89,11 @@ fn run(options: Options) -> u8 {
   pace = if options.speed is some(speed) { 1s / speed } else { 0s }
   (exit_code, signal) = with SimulatedCar = Simulator.new(vehicle, mishaps) {
     with Link = (Bench { pace }) {
-      sockets.until_signal([:int, :term, :hup], forever, () => update_and_report(vehicle, groups))
+      sockets.until_signal(
+        [:int, :term, :hup],
+        forever,
+        () => update_and_report(vehicle, as_read, groups, options.save),
+      )
     }
   }
 

@@ -1,5 +1,8 @@
 // These tests run the real main on a simulated machine.
-import server/scenarios { CommandResult, run_command, start_command, wait, write_file }
+import json
+import server/scenarios {
+  CommandResult, check_all_or_nothing, read_file, run_command, start_command, wait, write_file,
+}
 import ./samples { car_json, release_json, sample_car, sample_groups, with_spare }
 
 fn with_tool(scene: fn()) {
@@ -494,5 +497,90 @@ test "a spare of the right image is resumed, even after its gateway has restarte
     write_file("release", pieces.join(`{ "name"`))
     expect run_command("car release --parked 400")
       == CommandResult { exit_code: 1, stdout: spares_found }
+  })
+}
+
+// Whether a file has this JSON, however it's laid out.
+fn holds(path: Str, expected: Str) -> Bool {
+  read_file(path) is some(saved) and json.equals(saved, expected)
+}
+
+const gone_back: Str = embed "expected/gone_back.txt"
+
+test "a spare is saved though its group went back, unless it was restarted into" with scenarios {
+  with_tool(() => {
+    crash = `{"type": "wont_start", "unit": "motor", "version": "6.0"}`
+    call = `{"type": "early_return", "at": 240, "seconds": 60}`
+    write_file("faults", "[{crash}, {call}]")
+    expect run_command("car release --faults faults --save car")
+      == CommandResult { exit_code: 1, stdout: gone_back }
+
+    updated = car_json.replace("4.0", "4.1").replace("1.4", "1.5").replace("1.0", "1.1")
+    drained = updated.replace("420", "412")
+    expect holds("car", with_spare(drained, "screen", "12.0", 900_000_000, 487_736_000))
+  })
+}
+
+test "a saved car keeps its own parked_seconds, and the spares that were sent nothing"
+    with scenarios {
+  with_tool(() => {
+    source = with_spare(with_spare(car_json, "motor", "9", 1000, 999), "screen", "9", 1000, 1)
+    write_file("car", source)
+    write_file("release", each(release_json, `{"groups": []}`))
+    result = run_command("car release --parked 0 --charge 333 --save next")
+    expect result.stdout.contains("\n\nLoaded for next time: screen 0%, motor 99%.\nReady")
+    expect holds("next", source.replace("420", "333")) and read_file("car") == source
+  })
+}
+
+test "a unit that wasn't heard is saved with no version, and that car is refused" with scenarios {
+  with_tool(() => {
+    write_file("faults", `[{"type": "silence", "unit": "lights", "at": 0}]`)
+    expect run_command("car release --faults faults --parked 0 --save car").exit_code == 3
+    expect holds("car", car_json.replace(`"3.3"`, "null").replace("420", "419"))
+    expect run_command("car release --save next") == CommandResult {
+      exit_code: 2,
+      stderr: "carupdate: car: lights has no version, since it wasn't heard at the last stop\n",
+    }
+
+    expect read_file("next") is none
+  })
+}
+
+test "a car that can't be saved is still reported, with 4 in place of 0 or 1" with scenarios {
+  with_tool(() => {
+    write_file("car", with_spare(car_json, "motor", "9", 1000, 999))
+    (stop, exit_code) = each(("--parked 3600", 4), ("--parked 0", 4), ("--charge 299", 3))
+    expect run_command("car release {stop} --save gone/car") == CommandResult {
+      exit_code,
+      stdout: run_command("car release {stop}").stdout,
+      stderr: "carupdate: the car wasn't saved: gone/car: no such file or folder\n",
+    }
+  })
+}
+
+test "the car is saved after a signal, however long it takes to put back" with scenarios {
+  with_tool(() => {
+    process = start_command("car release --speed 1 --save car")
+    wait(90s)
+    process.signal(each(:int, :term, :hup))
+    expect process.wait_for_exit(5m) == 1
+    expect process.stdout()
+      .contains("\nLoaded for next time: central 100%, screen 16%, motor 100%.\n")
+    expect run_command("car release").stdout
+      .contains("screen: loading its spare with 12.0, from 16%\n")
+  })
+}
+
+test "the car's file is replaced whole or not at all" with scenarios {
+  with_tool(() => check_all_or_nothing("car release --parked 0 --charge 333 --save car"))
+}
+
+test "the car is saved though the reader has gone" with scenarios {
+  with_tool(() => {
+    process = start_command("car release --save next")
+    process.close_output()
+    expect process.wait_for_exit(1m) == 141
+    expect run_command("next release").exit_code == 0
   })
 }

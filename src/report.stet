@@ -1,6 +1,6 @@
 // Words the amounts in the news, the version list and the verdict.
 import unicode
-import ./car { Car }
+import ./car { Car, Spare }
 import ./input { ImageSize }
 import ./release { Group }
 import ./schedule { Estimate }
@@ -54,6 +54,17 @@ pub fn version_list(vehicle: Car, groups: [Group], findings: Findings) -> Text {
   }
 
   unicode.format_table(rows, [])
+}
+
+pub fn spares_line(vehicle: Car, spares: [Spare?]) -> Text? {
+  var parts = List<Text>()
+  for id, unit in vehicle.units {
+    spare = spares[id] else continue
+    parts.push("{unit.name} {percent_text(spare.loaded, spare.bytes)}")
+  }
+
+  if parts.is_empty() { return none }
+  "Loaded for next time: {parts.join(", ")}."
 }
 
 pub fn verdict_line(outcome: Verdict, vehicle: Car, groups: [Group], findings: Findings) -> Text {

@@ -5,6 +5,7 @@ import ./release { Group, Image }
 // `versions` has an entry for each unit, which is none if it isn't running or doesn't answer.
 pub data Findings {
   versions: List<Version?>,
+  charge: Int,  // all that the battery holds, in microjoules
   has_charge_to_start: Bool,
   seconds_left: Int,  // until the car is needed, and below zero if it's late
 }

@@ -12,7 +12,7 @@ fn verdict_on(versions: Str, has_charge_to_start: Bool = true) -> Verdict {
   }
 
   pair = Group { name: "pair", changes: [upgrade(0), upgrade(1)] }
-  judge([pair], Findings { versions: found, has_charge_to_start, seconds_left: 0 })
+  judge([pair], Findings { versions: found, charge: 1, has_charge_to_start, seconds_left: 0 })
 }
 
 test verdict_on {

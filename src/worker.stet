@@ -9,8 +9,8 @@ import ./update { Update }
 import ./verdict { Findings }
 
 // Runs the update to its end, and prints its news as it goes. A cancel doesn't end it at once:
-// it first puts the unfinished groups back.
-pub fn drive(take update: Update) {
+// it first puts the unfinished groups back. Returns the update as it ended.
+pub fn drive(take update: Update) -> Update {
   // It plans by the latest gauges, sends just what was planned, and passes on what came back.
   claim before Update.plan_second(_, supply) {
     last Link.gauges returned seen and seen.supply == supply
@@ -53,12 +53,15 @@ pub fn drive(take update: Update) {
 
   loop {
     gauges = Link.gauges()
-    if gauges.is_flat() { return print_news(gauges.second, ["the battery is flat"]) }
+    if gauges.is_flat() {
+      print_news(gauges.second, ["the battery is flat"])
+      return update
+    }
 
     if tasks.is_canceled() { update.stop() }
     planned = update.plan_second(gauges.supply)
     print_news(gauges.second, update.take_news())
-    orders = planned else return
+    orders = planned else return update
 
     replies = send_all(gauges.second, orders)
     Link.next_second()
@@ -101,6 +104,7 @@ pub fn inspect(unit_count: Size) -> Findings {
   claim last Link.gauges returned seen
     and result.has_charge_to_start == (seen.supply.microjoules >= 0 and not seen.is_flat())
     and result.seconds_left == seen.supply.seconds
+    and result.charge == seen.charge
   claim after Link.next_second returned _ { Link.gauges called }
 
   var versions: List<Version?> = List.filled(unit_count, none)
@@ -119,6 +123,7 @@ pub fn inspect(unit_count: Size) -> Findings {
   gauges = Link.gauges()
   Findings {
     versions,
+    charge: gauges.charge,
     has_charge_to_start: gauges.supply.microjoules >= 0 and not gauges.is_flat(),
     seconds_left: gauges.supply.seconds,
   }

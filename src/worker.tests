@@ -36,7 +36,7 @@ test "a few lost or late orders cost only time"
 
   // An outage can outlast the worker's patience, so it has a test of its own.
   findings = simulate(except: [:outage], () => {
-    drive(Update.new(world.vehicle, world.groups))
+    _ = drive(Update.new(world.vehicle, world.groups))
     inspect(4)
   })
 
@@ -48,7 +48,7 @@ test "through any outage, the car is only called ready if its groups match"
       Stdout, Console = FakeStdout.new() {
   world = roomy_world()
   findings = simulate(() => {
-    drive(Update.new(world.vehicle, world.groups))
+    _ = drive(Update.new(world.vehicle, world.groups))
     inspect(4)
   })
 
@@ -66,7 +66,7 @@ test "whatever breaks, the version list is true, and a ready car is fit to drive
   unit_count = 1 + rng.below(7)
   world = random_world(edit rng, unit_count)
   with Link = (WatchedLink { watched: WatchedCar.new(world, random_faults(world, edit rng)) }) {
-    drive(Update.new(world.vehicle, world.groups))
+    _ = drive(Update.new(world.vehicle, world.groups))
     findings = inspect(unit_count)
     really = List.filled_by(unit_count, unit => Link.watched.version_of(unit))
     for unit, listed in findings.versions { expect listed is none or listed == really[unit] }
@@ -106,7 +106,7 @@ test "asking for the versions waits as long as it can, and leaves the charge to 
 // Runs the update and the version check. The gauges are read after both.
 fn run_to_the_end(world: World, faults: [Fault]) -> (Findings, Gauges) {
   with Link = (WatchedLink { watched: WatchedCar.new(world, faults) }) {
-    drive(Update.new(world.vehicle, world.groups))
+    _ = drive(Update.new(world.vehicle, world.groups))
     (inspect(world.vehicle.units.size), Link.gauges())
   }
 }
