@@ -41,6 +41,7 @@ pub type Job {
   pub readonly spare: Spare?,            // what its spare is known to hold
   keeps_old: Bool,                       // whether its old software is safe in one of two copies
   pub readonly has_begun: Bool = false,  // whether its group has begun any of its steps
+  has_failed_ahead: Bool = false,
   tries_back: Int = 0,
   rejections: Int = 0,  // tries back that ended in a bad image or a bad start
   waited: Int = 0,      // seconds since the step last got any further
@@ -61,10 +62,12 @@ pub type Job {
 
   // Only a reply changes what the spare is known to hold.
   claim @has_spare or @spare is none
-  claim every method except [hear] { @spare == old @spare }
+  claim every method except [hear, hear_ahead] { @spare == old @spare }
 
-  // A block only follows on from the same image, and an install only switches to a whole one.
-  claim if @has_spare and @step is :load(sent) and sent > 0 { @target().bytes_in(@spare) == sent }
+  // An install goes on from just what the spare holds, and only switches to it once that's whole.
+  claim if @has_spare and not @is_going_back() and @step is :load(sent) {
+    @change.to.bytes_in(@spare) == sent
+  }
   claim if @has_spare and @step is :restart and @runs is not none and not @is_going_back() {
     @change.to.bytes_in(@spare) == @change.to.bytes
   }
@@ -200,7 +203,8 @@ pub fn Job.hear(edit self, reply: Reply, block_size: Size) -> Progress {
   // A spare has all that was acknowledged, until it's rejected, restarted into or begun afresh.
   claim match (old @step, reply) {
     (:load(sent), :stored) if @has_spare => @target().bytes_in(@spare) == sent + block_size
-    (:load(sent), _) if sent > 0 and reply is not :failed => @spare == old @spare
+    (:load(sent), _) if @has_spare and sent > 0 and reply is not :failed =>
+      @target().bytes_in(@spare) == sent
     else => @spare is none
   }
 
@@ -213,7 +217,10 @@ pub fn Job.hear(edit self, reply: Reply, block_size: Size) -> Progress {
       @waited = 0
       if is_whole { :loaded } else { :working }
     }
-    (:load(_), :failed) => :failed(:bad_image)
+    (:load(_), :failed) => {
+      if @has_spare and not @is_going_back() { @step = :load(0) }  // Its group may yet start.
+      :failed(:bad_image)
+    }
     (:load(_), _) => @wait(patience)
     (:restart, :running(version)) if version == @target().version => {
       @step = :done
@@ -237,6 +244,25 @@ fn Job.spare_after(self, reply: Reply, block_size: Size) -> Spare? {
 fn Job.wait(edit self, limit: Int) -> Progress {
   @waited += 1
   if @waited >= limit { :failed(:silence) } else { :working }
+}
+
+// Whether its spare can take more of the new image before its group starts.
+pub fn Job.can_load_ahead(self) -> Bool {
+  @has_spare and @step is :load(_) and not @has_failed_ahead
+}
+
+// A pause breaks a silence, since the unit isn't asked meanwhile.
+pub fn Job.resume_ahead(edit self) { @waited = 0 }
+
+// Takes in the reply to a block that was sent ahead. Any trouble ends the unit's loading ahead.
+pub fn Job.hear_ahead(edit self, reply: Reply, block_size: Size) -> Trouble? {
+  require @can_load_ahead(), not @is_going_back()
+  claim @has_work() and @runs == old @runs
+  claim if result is not none { not @can_load_ahead() }
+
+  :failed(trouble) = @hear(reply, block_size) else return none
+  @has_failed_ahead = true
+  trouble
 }
 
 // Heads for the old software, from the beginning.

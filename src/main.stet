@@ -59,7 +59,7 @@ fn save(file: cli.File, as_read: Car, findings: Findings, spares: [Spare?]) {
 fn update_and_report(vehicle: Car, as_read: Car, groups: [Group], save_to: cli.File?) -> u8 {
   proved require release.changes_no_unit_twice(groups)
 
-  ended = worker.drive(Update.new(vehicle, groups))
+  ended = worker.drive(Update.new(vehicle, groups, may_load_ahead: save_to is not none))
   findings = worker.inspect(vehicle.units.size)
   outcome = verdict.judge(groups, findings)
   Console.print("\n{report.version_list(vehicle, groups, findings)}")

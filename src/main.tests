@@ -584,3 +584,56 @@ test "the car is saved though the reader has gone" with scenarios {
     expect run_command("next release").exit_code == 0
   })
 }
+
+const first_stop: Str = embed "expected/first_stop.txt"
+const second_stop: Str = embed "expected/second_stop.txt"
+const third_stop: Str = embed "expected/third_stop.txt"
+
+test "the sample is updated over three stops" with scenarios {
+  with_tool(() => {
+    expect run_command("car release --parked 300 --save car")
+      == CommandResult { exit_code: 1, stdout: first_stop }
+    expect run_command("car release --parked 300 --save car")
+      == CommandResult { exit_code: 1, stdout: second_stop }
+    expect run_command("car release --charge 400 --save car")
+      == CommandResult { exit_code: 0, stdout: third_stop }
+  })
+}
+
+const rejected_ahead: Str = embed "expected/rejected_ahead.txt"
+
+test "a rejected image ends one unit's loading ahead, and a low charge ends the rest"
+    with scenarios {
+  with_tool(() => {
+    write_file("faults", `[{"type": "damaged_image", "unit": "motor"}]`)
+    expect run_command("car release --faults faults --charge 306 --save car")
+      == CommandResult { exit_code: 1, stdout: rejected_ahead }
+  })
+}
+
+const silent_ahead: Str = embed "expected/silent_ahead.txt"
+
+test "loading ahead pauses for a group that comes to fit, and ends at a silence" with scenarios {
+  with_tool(() => {
+    updated = car_json.replace("4.0", "4.1").replace("1.4", "1.5").replace("1.0", "1.1")
+    write_file("car", updated.replace("3600", "300"))
+    write_file("faults", `[{"type": "silence", "unit": "screen", "at": 150}]`)
+    expect run_command("car release --faults faults --save car")
+      == CommandResult { exit_code: 3, stdout: silent_ahead }
+
+    refused = run_command("car release --save car")
+    expect refused.exit_code == 2 and refused.stdout == "" and refused.stderr.contains("screen")
+  })
+}
+
+test "a signal ends loading ahead, and what was loaded is saved" with scenarios {
+  with_tool(() => {
+    process = start_command("car release --parked 300 --speed 1 --save car")
+    wait(104.5s)
+    process.signal(:term)
+    expect process.wait_for_exit(2s) == 1
+    expect process.stdout()
+      .contains("0:01:45  group display: not started; the update was interrupted\n")
+    expect process.stdout().contains("\nLoaded for next time: screen 6%, motor 50%.\n")
+  })
+}

@@ -143,6 +143,43 @@ pub fn Rollout.hear(
   }
 }
 
+// Begins or resumes loading the spares of a group that hasn't started.
+pub fn Rollout.resume_ahead(edit self, edit news: List<Text>) {
+  claim is_undisturbed(old self, self)
+  claim every entry: Entry {
+    if (old self).is_described_by(entry) { @is_described_by(entry) }
+  }
+
+  for edit job in @jobs {
+    if not job.can_load_ahead() { continue }
+    job.resume_ahead()
+    news.push("{job.name}: loading ahead with {target_text(job)}")
+  }
+}
+
+// Takes in one second's answers to loading ahead. A failure doesn't turn the group back.
+pub fn Rollout.hear_ahead(edit self, answers: Map<UnitId, Answer>, edit news: List<Text>) {
+  require not @is_going_back
+  claim is_undisturbed(old self, self)
+
+  for edit job in @jobs {
+    answer = answers.get(job.unit) else continue
+    trouble = job.hear_ahead(answer.reply, answer.block_size) else continue
+    news.push("{job.name}: {trouble.message}")
+  }
+}
+
+// Whether the group heads the same way, and none of its jobs has begun, ended or stopped its unit.
+spec fn is_undisturbed(before: Rollout, after: Rollout) -> Bool {
+  after.is_going_back == before.is_going_back
+    and after.jobs.size == before.jobs.size
+    and every i, job in after.jobs {
+      job.has_begun == before.jobs[i].has_begun
+        and job.has_work() == before.jobs[i].has_work()
+        and job.runs == before.jobs[i].runs
+    }
+}
+
 // A unit behind a lost gateway fails without being asked.
 fn outcome_of(job: Job, outcomes: Map<UnitId, Progress>, traffic: Traffic) -> Progress {
   if job.has_work() and traffic.is_cut_off(job.unit) { return :failed(:cut_off) }

@@ -106,9 +106,14 @@ pub fn Schedule.group_to_give_up(self, supply: Supply) -> GroupId? {
   @entries.find_last_where(entry => entry.stage is :installing)
 }
 
-// Records how a group stands now. Only one that's underway can change.
+// Records how a group stands now. Only one that's underway can change its stage.
 pub fn Schedule.revise(edit self, group: GroupId, entry: Entry) {
-  require group < @entries.size, @entries[group].stage.is_underway or @entries[group] == entry
+  require group < @entries.size,
+    match @entries[group].stage {
+      :waiting => entry.stage is :waiting
+      :installing | :going_back => true
+      :finished => @entries[group] == entry
+    }
 
   @entries[group] = entry
 }

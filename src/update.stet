@@ -1,30 +1,36 @@
 // The whole update, one second at a time. It uses no ports: it gives orders and is told the
 // replies.
 import ./car { Car, LineId, Route, Spare, UnitId }
+import ./input { JoulesPerMegabyte }
 import ./job { Progress }
 import ./lines { Transfer }
 import ./link { Block, Order, Reply }
 import ./release { Group, changes_no_unit_twice, in_working_order }
 import ./report
 import ./rollout { Answer, Rollout, only_busy_answer, only_changes }
-import ./schedule { GroupId, Schedule, covers_everything, is_reserve_safe, none_started }
-import ./supply { Supply }
+import ./schedule { Entry, GroupId, Schedule, covers_everything, is_reserve_safe, none_started }
+import ./supply { Supply, Work, is_enough }
 import ./traffic { Traffic }
 
 pub type Update {
   pub readonly vehicle: ProofOnly<Car>,
   pub readonly groups: ProofOnly<List<Group>>,
   capacities: List<Size>,
+  joules_per_mb: List<JoulesPerMegabyte>,
   rollouts: List<Rollout>,
   pub readonly schedule: Schedule,
   pub readonly traffic: Traffic,
   news: List<Text> = [],
   closed_because: Text? = none,  // why no more groups may start
+  may_load_ahead: Bool,
+  pub readonly is_loading_ahead: Bool = false,  // whether that's what this second's orders do
 }
   // It goes by the wiring of the car that it was made for.
   claim @traffic.routes == @vehicle.routes
   claim @capacities.size == @vehicle.lines.size
   claim every id, line in @vehicle.lines { @capacities[id] == line.bytes_per_second }
+  claim @joules_per_mb.size == @vehicle.units.size
+  claim every id, unit in @vehicle.units { @joules_per_mb[id] == unit.joules_per_mb }
 
   // It has a rollout for each group of its release.
   claim changes_no_unit_twice(@groups) and @rollouts.size == @groups.size
@@ -40,10 +46,12 @@ pub type Update {
   // Nor is the traffic, so its rule about gateways is about the real transfers.
   claim every rollout in @rollouts { rollout.is_tracked_by(@traffic.activities) }
 
-  // Nothing is done to a group that's waiting.
+  // A group that's waiting has begun no step, and holds no gateway.
   claim every group, rollout in @rollouts {
     if @schedule.entries[group].stage is :waiting {
-      every job in rollout.jobs { @traffic.activities.get(job.unit) == :idle }
+      every job in rollout.jobs {
+        not job.has_begun and @traffic.activities.get(job.unit) == :idle
+      }
     }
   }
 
@@ -54,7 +62,7 @@ pub type Update {
     }
   }
 
-pub fn Update.new(vehicle: Car, listed: [Group]) -> Update {
+pub fn Update.new(vehicle: Car, listed: [Group], may_load_ahead: Bool = false) -> Update {
   proved require changes_no_unit_twice(listed)
   claim identical(result.vehicle, vehicle) and is_permutation(result.groups, listed)
   claim release.has_half_changed_first(result.groups, vehicle)
@@ -66,14 +74,17 @@ pub fn Update.new(vehicle: Car, listed: [Group]) -> Update {
     vehicle: proof_only(vehicle),
     groups: proof_only(groups),
     capacities: vehicle.lines.map(line => Size(line.bytes_per_second)),
+    joules_per_mb: vehicle.units.map(unit => unit.joules_per_mb),
     schedule: Schedule.new(rollouts.map(rollout => rollout.estimate())),
     rollouts,
     traffic: Traffic.new(vehicle.routes),
+    may_load_ahead,
   }
 }
 
-// Returns this second's orders, or none if the update is over.
-pub fn Update.plan_second(edit self, supply: Supply) -> List<Order>? {
+// Returns this second's orders, or none if the update is over. `charge` is all that the battery
+// holds.
+pub fn Update.plan_second(edit self, supply: Supply, charge: Int) -> List<Order>? {
   // If a group starts, there's enough to install and undo it and all the others underway.
   claim covers_everything(supply, @schedule.entries) or none_started(old @schedule, @schedule)
 
@@ -104,7 +115,8 @@ pub fn Update.plan_second(edit self, supply: Supply) -> List<Order>? {
     }
   }
 
-  // A unit is only sent the software that its group is heading for, and only once that has started.
+  // A unit is only sent the software that its group is heading for, and only once that has started,
+  // unless it's loading ahead.
   claim if result is some(orders) {
     every order in orders { @may_give(order) }
   }
@@ -123,10 +135,12 @@ pub fn Update.plan_second(edit self, supply: Supply) -> List<Order>? {
     }
   }
 
+  was_loading_ahead = replace(edit @is_loading_ahead, false)
   @protect_reserve(supply)
   if @closed_because is none { @start_groups(supply) }
   underway = @groups_underway()
   if underway.is_empty() {
+    if @load_ahead(was_loading_ahead, supply, charge) is some(orders) { return orders }
     @explain_waiting_groups(supply)
     return none
   }
@@ -175,16 +189,58 @@ fn Update.begin_steps(edit self, group: GroupId) {
   @rollouts[group].begin_steps(edit @traffic, edit @news)
 }
 
+// Returns a second's blocks for the spares of the waiting groups, or none if the run should end.
+//
+// No group is underway, so no gateway can go down, and these loads needn't hold any. They're paused
+// just by not being planned.
+fn Update.load_ahead(edit self, is_announced: Bool, supply: Supply, charge: Int) -> List<Order>? {
+  if not @may_load_ahead or @closed_because is not none or supply.seconds <= job.patience {
+    return none
+  }
+
+  var announcements = List<Text>()
+  if not is_announced {
+    for group in 0..@rollouts.size {
+      if @is_waiting(group) { @rollouts[group].resume_ahead(edit announcements) }
+    }
+  }
+
+  @is_loading_ahead = true
+  orders = @orders()
+  second = Work { seconds: 1, microjoules: @charge_for_blocks(orders) }
+
+  // A flat battery starts no car, however little it needs.
+  is_affordable = supply.covers(second) and supply.charge_for(second) < charge
+  @is_loading_ahead = is_affordable and not orders.is_empty()
+  if not @is_loading_ahead { return none }
+  @news.append(announcements)
+  orders
+}
+
+fn Update.is_waiting(self, group: GroupId) -> Bool { @schedule.entries[group].stage is :waiting }
+
+fn Update.charge_for_blocks(self, orders: [Order]) -> i128 {
+  var microjoules: i128 = 0
+  for order in orders {
+    if order.command is :write(block) {
+      microjoules += i128(block.size) * @joules_per_mb[order.unit]
+    }
+  }
+
+  microjoules
+}
+
 fn Update.explain_waiting_groups(edit self, supply: Supply) {
   for group, rollout in @rollouts {
-    if @schedule.entries[group].stage is not :waiting { continue }
+    if not @is_waiting(group) { continue }
     why = @closed_because
       else "{report.need_text(rollout.estimate(), supply)}, and has {report.supply_text(supply)}"
     @news.push("group {rollout.name}: not started; {why}")
   }
 }
 
-// One order for each busy unit that has a share of its lines, or needs none.
+// One order for each unit that's busy or loading ahead, if it has a share of its lines, or needs
+// none.
 fn Update.orders(self) -> List<Order> {
   claim every order in result { @may_give(order) }
   claim every line, capacity in @capacities { bytes_on(line, result, @traffic.routes) <= capacity }
@@ -213,12 +269,12 @@ fn Update.orders(self) -> List<Order> {
   orders
 }
 
-// What the busy units would be sent if each had its lines to itself.
+// What those units would be sent if each had its lines to itself.
 fn Update.restarts_and_loads(self) -> (List<Order>, List<(UnitId, Block)>) {
   claim @may_give_all(result.0, result.1)
 
   var restarts = List<Order>(), loads = List<(UnitId, Block)>()
-  for rollout in @rollouts {
+  for group, rollout in @rollouts {
     invariant @may_give_all(restarts, loads)
 
     for job in rollout.jobs {
@@ -226,6 +282,8 @@ fn Update.restarts_and_loads(self) -> (List<Order>, List<(UnitId, Block)>) {
         :loading_spare | :rewriting => loads.push((job.unit, job.largest_block()))
         :restarting =>
           restarts.push(Order { unit: job.unit, command: :restart(job.target().version) })
+        :idle if @is_loading_ahead and @is_waiting(group) and job.can_load_ahead() =>
+          loads.push((job.unit, job.largest_block()))
         :idle | :halted | :lost => {}
       }
     }
@@ -259,8 +317,21 @@ spec fn takes_down(order: Order, vehicle: Car) -> Bool {
   }
 }
 
-// Whether an order is the next that a group underway needs, and its way is clear.
 pub spec fn Update.may_give(self, order: Order) -> Bool {
+  @is_next_underway(order) or (@is_loading_ahead and @is_next_ahead(order))
+}
+
+// Whether an order is the next block for a spare in a group that hasn't started.
+spec fn Update.is_next_ahead(self, order: Order) -> Bool {
+  any group, rollout in @rollouts {
+    @schedule.entries.get(group) is some(entry)
+      and entry.stage is :waiting
+      and any job in rollout.jobs { job.can_load_ahead() and job.calls_for(order) }
+  }
+}
+
+// Whether an order is the next that a group underway needs, and its way is clear.
+spec fn Update.is_next_underway(self, order: Order) -> Bool {
   is_allowed(order, @traffic) and any group, rollout in @rollouts {
     @schedule.entries.get(group) is some(entry)
       and entry.stage.is_underway
@@ -283,12 +354,20 @@ spec fn is_allowed(order: Order, traffic: Traffic) -> Bool {
 
 // Takes in the replies to this second's orders, in the same order, and what that second has left.
 pub fn Update.hear(edit self, orders: [Order], replies: [Reply], supply: Supply) {
-  proved require every order in orders { is_allowed(order, @traffic) }
+  proved require @is_loading_ahead or every order in orders { is_allowed(order, @traffic) }
 
   var answers = Map<UnitId, Answer>()
   for i, order in orders {
     block_size = if order.command is :write(block) { block.size } else { 0 }
     answers[order.unit] = Answer { reply: replies[i], block_size }
+  }
+
+  if @is_loading_ahead {
+    for group in 0..@rollouts.size {
+      if @is_waiting(group) { @hear_ahead(group, answers) }
+    }
+
+    return
   }
 
   var heard = List<GroupId>(), outcomes = Map<UnitId, Progress>()
@@ -306,6 +385,13 @@ pub fn Update.hear(edit self, orders: [Order], replies: [Reply], supply: Supply)
   for group in heard {
     if @rollouts[group].has_outcome(outcomes, @traffic) { @respond(group, outcomes, supply) }
   }
+}
+
+fn Update.hear_ahead(edit self, group: GroupId, answers: Map<UnitId, Answer>) {
+  require group < @rollouts.size, @schedule.entries[group].stage is :waiting
+
+  @rollouts[group].hear_ahead(answers, edit @news)
+  @schedule.revise(group, Entry { stage: :waiting, estimate: @rollouts[group].estimate() })
 }
 
 fn Update.hear_group(

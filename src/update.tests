@@ -26,7 +26,7 @@ fn run(world: World, faults: [Fault], weather: Weather, edit rng: random.Rng) ->
     expect gauges.second < 20_000 + 115 * 35 * world.vehicle.units.size  // It always ends.
     readings.push(Reading { supply: gauges.supply, underway: update.units_underway() })
     if weather.stop_at == gauges.second { update.stop() }
-    orders = update.plan_second(gauges.supply) else break
+    orders = update.plan_second(gauges.supply, gauges.charge) else break
 
     var replies = List<Reply>()
     for order in orders {

@@ -12,8 +12,8 @@ import ./verdict { Findings }
 // it first puts the unfinished groups back. Returns the update as it ended.
 pub fn drive(take update: Update) -> Update {
   // It plans by the latest gauges, sends just what was planned, and passes on what came back.
-  claim before Update.plan_second(_, supply) {
-    last Link.gauges returned seen and seen.supply == supply
+  claim before Update.plan_second(_, supply, charge) {
+    last Link.gauges returned seen and seen.supply == supply and seen.charge == charge
   }
 
   claim before send_all(_, sent) {
@@ -59,7 +59,7 @@ pub fn drive(take update: Update) -> Update {
     }
 
     if tasks.is_canceled() { update.stop() }
-    planned = update.plan_second(gauges.supply)
+    planned = update.plan_second(gauges.supply, gauges.charge)
     print_news(gauges.second, update.take_news())
     orders = planned else return update
 

@@ -122,8 +122,12 @@ fn tight_world(rng: random.Rng, unit_count: Size) -> World {
     if awake_watts == low { return world }
 
     var update = Update.new(world.vehicle, world.groups)
-    supply = WatchedCar.new(world).simulator.gauges().supply
-    if update.plan_second(supply) is none { high = awake_watts } else { low = awake_watts }
+    gauges = WatchedCar.new(world).simulator.gauges()
+    if update.plan_second(gauges.supply, gauges.charge) is none {
+      high = awake_watts
+    } else {
+      low = awake_watts
+    }
   }
 }
 
