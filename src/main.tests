@@ -637,3 +637,75 @@ test "a signal ends loading ahead, and what was loaded is saved" with scenarios 
     expect process.stdout().contains("\nLoaded for next time: screen 6%, motor 50%.\n")
   })
 }
+
+// A screen whose update never fits. It loads 1% of its image each second.
+fn write_screen(charge_wh: Int, start_wh: Int, awake_watts: Int, joules_per_mb: Int) {
+  write_file(
+    "car",
+    """
+      \{"parked_seconds": 100, "lines": [\{"name": "body", "bytes_per_second": 1000000}],
+      "battery": \{"charge_wh": {charge_wh}, "start_wh": {start_wh}, "awake_watts": {awake_watts}},
+      "units": [\{"name": "screen", "line": "body", "version": "1", "has_spare": true,
+      "bytes_per_second": 1000000, "joules_per_mb": {joules_per_mb}, "restart_seconds": 100}]}
+      """,
+  )
+
+  write_file(
+    "release",
+    """
+      \{"groups": [\{"name": "display", "changes": [\{"unit": "screen",
+      "from": \{"version": "1", "bytes": 1}, "to": \{"version": "2", "bytes": 100000000}}]}]}
+      """,
+  )
+}
+
+test "loading ahead uses the last second and the last charge that it may, but leaves the car able to start"
+    with scenarios {
+  with_tool(() => {
+    (charge_wh, start_wh, awake_watts, joules_per_mb, percent) = each(
+      (420, 300, 90, 4, 70),       // until 30 s are left
+      (350, 300, 3600, 3600, 10),  // 2 Wh a second, with 30 Wh set aside
+      (349, 300, 3600, 3600, 9),
+      (310, 300, 0, 3600, 10),
+      (10, 0, 0, 3600, 9),  // A tenth block would leave the battery flat.
+    )
+
+    write_screen(charge_wh, start_wh, awake_watts, joules_per_mb)
+    result = run_command("car release --save car")
+    expect result.exit_code == 1
+    expect result.stdout.contains("\nLoaded for next time: screen {percent}%.\n")
+  })
+}
+
+test "loading ahead isn't announced if it can't begin" with scenarios {
+  with_tool(() => {
+    write_screen(420, 300, 3600, 3600)
+    stop = each("--parked 30", "--charge 331")
+    expect run_command("car release {stop} --save next") == run_command("car release {stop}")
+  })
+}
+
+test "a group may still start after one of its units has failed to load ahead" with scenarios {
+  with_tool(() => {
+    // Central now changes along with the screen, whose loading makes them fit.
+    pieces = release_json.split_text(`{ "name"`).list()
+    (_, central) = pieces[2].cut('[')
+    (_, screen) = pieces[4].cut('[')
+    changes = "{(central else "").cut(']').0}, {screen else ""}"
+    write_file("release", `{"groups": [{"name": "both", "changes": [` + changes)
+    (fault, failure, resumed) = each(
+      (`{"type": "damaged_image", "unit": "central"}`, "0:00:30  central: rejected the image", ""),
+      (
+        `{"type": "silence", "unit": "central", "at": 3, "seconds": 30}`,
+        "0:00:33  central: stopped answering",
+        ", from 10%",
+      ),
+    )
+
+    write_file("faults", "[{fault}]")
+    result = run_command("car release --faults faults --parked 680 --save car")
+    expect result.stdout.contains(failure) and result.stdout.count("central: loading ahead") == 1
+    expect result.stdout.contains("central: loading its spare with 4.1{resumed}\n")
+    expect result.exit_code == 0
+  })
+}

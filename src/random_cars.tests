@@ -3,6 +3,7 @@ import json
 import random
 import ./car { Battery, Car, Spare }
 import ./faults { DamagedImage, Drain, EarlyReturn, Fault, Silence, WontStart }
+import ./input { Version }
 import ./link { Command, Order, Reply }
 import ./release { Change, Group, Image }
 import ./simulator { Simulator }
@@ -131,7 +132,7 @@ pub type WatchedCar {
   world: World,
   pub simulator: Simulator,
   orders: List<Order> = [],  // those of this second
-  loading: Set<Size> = Set(),  // units that have been sent a block
+  loading: Set<Size> = Set(),  // units that have been sent a block since the last pause
   written: Map<Size, List<Image>>,  // the image that each byte of a unit's load came from
   pub spares: List<Spare?>,  // what a saved car should show
   disturbed: Set<Size> = Set(),  // units that have had a gateway go down since their first block
@@ -159,6 +160,12 @@ pub fn WatchedCar.carry_out(edit self, second: Int, order: Order) -> Reply {
   @watch_image(order, reply)
   if @world.vehicle.units[order.unit].has_spare { @watch_spare(order, reply) }
   reply
+}
+
+// The order was sent, but never reaches the car.
+pub fn WatchedCar.lose(edit self, order: Order) -> Reply {
+  @watch_spare(order, :no_answer)
+  :no_answer
 }
 
 // A unit is only restarted into its new software when it has every byte, and all of that one image.
@@ -230,8 +237,11 @@ pub fn WatchedCar.next_second(edit self) {
   @simulator.next_second()
 }
 
+// Loading ahead may pause after any second, and then holds no gateway.
+pub fn WatchedCar.pause_loads(edit self) { @loading.clear() }
+
 // What a unit really runs, even if it can't be heard.
-pub fn WatchedCar.version_of(self, unit: Size) -> Text? {
+pub fn WatchedCar.version_of(self, unit: Size) -> Version? {
   :running(version) = @simulator.units[unit].report() else return none
   version
 }

@@ -5,12 +5,15 @@ import ./random_cars { WatchedCar, World, leads_to, random_faults, random_world 
 import ./release { Image }
 
 // What happens to the worker. It loses `lost_percent` of the orders that install the new software.
-data Weather { lost_percent: Int = 0, stop_at: Int? = none }
+data Weather { lost_percent: Int = 0, stop_at: Int? = none, loads_ahead: Bool = false }
 
 // What was left at the start of a second, and the units of the groups that were underway.
 data Reading { supply: Supply, underway: List<UnitId> }
 
-data Ending { watched: WatchedCar, news: Text, readings: List<Reading> }
+// One second's orders. They're ahead if no group was underway.
+data Plan { orders: List<Order>, is_ahead: Bool }
+
+data Ending { watched: WatchedCar, news: Text, readings: List<Reading>, plans: List<Plan> }
 
 fn Ending.is_lost(self, unit: Size) -> Bool { @news.contains("\n{unit}: can't be brought back") }
 
@@ -19,27 +22,33 @@ fn Update.units_underway(self) -> List<UnitId> {
 }
 
 fn run(world: World, faults: [Fault], weather: Weather, edit rng: random.Rng) -> Ending {
-  var update = Update.new(world.vehicle, world.groups), watched = WatchedCar.new(world, faults)
-  var readings = List<Reading>()
+  var update = Update.new(world.vehicle, world.groups, weather.loads_ahead)
+  var watched = WatchedCar.new(world, faults)
+  var readings = List<Reading>(), plans = List<Plan>()
   loop {
     gauges = watched.simulator.gauges()
     expect gauges.second < 20_000 + 115 * 35 * world.vehicle.units.size  // It always ends.
     readings.push(Reading { supply: gauges.supply, underway: update.units_underway() })
     if weather.stop_at == gauges.second { update.stop() }
     orders = update.plan_second(gauges.supply, gauges.charge) else break
+    is_ahead = update.units_underway().is_empty()
+    plans.push(Plan { orders, is_ahead })
 
     var replies = List<Reply>()
     for order in orders {
       is_lost = leads_to(order.command, "new") and rng.below(100) < weather.lost_percent
-      replies.push(if is_lost { :no_answer } else { watched.carry_out(gauges.second, order) })
+      replies.push(
+        if is_lost { watched.lose(order) } else { watched.carry_out(gauges.second, order) }
+      )
     }
 
     watched.next_second()
+    if is_ahead { watched.pause_loads() }
     update.hear(orders, replies, watched.simulator.gauges().supply)
   }
 
   expect_true_spares(update.spares(world.vehicle), watched)
-  Ending { watched, news: update.take_news().join("\n"), readings }
+  Ending { watched, news: update.take_news().join("\n"), readings, plans }
 }
 
 // The spares are all that was acknowledged, and no byte that a unit doesn't really hold.
@@ -140,10 +149,11 @@ fn expect_no_needless_loss(world: World, faults: [Fault], ending: Ending) {
 }
 
 test "if nothing fails, every group that starts is installed, within the supply" (seed: u32) {
+  loads_ahead = each(false, true)
   var rng = random.new(seed)
   for unit_count in 1..=7 {
     world = random_world(edit rng, unit_count)
-    ending = run(world, [], Weather {}, edit rng)
+    ending = run(world, [], Weather { loads_ahead }, edit rng)
     expect_nothing_overdrawn(ending)
     expect_whole_groups(world, ending)
     expect_no_needless_loss(world, [], ending)
@@ -156,6 +166,7 @@ test "if nothing fails, every group that starts is installed, within the supply"
 }
 
 test "however installs fail, drag on or are stopped, the reserve puts them back" (seed: u32) {
+  loads_ahead = each(false, true)
   var rng = random.new(seed)
   for unit_count in 1..=7 {
     world = random_world(edit rng, unit_count)
@@ -167,7 +178,12 @@ test "however installs fail, drag on or are stopped, the reserve puts them back"
     }
 
     stop_at = if rng.below(4) == 0 { some(rng.below(100)) } else { none }
-    ending = run(world, faults, Weather { lost_percent: 20 * rng.below(5), stop_at }, edit rng)
+    ending = run(
+      world,
+      faults,
+      Weather { lost_percent: 20 * rng.below(5), stop_at, loads_ahead },
+      edit rng,
+    )
     expect_nothing_overdrawn(ending)
     expect_whole_groups(world, ending)
     expect_no_needless_loss(world, faults, ending)
@@ -175,11 +191,12 @@ test "however installs fail, drag on or are stopped, the reserve puts them back"
 }
 
 test "whatever breaks, every group ends whole but for units that can't be saved" (seed: u32) {
+  loads_ahead = each(false, true)
   var rng = random.new(seed)
   for unit_count in 1..=7 {
     world = random_world(edit rng, unit_count)
     faults = random_faults(world, edit rng)
-    ending = run(world, faults, Weather {}, edit rng)
+    ending = run(world, faults, Weather { loads_ahead }, edit rng)
     expect_whole_groups(world, ending)
     expect_no_needless_loss(world, faults, ending)
 
@@ -255,5 +272,67 @@ test "a drain or an early return that leaves just enough to go back does no harm
       expect_whole_groups(world, ending)
       expect_no_needless_loss(world, [], ending)
     }
+  }
+}
+
+// A world whose stop is too short for most groups.
+fn hurried_world(edit rng: random.Rng, unit_count: Size) -> World {
+  world = random_world(edit rng, unit_count)
+  World { ..world, vehicle: world.vehicle.at_stop(31 + rng.below(60), none) }
+}
+
+test "loading ahead only adds blocks for spares, with time and charge that no group could use" (
+  seed: u32,
+) {
+  var rng = random.new(seed)
+  for unit_count in 1..=7 {
+    world = hurried_world(edit rng, unit_count)
+    faults = random_faults(world, edit rng)
+    weather = Weather { stop_at: rng.below(200) }
+    plain = run(world, faults, weather, edit rng)
+    ending = run(world, faults, Weather { ..weather, loads_ahead: true }, edit rng)
+    expect_whole_groups(world, ending)
+    expect ending.plans.first_items(plain.plans.size) == plain.plans
+    expect not plain.news.contains("loading ahead")
+
+    (_, after_loss) = ending.news.cut_text("can't be brought back")
+    expect not (after_loss else "").contains("loading ahead")
+    for second, plan in ending.plans {
+      if not plan.is_ahead { continue }
+      var microjoules = 0
+      for order in plan.orders {
+        unit = world.vehicle.units[order.unit]
+        :write(block) = order.command else panic("{unit.name} was restarted")
+        expect unit.has_spare and block.image.version == "new"
+        microjoules += block.size * unit.joules_per_mb
+      }
+
+      supply = ending.readings[second].supply
+      expect supply.seconds > 30 and can_afford(supply, 1, microjoules)
+      expect weather.stop_at is some(stop_at) and second < stop_at
+    }
+  }
+}
+
+test "over enough short stops every spare is filled, and no byte is sent ahead twice" (seed: u32) {
+  var rng = random.new(seed)
+  var world = hurried_world(edit rng, 1 + rng.below(5)), sent_ahead = Map<UnitId, Int>()
+  for _ in 0..300 {
+    ending = run(world, [], Weather { loads_ahead: true }, edit rng)
+    if ending.plans.is_empty() { break }
+    for order in ending.plans.filter(plan => plan.is_ahead).flat_map(plan => copy plan.orders) {
+      if order.command is :write(block) { sent_ahead.get_or_insert(order.unit, 0) += block.size }
+    }
+
+    versions = List.filled_by(world.vehicle.units.size, unit => ending.watched.version_of(unit))
+    saved = world.vehicle.next_file(200, versions, ending.watched.spares)
+    world.vehicle = car.parse(saved)
+  }
+
+  for change in world.groups.flat_map(group => copy group.changes) {
+    unit = world.vehicle.units[change.unit]
+    full = Spare { version: "new", bytes: change.to.bytes, loaded: change.to.bytes }
+    expect unit.version == "new" or not unit.has_spare or unit.spare == full
+    expect (sent_ahead.get(change.unit) else 0) <= change.to.bytes
   }
 }

@@ -1,9 +1,11 @@
 // The worker's tasks, with their orders lost, held up, delivered late and reordered.
 import random
 import system { FakeStdout }
+import ./bench { Bench, SimulatedCar }
 import ./car { Battery }
 import ./faults { Drain, EarlyReturn, Fault, Silence }
 import ./random_cars { WatchedCar, World, random_faults, random_world }
+import ./simulator { Simulator }
 import ./verdict { judge }
 
 shared type WatchedLink { watched: WatchedCar }
@@ -146,6 +148,26 @@ test "one silence of under 30 seconds never leaves a car unable to start" (seed:
 
     (findings, _) = run_to_the_end(world, [:silence(silence)])
     expect findings.has_charge_to_start
+  }
+}
+
+test "nor does it after loading ahead has used all the charge that it may" (seed: u32)
+    with Stdout, Console = FakeStdout.new() {
+  var rng = random.new(seed)
+  unit_count = 1 + rng.below(4)
+  start_wh = 100 * rng.below(2)
+
+  // There's the charge for 30 to 60 s.
+  battery = Battery { charge_wh: start_wh + 1, start_wh, awake_watts: 60 + rng.below(61) }
+  world = random_world(edit rng, unit_count, battery)
+  for at in 0..30 by 3 {
+    silence = Silence { unit: "{rng.below(unit_count)}", at, seconds: 29 }
+    with SimulatedCar = Simulator.new(world.vehicle, [:silence(silence)]) {
+      with Link = (Bench {}) {
+        _ = drive(Update.new(world.vehicle, world.groups, may_load_ahead: true))
+        expect inspect(unit_count).has_charge_to_start
+      }
+    }
   }
 }
 
