@@ -114,7 +114,7 @@ pub fn Job.new(vehicle: Car, change: Change) -> Job {
   }
 
   unit = vehicle.units[change.unit]
-  first_step = step_after(change.to.bytes_in(unit.spare), change.to)
+  first_step = step_after(change.to.bytes_in(unit.spare), change.to.bytes)
   Job {
     unit: change.unit,
     name: unit.name,
@@ -130,8 +130,8 @@ pub fn Job.new(vehicle: Car, change: Change) -> Job {
   }
 }
 
-fn step_after(loaded: Size, image: Image) -> Step {
-  if loaded == image.bytes { :restart } else { :load(loaded) }
+fn step_after(loaded: Size, bytes: Size) -> Step {
+  if loaded == bytes { :restart } else { :load(loaded) }
 }
 
 pub fn Job.is_going_back(self) -> Bool { @tries_back > 0 }
@@ -203,22 +203,26 @@ pub fn Job.hear(edit self, reply: Reply, block_size: Size) -> Progress {
   // A spare has all that was acknowledged, until it's rejected, restarted into or begun afresh.
   claim match (old @step, reply) {
     (:load(sent), :stored) if @has_spare => @target().bytes_in(@spare) == sent + block_size
-    (:load(sent), _) if @has_spare and sent > 0 and reply is not :failed =>
-      @target().bytes_in(@spare) == sent
+    (:load(sent), _) if sent > 0 and reply is not :failed => @spare == old @spare
     else => @spare is none
   }
 
-  @spare = @spare_after(reply, block_size)
+  // A first block or a restart can take effect without being answered.
+  if @step is :load(0) | :restart { @spare = none }
   match (@step, reply) {
     (:load(sent), :stored) => {
-      is_whole = sent + block_size == @target().bytes
+      Image { version, bytes } = copy @target()
+      loaded = sent + block_size
+      is_whole = loaded == bytes
       if is_whole and @has_spare and @is_going_back() { @keeps_old = true }
-      @step = step_after(sent + block_size, @target())
+      if @has_spare { @spare = Spare { version, bytes, loaded } }
+      @step = step_after(loaded, bytes)
       @waited = 0
       if is_whole { :loaded } else { :working }
     }
     (:load(_), :failed) => {
       if @has_spare and not @is_going_back() { @step = :load(0) }  // Its group may yet start.
+      @spare = none
       :failed(:bad_image)
     }
     (:load(_), _) => @wait(patience)
@@ -231,14 +235,6 @@ pub fn Job.hear(edit self, reply: Reply, block_size: Size) -> Progress {
     (:restart, _) => @wait(@restart_seconds + patience)
     (:done | :lost, _) => panic("a finished job gives no orders")
   }
-}
-
-// An order can take effect without being answered, and a first block erases what was there.
-fn Job.spare_after(self, reply: Reply, block_size: Size) -> Spare? {
-  :load(sent) = @step else return none
-  loaded = if reply is :stored { sent + block_size } else { sent }
-  if not @has_spare or reply is :failed or loaded == 0 { return none }
-  Spare { version: @target().version, bytes: @target().bytes, loaded }
 }
 
 fn Job.wait(edit self, limit: Int) -> Progress {

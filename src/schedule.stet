@@ -56,6 +56,15 @@ pub spec fn is_reserve_safe(supply: Supply, entries: [Entry]) -> Bool {
   keeps_reserve(supply, entries) or every entry in entries { entry.stage is not :installing }
 }
 
+// Whether no group is underway, and none could start.
+pub spec fn is_at_a_standstill(supply: Supply, entries: [Entry]) -> Bool {
+  every entry in entries {
+    Estimate { install, undo } = entry.estimate
+    fits = is_enough(supply, install.seconds + undo.seconds, install.microjoules + undo.microjoules)
+    entry.stage is :finished or (entry.stage is :waiting and not fits)
+  }
+}
+
 spec fn total(entries: [Entry], amount: fn(Estimate) -> Int) -> Int {
   entries.sum(entry => {
     if entry.stage is :installing | :going_back { amount(entry.estimate) } else { 0 }
@@ -83,6 +92,7 @@ pub fn Schedule.start_next(edit self, supply: Supply) -> GroupId? {
   }
 
   claim if result is none { @entries == old @entries }
+  claim is_at_a_standstill(supply, @entries) or any entry in @entries { entry.stage.is_underway }
 
   underway = @underway()
   group = try @entries.find_where(entry => {

@@ -8,7 +8,9 @@ import ./link { Block, Order, Reply }
 import ./release { Group, changes_no_unit_twice, in_working_order }
 import ./report
 import ./rollout { Answer, Rollout, only_busy_answer, only_changes }
-import ./schedule { Entry, GroupId, Schedule, covers_everything, is_reserve_safe, none_started }
+import ./schedule {
+  Entry, GroupId, Schedule, covers_everything, is_at_a_standstill, is_reserve_safe, none_started,
+}
 import ./supply { Supply, Work, is_enough }
 import ./traffic { Traffic }
 
@@ -37,6 +39,7 @@ pub type Update {
   claim every id, rollout in @rollouts { rollout.group == @groups[id] }
   claim every rollout in @rollouts { rollout.knows_spares_of(@vehicle) }
   claim every method { identical(@vehicle, old @vehicle) and @groups == old @groups }
+  claim every method { @may_load_ahead == old @may_load_ahead }
 
   // The schedule is never out of date, so its rules are about the real work.
   claim @schedule.entries.size == @rollouts.size
@@ -65,6 +68,7 @@ pub type Update {
 pub fn Update.new(vehicle: Car, listed: [Group], may_load_ahead: Bool = false) -> Update {
   proved require changes_no_unit_twice(listed)
   claim identical(result.vehicle, vehicle) and is_permutation(result.groups, listed)
+  claim result.may_load_ahead == may_load_ahead
   claim release.has_half_changed_first(result.groups, vehicle)
   claim release.keeps_listed_order(result.groups, listed, vehicle)
 
@@ -119,6 +123,19 @@ pub fn Update.plan_second(edit self, supply: Supply, charge: Int) -> List<Order>
   // unless it's loading ahead.
   claim if result is some(orders) {
     every order in orders { @may_give(order) }
+  }
+
+  // Loading ahead is only done if it was asked for, and never once the update is closed. It delays
+  // no group, since none is underway and none would fit.
+  claim if @is_loading_ahead {
+    @may_load_ahead and @closed_because is none and is_at_a_standstill(supply, @schedule.entries)
+  }
+
+  // It takes no unit down, and leaves 30 seconds, the charge for them and the charge for starting.
+  claim if @is_loading_ahead {
+    result is some(orders)
+      and orders.all(order => not takes_down(order, @vehicle))
+      and can_afford_ahead(supply, charge, charge_written(orders, @vehicle))
   }
 
   // No line is sent more than it can carry.
@@ -176,6 +193,8 @@ fn Update.start_groups(edit self, supply: Supply) {
   require @closed_because is none
   claim @schedule.entries == (old @schedule).entries
     or (covers_everything(supply, @schedule.entries) and is_reserve_safe(supply, @schedule.entries))
+  claim is_at_a_standstill(supply, @schedule.entries)
+    or any entry in @schedule.entries { entry.stage.is_underway }
 
   while @schedule.start_next(supply) is some(group) {
     rollout = @rollouts[group]
@@ -194,6 +213,18 @@ fn Update.begin_steps(edit self, group: GroupId) {
 // No group is underway, so no gateway can go down, and these loads needn't hold any. They're paused
 // just by not being planned.
 fn Update.load_ahead(edit self, is_announced: Bool, supply: Supply, charge: Int) -> List<Order>? {
+  proved require not @is_loading_ahead
+  claim @schedule.entries == (old @schedule).entries and @is_loading_ahead == (result is not none)
+  claim if result is some(orders) {
+    @may_load_ahead
+      and @closed_because is none
+      and can_afford_ahead(supply, charge, charge_written(orders, @vehicle))
+      and orders.all(order => @may_give(order))
+      and every line, capacity in @capacities {
+        bytes_on(line, orders, @traffic.routes) <= capacity
+      }
+  }
+
   if not @may_load_ahead or @closed_because is not none or supply.seconds <= job.patience {
     return none
   }
@@ -220,6 +251,8 @@ fn Update.load_ahead(edit self, is_announced: Bool, supply: Supply, charge: Int)
 fn Update.is_waiting(self, group: GroupId) -> Bool { @schedule.entries[group].stage is :waiting }
 
 fn Update.charge_for_blocks(self, orders: [Order]) -> i128 {
+  claim result == charge_written(orders, @vehicle)
+
   var microjoules: i128 = 0
   for order in orders {
     if order.command is :write(block) {
@@ -277,13 +310,14 @@ fn Update.restarts_and_loads(self) -> (List<Order>, List<(UnitId, Block)>) {
   for group, rollout in @rollouts {
     invariant @may_give_all(restarts, loads)
 
+    is_waiting = @is_waiting(group)
+    if is_waiting and not @is_loading_ahead { continue }
     for job in rollout.jobs {
       match @traffic.activities[job.unit] {
         :loading_spare | :rewriting => loads.push((job.unit, job.largest_block()))
         :restarting =>
           restarts.push(Order { unit: job.unit, command: :restart(job.target().version) })
-        :idle if @is_loading_ahead and @is_waiting(group) and job.can_load_ahead() =>
-          loads.push((job.unit, job.largest_block()))
+        :idle if is_waiting and job.can_load_ahead() => loads.push((job.unit, job.largest_block()))
         :idle | :halted | :lost => {}
       }
     }
@@ -303,6 +337,22 @@ spec fn bytes_on(line: LineId, orders: [Order], routes: [Route]) -> Int {
         and routes.get(order.unit) is some(route)
         and route.lines.has(line) {
       Int(block.size)
+    } else {
+      0
+    }
+  })
+}
+
+spec fn can_afford_ahead(supply: Supply, charge: Int, microjoules: Int) -> Bool {
+  supply.seconds > 30
+    and is_enough(supply, 1, microjoules)
+    and microjoules + supply.watts * 1_000_000 < charge
+}
+
+spec fn charge_written(orders: [Order], vehicle: Car) -> Int {
+  orders.sum(order => {
+    if order.command is :write(block) and vehicle.units.get(order.unit) is some(unit) {
+      block.size * unit.joules_per_mb
     } else {
       0
     }
