@@ -120,6 +120,17 @@ fn unheard_unit(source: [u8]) -> Name? {
 
 // The car's file for the next run. There's a version and a spare for each unit.
 pub fn Car.next_file(self, charge_wh: WattHours, versions: [Version?], spares: [Spare?]) -> Text {
+  require versions.size == @units.size, spares.size == @units.size
+  claim json.try_decode<CarFile<SavedVersion>>(result) is some(saved)
+    and saved.parked_seconds == @parked_seconds
+    and saved.battery.charge_wh == charge_wh
+    and saved.units.size == @units.size
+    and every id, unit in saved.units {
+      unit.name == @units[id].name
+        and unit.version == some(versions[id])
+        and unit.spare == spares[id]
+    }
+
   var units = List<UnitWith<SavedVersion>>()
   for id, unit in @units {
     units.push(UnitWith<SavedVersion> {
