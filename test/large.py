@@ -6,11 +6,11 @@ import resource
 import subprocess
 
 
-def run(car, groups):
+def run(car, groups, *options):
     for name, value in [("car.json", car), ("release.json", {"groups": groups})]:
         with open(name, "w") as file:
             json.dump(value, file)
-    command = [os.environ["PROGRAM"], "car.json", "release.json"]
+    command = [os.environ["PROGRAM"], "car.json", "release.json", *options]
     return subprocess.run(command, capture_output=True, text=True, timeout=120)
 
 
@@ -86,9 +86,9 @@ def holding_car(count, seconds):
     return car, groups
 
 
-def cpu_seconds(car, groups, exit_code):
+def cpu_seconds(car, groups, exit_code, *options):
     before = resource.getrusage(resource.RUSAGE_CHILDREN)
-    result = run(car, groups)
+    result = run(car, groups, *options)
     after = resource.getrusage(resource.RUSAGE_CHILDREN)
     assert result.returncode == exit_code, (result.returncode, result.stderr)
     return after.ru_utime + after.ru_stime - before.ru_utime - before.ru_stime
@@ -111,3 +111,9 @@ assert night < 10, f"a night with 999 groups waiting took {night:.1f} s"
 for make, seconds, exit_code in [(waiting_car, 7200, 1), (sharing_car, 900, 0), (holding_car, 900, 0)]:
     small, large = (cpu_seconds(*make(count, seconds), exit_code) for count in (100, 1000))
     assert large < 35 * small, f"{make.__name__}: ten times the car took {large / small:.0f} times as long"
+
+# The same goes for loading ahead, here with every unit at once.
+small, large = (cpu_seconds(*crowded_car([10**9] * count, 1830), 1, "--save", "next.json") for count in (100, 1000))
+assert large < 35 * small, f"loading ahead: ten times the car took {large / small:.0f} times as long"
+with open("next.json") as saved:
+    assert [unit["spare"]["loaded"] for unit in json.load(saved)["units"]] == [1800] * 1000

@@ -30,3 +30,12 @@ expect_exit 1 timeout --preserve-status 0.5 \
   "$PROGRAM" "$examples/car.json" "$examples/release.json" --speed 100
 expect_text 'going back, because the update was interrupted'
 expect_text 'Ready to drive.'
+
+# Three short stops carry the whole update, in a file that's replaced each time.
+cp "$examples/car.json" car.json
+for code_of_stop in 1 1 0; do
+  expect_exit "$code_of_stop" "$PROGRAM" car.json "$examples/release.json" --parked 300 --save car.json
+done
+
+expect_exit 4 "$PROGRAM" car.json "$examples/release.json" --save missing/car.json
+expect_text 'Ready to drive. Every group is up to date.'
