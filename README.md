@@ -9,6 +9,7 @@ ready to drive.
     out/carupdate examples/car.json examples/release.json
     out/carupdate examples/car.json examples/release.json --faults examples/faults.json
     out/carupdate examples/car.json examples/release.json --speed 60
+    out/carupdate examples/car.json examples/release.json --parked 300 --save next.json
 
 The second run, in which the motor's new software doesn't start, prints this among other lines:
 
@@ -25,8 +26,8 @@ The second run, in which the motor's new software doesn't start, prints this amo
     Ready to drive. Still to be updated: driving.
 
 The times are the car's. It runs as fast as it can, or with `--speed N` at up to N times real time,
-with the same result. Ctrl-C, SIGTERM or SIGHUP puts the unfinished groups back and then reports as
-usual. A second Ctrl-C ends it at once. Nothing is saved.
+with the same result. Ctrl-C, SIGTERM or SIGHUP puts the unfinished groups back and then reports and
+saves as usual. A second Ctrl-C ends it at once, with nothing saved.
 
 If the run, with its final version check, ends after the car is needed, the verdict ends with a sentence
 like `Finished 0:00:30 late.` Ending on the very second isn't late, a call that comes after the run
@@ -38,12 +39,30 @@ doesn't count, and being late doesn't change the exit code.
 | 1 | Ready to drive, but some groups were put back or not started |
 | 2 | A wrong option or file. The car wasn't touched |
 | 3 | Not ready to drive |
+| 4 | Ready to drive, but the file for `--save` couldn't be written |
 
 The charge for 30 seconds at the car's present draw is set aside, once for the whole car, so that one
-short silence can't leave it unable to start. Starting a group, going on installing and trying a unit's
-way back more than five times can't count on that charge, and the news shows what's left without it.
-Putting back and the final version check may spend it. Longer or repeated faults can still overdraw
-the charge for starting. A higher `start_wh` gives more margin.
+short silence can't leave it unable to start. Starting a group, going on installing, loading ahead and
+trying a unit's way back more than five times can't count on that charge, and the news shows what's left
+without it. Putting back and the final version check may spend it. Longer or repeated faults can still
+overdraw the charge for starting. A higher `start_wh` gives more margin.
+
+## Several short stops
+`--parked SECONDS` and `--charge WH` stand in for the car's `parked_seconds` and `charge_wh`.
+
+`--save FILE` writes the car for the next run, with the versions from the version list, the charge
+that's left, rounded down, and the spares. The rest is as in CAR, which FILE may replace, whole or not at
+all. A unit that wasn't heard gets `"version": null`, and the car is refused until that's filled in. A
+spare is saved as far as its unit acknowledged it, even if its group went back, unless the unit has since
+rejected the image or been told to restart. The line before the verdict lists them:
+
+    Loaded for next time: screen 43%, motor 100%.
+
+With `--save`, when no group is underway and none can start, the groups that haven't started load their
+spares ahead. That needs no reserve, and goes on while more than 30 seconds are left and the charge covers
+the next second. A group starts as soon as it comes to fit, and all loading ahead pauses meanwhile. A
+rejected image or 30 seconds of silence ends one unit's loading ahead, though its group may still start. A
+signal or a lost unit ends it for all.
 
 ## The files
 All three are JSON, with whole numbers, and examples/ has one of each.
@@ -56,6 +75,9 @@ All three are JSON, with whole numbers, and examples/ has one of each.
 - `units`, each with its `line` and `version`, the `bytes_per_second` and `joules_per_mb` of writing
   to it, and its `restart_seconds`. One that `has_spare` keeps running while it loads, and goes back
   by a restart. Any other is erased by the first block, and has to be rewritten to go back.
+- in a unit that `has_spare`, an optional `spare`, with an image's `version` and `bytes`, and how many of
+  them are `loaded`, from 1 to `bytes`. If the unit runs its `from` version and that's its `to` image,
+  loading goes on from there, with or without `--save`. Any other spare counts for nothing.
 
 **The release** lists `groups`, most important first. Each has `changes` that take a `unit` `from` one
 image `to` another, and an image has a `version` and a size in `bytes`. Groups that are found half
@@ -84,11 +106,20 @@ Proved, for every car and release and whatever the units answer:
   ahead of the rest, and otherwise in the release's order. Telling which are half changed, and that
   starts, shares, giving up and the news follow the list, are only tested.
 - **Giving up.** A group that's given up never turns forward again, and its units are only sent their
-  old software. A group that hasn't started is sent none. Giving up at a failure or a signal is only
-  tested.
+  old software. A group that hasn't started is sent nothing but the blocks that it loads ahead. Giving
+  up at a failure or a signal is only tested.
+- **Loading ahead.** It only happens in a second when no group is underway and none would fit, and it
+  erases and restarts no unit. More than 30 seconds are left, and the second with all its blocks spends
+  neither the charge for starting nor what's set aside, and doesn't flatten the battery. That it takes
+  `--save`, that a signal, a lost unit or a failure ends it, and that it otherwise goes on, are only tested.
+- **Spares.** An install goes on from exactly what the spare is known to hold of that same image, and only
+  switches to the spare once that's all of it. What's known is what the car's file gave or the unit
+  acknowledged, and it's forgotten at a rejection, a restart or a new first block. The saved text reads
+  back with the versions, spares and charge that it was made from. Gathering those for the file, writing
+  it, and that a rewrite or a load on the way back is whole before its restart, are only tested.
 - **Gateways.** No gateway is told to restart, or is erased, in a second when a block is sent through
-  it, or while a load behind it has been acknowledged in part and is still going on. The gateways on
-  the way to a unit are those that the car's wiring gives.
+  it, or while a load behind it has been acknowledged in part and is still going on, which one that's
+  paused or not yet resumed isn't. The gateways on the way to a unit are those that the car's wiring gives.
 - **Lines.** The blocks in a second's orders never add up to more than any line on their way can carry.
   That the shares are fair, fit their units and waste none of a line is only tested.
 - **Whole groups.** Unless the battery goes flat, the update doesn't end until each group that started
@@ -111,15 +142,19 @@ are handed to the tasks that send them. Reading the files, those tasks and the s
 tested.
 
 The tests run whole updates of random cars of up to seven units, with every kind of fault, an
-independent watch on the lines and gateways, and a look at what each unit really runs. They expect that:
+independent watch on the lines, gateways and images, and a look at what each unit really runs. They
+expect that:
 - every unit ends on the right version, unless it's reported lost. That takes one of the reasons
   above, and failed tries which the faults explain.
 - nothing is overdrawn when installs fail, drag on or are stopped, or when a drain or an early return
   leaves just enough to go back. A fault on the way back can still overdraw the charge or the time.
 - one silence of under 30 seconds leaves the charge to start, in a car that could only just start a group.
 - the versions that the worker collects are true, and a car that's called ready is fit to drive.
+- every unit really holds what its spare is known to, and is only restarted into a new image that's whole.
+- over enough short stops, each starting from the last one's saved file, every spare is filled.
 
-Other tests lose, delay and reorder the worker's orders, send signals, and time cars of 1,000 units.
+Other tests lose, delay and reorder the worker's orders, send signals, cut the power during a save, and
+time cars of 1,000 units.
 Indexes, arithmetic and `require` lines that the compiler can't prove safe are checked at run time.
 
 ## The code
