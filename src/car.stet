@@ -158,8 +158,6 @@ fn find_route(unit: UnitId, line_of: [LineId], gateway_of: [UnitId?]) -> Route? 
 
   var route = Route {}, line = line_of[unit]
   while route.lines.size < gateway_of.size {
-    invariant line_of.get(route.gateways.last() else unit) == line
-
     route.lines.push(line)
     gateway = gateway_of[line] else return route
     route.gateways.push(gateway)

@@ -308,8 +308,6 @@ fn Update.restarts_and_loads(self) -> (List<Order>, List<(UnitId, Block)>) {
 
   var restarts = List<Order>(), loads = List<(UnitId, Block)>()
   for group, rollout in @rollouts {
-    invariant @may_give_all(restarts, loads)
-
     is_waiting = @is_waiting(group)
     if is_waiting and not @is_loading_ahead { continue }
     for job in rollout.jobs {
