@@ -1,7 +1,11 @@
 # Notes
 
 ## Open questions about the spec
-None.
+- Should a car be called ready when a skipped group is half changed, or has a unit that isn't heard? The
+  ticket for `--skip` says that skipped groups don't count toward the verdict or the exit code. But
+  SPEC.md and rule 6 allow "ready" only when every group's versions match, and skipping doesn't make mixed
+  brakes and steering safe. So for now that car is NOT ready, with exit 3, as in `NOT ready to drive.
+  Versions don't match in: driving. Skipped: driving.`
 
 ## Rules that must always hold
 1. A group starts only if the estimated charge and time cover installing and undoing it, along with
@@ -13,7 +17,7 @@ None.
 4. No data line is given more than it can carry.
 5. A group is installed whole or put back whole, unless one of its units can't be brought back.
    Even then, its other units go back.
-6. The car is declared ready only when every group's versions match.
+6. The car is declared ready only when every group's versions match, skipped groups included.
 7. The charge for starting is never spent, except to put a group back.
 8. A unit that's only been silent isn't given up while there's time and charge to try again, short of
    120 tries or a lost gateway.
@@ -23,6 +27,8 @@ None.
 11. A saved car never shows a version that wasn't heard, or a byte that its spare doesn't hold.
 12. Loading ahead never erases or restarts a unit, delays a group, or spends the charge for starting.
 13. No unit is restarted into an image that's incomplete, or pieced together from different images.
+14. A skipped group's units are never loaded, erased or restarted.
+15. The other groups are updated just as if the skipped ones weren't in the release.
 
 ## Other rules that a user would notice
 - A group matches if all its units run the release's `to` versions, or all run its `from` versions.
@@ -57,7 +63,8 @@ None.
   "unknown", and makes the car not ready even if it isn't in the release. That wait may go past the
   deadline, but it ends early if it would spend the charge for starting, or leave the battery flat.
 - A group is listed as MISMATCHED only if the units that were heard disagree. Otherwise, if one of
-  them wasn't heard, its state is "unknown".
+  them wasn't heard, its state is "unknown". A skipped group's state is always "skipped", and only the
+  verdict says if it's mismatched.
 - A unit that's found on its `to` version isn't installed again, but it goes back if its group does.
   It's sent the old image even if it has a spare, and the reserve covers that.
 - Loading ahead stops short of a second that would leave the battery exactly flat, since that starts no
@@ -68,6 +75,7 @@ None.
 - "Loaded for next time" lists every saved spare, even one that counts for nothing in this release. It
   isn't printed if the file couldn't be written.
 - The car is saved before the verdict is printed, and even if the output's reader has gone.
+- The names for `--skip` are checked after all the files, and only the first wrong one is reported.
 - A release is refused if a unit runs neither of its two versions, or is changed twice.
 - Unknown fields are refused. So are numbers too large for exact arithmetic: over 10^12 bytes, 10^9
   seconds or watt-hours, or 10^6 watts or joules per megabyte.
