@@ -18,7 +18,9 @@ pub fn Image.bytes_in(self, spare: Spare?) -> Size {
 
 // A release carries the old image too, since a unit with no spare has to be rewritten to go back.
 pub data Change { unit: UnitId, from: Image, to: Image }
-pub data Group { name: Name, changes: List<Change> }
+
+// A skipped group is left alone for this run, but the car still isn't ready unless it matches.
+pub data Group { name: Name, changes: List<Change>, is_skipped: Bool = false }
 
 data ChangeInFile is Json { unit: Name, from: Image, to: Image }
   where from.version != to.version, "has the same version in from and to"
@@ -97,6 +99,10 @@ fn find_unit(change: ChangeInFile, vehicle: Car) -> UnitId {
   }
 
   unit
+}
+
+pub fn without_skipped(groups: [Group]) -> List<Group> {
+  groups.filter(group => not group.is_skipped)
 }
 
 // Whether the car was found with some of the group's units old and some new.

@@ -5,7 +5,7 @@ import ./input { JoulesPerMegabyte }
 import ./job { Progress }
 import ./lines { Transfer }
 import ./link { Block, Order, Reply }
-import ./release { Group, changes_no_unit_twice, in_working_order }
+import ./release { Group, changes_no_unit_twice, in_working_order, without_skipped }
 import ./report
 import ./rollout { Answer, Rollout, only_busy_answer, only_changes }
 import ./schedule {
@@ -34,7 +34,7 @@ pub type Update {
   claim @joules_per_mb.size == @vehicle.units.size
   claim every id, unit in @vehicle.units { @joules_per_mb[id] == unit.joules_per_mb }
 
-  // It has a rollout for each group of its release.
+  // It has a rollout for each group of its release that isn't skipped.
   claim changes_no_unit_twice(@groups) and @rollouts.size == @groups.size
   claim every id, rollout in @rollouts { rollout.group == @groups[id] }
   claim every rollout in @rollouts { rollout.knows_spares_of(@vehicle) }
@@ -67,12 +67,13 @@ pub type Update {
 
 pub fn Update.new(vehicle: Car, listed: [Group], may_load_ahead: Bool = false) -> Update {
   proved require changes_no_unit_twice(listed)
-  claim identical(result.vehicle, vehicle) and is_permutation(result.groups, listed)
+  claim identical(result.vehicle, vehicle)
+    and is_permutation(result.groups, without_skipped(listed))
   claim result.may_load_ahead == may_load_ahead
   claim release.has_half_changed_first(result.groups, vehicle)
-  claim release.keeps_listed_order(result.groups, listed, vehicle)
+  claim release.keeps_listed_order(result.groups, without_skipped(listed), vehicle)
 
-  groups = in_working_order(listed, vehicle)
+  groups = in_working_order(without_skipped(listed), vehicle)
   rollouts = groups.map(group => Rollout.new(vehicle, group))
   Update {
     vehicle: proof_only(vehicle),

@@ -336,3 +336,35 @@ test "over enough short stops every spare is filled, and no byte is sent ahead t
     expect (sent_ahead.get(change.unit) else 0) <= change.to.bytes
   }
 }
+
+test "skipped groups get no orders, and the rest go as if those weren't in the release" (
+  seed: u32,
+) {
+  loads_ahead = each(false, true)
+  var rng = random.new(seed)
+  for unit_count in 1..=7 {
+    var world = random_world(edit rng, unit_count), rest = List<Group>()
+    if rng.below(2) == 0 { world = hurried_world(edit rng, unit_count) }
+    for edit group in world.groups {
+      if rng.below(3) == 0 { group.is_skipped = true } else { rest.push(group) }
+    }
+
+    faults = random_faults(world, edit rng)
+    weather = Weather { stop_at: rng.below(400), loads_ahead }
+    ending = run(world, faults, weather, edit rng)
+    without = run(World { ..world, groups: rest }, faults, weather, edit rng)
+    expect ending.plans == without.plans and ending.news == without.news
+
+    ordered = ending.plans.flat_map(plan => plan.orders.map(order => order.unit))
+    for group in world.groups {
+      if not group.is_skipped { continue }
+      expect not ending.news.contains(group.name)
+      for change in group.changes {
+        found = world.vehicle.units[change.unit]
+        expect not ordered.has(change.unit)
+        expect ending.watched.version_of(change.unit) == found.version
+        expect ending.watched.spares[change.unit] == found.spare
+      }
+    }
+  }
+}
