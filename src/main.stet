@@ -1,4 +1,5 @@
 // carupdate CAR RELEASE [--faults FILE] [--speed N] [--parked SECONDS] [--charge WH] [--save FILE]
+//   [--skip GROUP]...
 //
 // Reads the files, connects the worker to a simulated car, and prints how it went.
 import cli
@@ -28,6 +29,7 @@ data Options {
   parked: Seconds?,    // the time until the car is needed, in place of its parked_seconds
   charge: WattHours?,  // the battery's charge, in place of its charge_wh
   save: cli.File?,     // write the car for the next run, which may replace CAR
+  skip: List<Text>,    // leave this group alone for this run
 }
 
 type Speed = Int where 1 <= it, "must be at least 1"
@@ -37,6 +39,7 @@ Options is cli.Cli {
   release as "RELEASE"
   parked as "--parked SECONDS"
   charge as "--charge WH"
+  skip as "--skip GROUP"
 }
 
 // The worker's claims cover every order that the car gets.
@@ -79,13 +82,14 @@ fn update_and_report(vehicle: Car, as_read: Car, groups: [Group], save_to: cli.F
 fn run(options: Options) -> u8 {
   as_read = load(options.car, car.parse)
   vehicle = as_read.at_stop(options.parked, options.charge)
-  groups = load(options.release, source => release.parse(source, vehicle))
+  listed = load(options.release, source => release.parse(source, vehicle))
   mishaps = if options.faults is some(file) {
-    load(file, source => faults.parse(source, vehicle, groups))
+    load(file, source => faults.parse(source, vehicle, listed))
   } else {
     []
   }
 
+  groups = release.skip(listed, options.skip)
   pace = if options.speed is some(speed) { 1s / speed } else { 0s }
   (exit_code, signal) = with SimulatedCar = Simulator.new(vehicle, mishaps) {
     with Link = (Bench { pace }) {

@@ -709,3 +709,123 @@ test "a group may still start after one of its units has failed to load ahead" w
     expect result.exit_code == 0
   })
 }
+
+const skipped_driving: Str = embed "expected/skipped_driving.txt"
+
+test "a skipped group is left alone, though a fault may still name its units" with scenarios {
+  with_tool(() => {
+    write_file("faults", `[{"type": "wont_start", "unit": "motor", "version": "6.0"}]`)
+    expect run_command("car release --faults faults --skip driving")
+      == CommandResult { exit_code: 0, stdout: skipped_driving }
+  })
+}
+
+const skipped_twice: Str = embed "expected/skipped_twice.txt"
+
+test "skipped groups load nothing ahead, and are named once, in the release's order"
+    with scenarios {
+  with_tool(() => {
+    skips = "--skip display --skip driving --skip display"
+    expect run_command("car release --parked 300 {skips} --save car")
+      == CommandResult { exit_code: 0, stdout: skipped_twice }
+  })
+}
+
+const skipped_spare: Str = embed "expected/skipped_spare.txt"
+const after_skip: Str = embed "expected/after_skip.txt"
+
+test "a skipped group's spare is saved as it was read, and the skip is forgotten" with scenarios {
+  with_tool(() => {
+    source = with_spare(car_json, "screen", "12.0", 900_000_000, 400_000_000)
+    write_file("car", source)
+    expect run_command("car release --parked 200 --skip display --save car")
+      == CommandResult { exit_code: 1, stdout: skipped_spare }
+
+    updated = source.replace("4.0", "4.1").replace("420", "417")
+    expect holds("car", with_spare(updated, "motor", "6.0", 3_000_000, 3_000_000))
+    expect run_command("car release --save car")
+      == CommandResult { exit_code: 0, stdout: after_skip }
+  })
+}
+
+const skipped_gateway: Str = embed "expected/skipped_gateway.txt"
+
+test "a skipped gateway still passes transfers, and being late is said last" with scenarios {
+  with_tool(() => {
+    write_file("faults", `[{"type": "early_return", "at": 131, "seconds": 30}]`)
+    expect run_command("car release --faults faults --skip network")
+      == CommandResult { exit_code: 1, stdout: skipped_gateway }
+  })
+}
+
+const skipped_all: Str = embed "expected/skipped_all.txt"
+
+test "every group may be skipped, even one that's up to date" with scenarios {
+  with_tool(() => {
+    write_file("car", car_json.replace("4.0", "4.1"))
+    expect run_command("car release --skip doors --skip display --skip network --skip driving")
+      == CommandResult { exit_code: 0, stdout: skipped_all }
+  })
+}
+
+const skipped_not_ready: Str = embed "expected/skipped_not_ready.txt"
+
+test "a verdict of not ready names the skipped groups too" with scenarios {
+  with_tool(() => {
+    write_file("faults", `[{"type": "silence", "unit": "lights", "at": 0}]`)
+    expect run_command("car release --faults faults --skip display --skip doors")
+      == CommandResult { exit_code: 3, stdout: skipped_not_ready }
+  })
+}
+
+test "skipping a half-changed group doesn't make the car ready" with scenarios {
+  with_tool(() => {
+    write_file("car", car_json.replace(`"2.0"`, `"2.1"`))
+    result = run_command("car release --skip driving")
+    expect result.exit_code == 3 and not result.stdout.contains("group driving")
+    expect result.stdout.contains("group display: installed\n")
+    expect result.stdout.contains("\nbrakes    2.1   2.1   driving  skipped\n")
+    expect result.stdout.lines().last()
+      == "NOT ready to drive. Versions don't match in: driving. Skipped: driving."
+  })
+}
+
+test "nor does skipping a group whose unit isn't heard" with scenarios {
+  with_tool(() => {
+    write_file("faults", `[{"type": "silence", "unit": "brakes", "at": 0}]`)
+    result = run_command("car release --faults faults --skip driving")
+    expect result.exit_code == 3
+    expect result.stdout.contains("\nbrakes    2.0   unknown  driving  skipped\n")
+    expect result.stdout.lines().last()
+      == "NOT ready to drive. Not heard running: brakes. Skipped: driving."
+  })
+}
+
+test "a name to skip has to be exactly a group's" with scenarios {
+  with_tool(() => {
+    name = each("motor", "Driving", "driv", "driving,display", "")
+    expect run_command("car release --skip doors --skip={name} --save next") == CommandResult {
+      exit_code: 2,
+      stderr: "carupdate: --skip: the release has no group \"{name}\"\n",
+    }
+
+    expect read_file("next") is none
+  })
+}
+
+test "the files are checked as before, skipped groups included" with scenarios {
+  with_tool(() => {
+    write_file("faults", "[]")
+    (file, source) = each(
+      ("car", car_json.replace(`"2.0"`, `"1.9"`)),
+      ("release", release_json.replace(`"brakes"`, `"wiper"`)),
+      ("release", release_json.replace(`"mirror"`, `"brakes"`).replace(`"1.0"`, `"2.0"`)),
+      ("faults", copy `[{"type": "wont_start", "unit": "motor", "version": "6.00"}]`),
+    )
+
+    write_file(file, source)
+    refused = run_command("car release --faults faults")
+    expect refused.exit_code == 2
+    expect run_command("car release --faults faults --skip driving") == refused
+  })
+}

@@ -101,6 +101,19 @@ fn find_unit(change: ChangeInFile, vehicle: Car) -> UnitId {
   unit
 }
 
+// Marks the groups with these names as skipped.
+pub fn skip(groups: [Group], names: [Text]) -> List<Group> {
+  known = Set.of(groups.map(group => copy group.name))
+  for name in names {
+    if not known.has(name) {
+      fail Invalid { why: "--skip: the release has no group \"{name}\"" }
+    }
+  }
+
+  skipped = Set.of(names)
+  groups.map(group => Group { ..group, is_skipped: skipped.has(group.name) })
+}
+
 pub fn without_skipped(groups: [Group]) -> List<Group> {
   groups.filter(group => not group.is_skipped)
 }

@@ -2,7 +2,7 @@
 import unicode
 import ./car { Car, Spare }
 import ./input { ImageSize }
-import ./release { Group }
+import ./release { Group, without_skipped }
 import ./schedule { Estimate }
 import ./supply { Supply, microjoules_per_wh }
 import ./verdict { Findings, Verdict, standing }
@@ -38,6 +38,7 @@ pub fn version_list(vehicle: Car, groups: [Group], findings: Findings) -> Text {
   var notes = List.filled(vehicle.units.size, ["-", "not in the release"])
   for group in groups {
     note = match standing(group, findings.versions) {
+      _ if group.is_skipped => "skipped"
       :all_new => "up to date"
       :all_old => "not updated"
       :mismatched => "MISMATCHED"
@@ -68,16 +69,20 @@ pub fn spares_line(vehicle: Car, spares: [Spare?]) -> Text? {
 }
 
 pub fn verdict_line(outcome: Verdict, vehicle: Car, groups: [Group], findings: Findings) -> Text {
-  line = readiness(outcome, vehicle, groups, findings)
+  var line = readiness(outcome, vehicle, groups, findings)
+  skipped = groups.filter(group => group.is_skipped)
+  if not skipped.is_empty() { line.add(" Skipped: {names_of(skipped)}.") }
   if findings.seconds_left >= 0 { return line }
   "{line} Finished {clock_text(-findings.seconds_left)} late."
 }
 
 fn readiness(outcome: Verdict, vehicle: Car, groups: [Group], findings: Findings) -> Text {
   match outcome {
+    :up_to_date if groups.any(group => group.is_skipped) =>
+      "Ready to drive. Every other group is up to date."
     :up_to_date => "Ready to drive. Every group is up to date."
     :ready => {
-      left = groups.filter(group => standing(group, findings.versions) is :all_old)
+      left = without_skipped(groups).filter(group => standing(group, findings.versions) is :all_old)
       "Ready to drive. Still to be updated: {names_of(left)}."
     }
     :not_ready => "NOT ready to drive. {problems(vehicle, groups, findings).join(" ")}"

@@ -67,9 +67,10 @@ pub fn judge(groups: [Group], findings: Findings) -> Verdict {
         runs_new(group, findings.versions) or runs_old(group, findings.versions)
       })
 
-  claim if result is :up_to_date {
-    every group in groups { runs_new(group, findings.versions) }
-  }
+  // A skipped group has to match like any other, but needn't be new.
+  claim (result is :up_to_date)
+    == (result is not :not_ready
+      and every group in groups { group.is_skipped or runs_new(group, findings.versions) })
 
   // Nobody drives off with one unit changed and its partner left behind.
   claim result is :not_ready or every group in groups {
@@ -83,6 +84,9 @@ pub fn judge(groups: [Group], findings: Findings) -> Verdict {
 
   if not findings.has_charge_to_start or findings.versions.has(none) { return :not_ready }
   if groups.any(group => standing(group, findings.versions) is :mismatched) { return :not_ready }
-  if groups.all(group => standing(group, findings.versions) is :all_new) { return :up_to_date }
+  if groups.all(group => group.is_skipped or standing(group, findings.versions) is :all_new) {
+    return :up_to_date
+  }
+
   :ready
 }
