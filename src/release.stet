@@ -103,6 +103,14 @@ fn find_unit(change: ChangeInFile, vehicle: Car) -> UnitId {
 
 // Marks the groups with these names as skipped.
 pub fn skip(groups: [Group], names: [Text]) -> List<Group> {
+  proved require changes_no_unit_twice(groups)
+  claim succeeds == names.all(name => groups.any(group => group.name == name))
+  claim if succeeds {
+    changes_no_unit_twice(result) and result.size == groups.size and every i, group in groups {
+      result[i] == Group { ..group, is_skipped: names.has(group.name) }
+    }
+  }
+
   known = Set.of(groups.map(group => copy group.name))
   for name in names {
     if not known.has(name) {

@@ -34,12 +34,12 @@ pub type Rollout {
 pub fn Rollout.new(vehicle: Car, group: Group) -> Rollout {
   proved require group.has_no_repeats()
   claim result.group == group and not result.is_going_back
+  claim every job in result.jobs { job.runs is not none and not job.has_begun }
+  claim result.knows_spares_of(vehicle)
 
-  Rollout {
-    group: proof_only(group),
-    name: group.name,
-    jobs: group.changes.map(change => Job.new(vehicle, change)),
-  }
+  var jobs = List<Job>()
+  for change in group.changes { jobs.push(Job.new(vehicle, change)) }
+  Rollout { group: proof_only(group), name: group.name, jobs }
 }
 
 pub spec fn Rollout.knows_spares_of(self, vehicle: Car) -> Bool {

@@ -17,6 +17,7 @@ import ./traffic { Traffic }
 pub type Update {
   pub readonly vehicle: ProofOnly<Car>,
   pub readonly groups: ProofOnly<List<Group>>,
+  pub readonly listed: ProofOnly<List<Group>>,  // the release, with its skipped groups
   capacities: List<Size>,
   joules_per_mb: List<JoulesPerMegabyte>,
   rollouts: List<Rollout>,
@@ -40,6 +41,12 @@ pub type Update {
   claim every rollout in @rollouts { rollout.knows_spares_of(@vehicle) }
   claim every method { identical(@vehicle, old @vehicle) and @groups == old @groups }
   claim every method { @may_load_ahead == old @may_load_ahead }
+
+  // None of those groups has a unit of a skipped one.
+  claim every group in @groups {
+    every change in group.changes { not is_unit_skipped(change.unit, @listed) }
+  }
+  claim every method { @listed == old @listed }
 
   // The schedule is never out of date, so its rules are about the real work.
   claim @schedule.entries.size == @rollouts.size
@@ -69,7 +76,7 @@ pub fn Update.new(vehicle: Car, listed: [Group], may_load_ahead: Bool = false) -
   proved require changes_no_unit_twice(listed)
   claim identical(result.vehicle, vehicle)
     and is_permutation(result.groups, without_skipped(listed))
-  claim result.may_load_ahead == may_load_ahead
+  claim result.listed == listed and result.may_load_ahead == may_load_ahead
   claim release.has_half_changed_first(result.groups, vehicle)
   claim release.keeps_listed_order(result.groups, without_skipped(listed), vehicle)
 
@@ -78,6 +85,7 @@ pub fn Update.new(vehicle: Car, listed: [Group], may_load_ahead: Bool = false) -
   Update {
     vehicle: proof_only(vehicle),
     groups: proof_only(groups),
+    listed: proof_only(copy listed),
     capacities: vehicle.lines.map(line => Size(line.bytes_per_second)),
     joules_per_mb: vehicle.units.map(unit => unit.joules_per_mb),
     schedule: Schedule.new(rollouts.map(rollout => rollout.estimate())),
@@ -124,6 +132,11 @@ pub fn Update.plan_second(edit self, supply: Supply, charge: Int) -> List<Order>
   // unless it's loading ahead.
   claim if result is some(orders) {
     every order in orders { @may_give(order) }
+  }
+
+  // A skipped group's units get no orders, so they're never loaded, erased or restarted.
+  claim if result is some(orders) {
+    every order in orders { not is_unit_skipped(order.unit, @listed) }
   }
 
   // Loading ahead is only done if it was asked for, and never once the update is closed. It delays
@@ -356,6 +369,10 @@ spec fn charge_written(orders: [Order], vehicle: Car) -> Int {
       0
     }
   })
+}
+
+spec fn is_unit_skipped(unit: UnitId, listed: [Group]) -> Bool {
+  any group in listed { group.is_skipped and group.has_unit(unit) }
 }
 
 spec fn takes_down(order: Order, vehicle: Car) -> Bool {
