@@ -103,6 +103,13 @@ expect(run(*large_car(1000)), 0, "Ready to drive. Every group is up to date.")
 expect(run(*extreme_car(1)), 1, "Ready to drive. Still to be updated: one, rest.")
 expect(run(*extreme_car(10**12)), 1, "Ready to drive. Still to be updated: rest.")
 
+# The first 100 groups hold all the gateways, so the rest load through skipped units.
+for count in (100, 500):
+    names = [f"group-{i}" for i in range(count)]
+    result = run(*large_car(1000), *(f"--skip={name}" for name in reversed(names)))
+    expect(result, 0, f"Ready to drive. Every other group is up to date. Skipped: {', '.join(names)}.")
+    assert result.stdout.count(": installed\n") == 500 - count
+
 night = cpu_seconds(*waiting_car(1000, 8 * 3600), 1)
 assert night < 10, f"a night with 999 groups waiting took {night:.1f} s"
 
