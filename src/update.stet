@@ -74,11 +74,11 @@ pub type Update {
 
 pub fn Update.new(vehicle: Car, listed: [Group], may_load_ahead: Bool = false) -> Update {
   proved require changes_no_unit_twice(listed)
-  claim identical(result.vehicle, vehicle)
-    and is_permutation(result.groups, without_skipped(listed))
+  spec wanted = listed.filter(group => not group.is_skipped)
+  claim identical(result.vehicle, vehicle) and is_permutation(result.groups, wanted)
   claim result.listed == listed and result.may_load_ahead == may_load_ahead
   claim release.has_half_changed_first(result.groups, vehicle)
-  claim release.keeps_listed_order(result.groups, without_skipped(listed), vehicle)
+  claim release.keeps_listed_order(result.groups, wanted, vehicle)
 
   groups = in_working_order(without_skipped(listed), vehicle)
   rollouts = groups.map(group => Rollout.new(vehicle, group))
