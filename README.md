@@ -10,6 +10,7 @@ ready to drive.
     out/carupdate examples/car.json examples/release.json --faults examples/faults.json
     out/carupdate examples/car.json examples/release.json --speed 60
     out/carupdate examples/car.json examples/release.json --parked 300 --save next.json
+    out/carupdate examples/car.json examples/release.json --skip driving
 
 The second run, in which the motor's new software doesn't start, prints this among other lines:
 
@@ -35,7 +36,7 @@ doesn't count, and being late doesn't change the exit code.
 
 | Exit code | Meaning |
 |-|-|
-| 0 | Ready to drive, and every group is up to date |
+| 0 | Ready to drive, and every group that isn't skipped is up to date |
 | 1 | Ready to drive, but some groups were put back or not started |
 | 2 | A wrong option or file. The car wasn't touched |
 | 3 | Not ready to drive |
@@ -63,6 +64,20 @@ spares ahead. That needs no reserve, and goes on while more than 30 seconds are 
 the next second. A group starts as soon as it comes to fit, and all loading ahead pauses meanwhile. A
 rejected image or 30 seconds of silence ends one unit's loading ahead, though its group may still start. A
 signal or a lost unit ends it for all.
+
+## Skipping a group
+`--skip GROUP` leaves a group alone for this run, and may be given several times. The name has to be
+exactly one of the release's groups, and the files are still checked whole. The other groups are updated
+as if the skipped ones weren't in the release, even through a skipped gateway. A skipped group's units are
+listed as `skipped`, and are saved with their spares as they were read. The saved car doesn't remember the
+skip. Every verdict names the skipped groups, in the release's order, before it says that it's late:
+
+    Ready to drive. Every other group is up to date. Skipped: driving, display.
+
+A skipped group needn't be up to date, but skipping doesn't make a car safe. If the group is half changed,
+or one of its units isn't heard, the car is still not ready, and the exit code is 3:
+
+    NOT ready to drive. Versions don't match in: driving. Skipped: driving.
 
 ## The files
 All three are JSON, with whole numbers, and examples/ has one of each.
@@ -102,9 +117,13 @@ Proved, for every car and release and whatever the units answer:
   and restarts that the worker counts as left, and a quarter more, and turning back never needs more
   than was reserved for it. That a real undo takes no more than its estimate, and that a group which
   fits does start, are only tested.
-- **Half-changed groups.** The worker's list has all the release's groups, with the half-changed ones
-  ahead of the rest, and otherwise in the release's order. Telling which are half changed, and that
-  starts, shares, giving up and the news follow the list, are only tested.
+- **Half-changed groups.** The worker's list has all the release's groups that aren't skipped, with the
+  half-changed ones ahead of the rest, and otherwise in the release's order. Telling which are half
+  changed, and that starts, shares, giving up and the news follow the list, are only tested.
+- **Skipping.** Just the groups that are named are marked as skipped, and any other name is refused. The
+  worker never loads, erases or restarts a unit of a marked group. A ready car is called up to date exactly
+  when every other group is new. Handing the names and the marked groups along, that the others go just as
+  if those weren't in the release, and what's printed and saved for a skipped group, are only tested.
 - **Giving up.** A group that's given up never turns forward again, and its units are only sent their
   old software. A group that hasn't started is sent nothing but the blocks that it loads ahead. Giving
   up at a failure or a signal is only tested.
@@ -132,10 +151,10 @@ Proved, for every car and release and whatever the units answer:
   failed or a unit is cut off, and handing the reading and the other groups' total down to that
   decision, are only tested.
 - **The verdict.** It's "ready" exactly when each group's units are all on their old versions or all on
-  their new, every unit is running, and there's charge to start. A group is called mismatched exactly
-  when the versions that were heard can't be all old or all new. Waiting for those answers never spends
-  the charge for starting, or flattens the battery. Collecting the answers, printing the list and the
-  verdict, saying that it's late, and the exit code are only tested.
+  their new, skipped or not, every unit is running, and there's charge to start. A group is judged
+  mismatched exactly when the versions that were heard can't be all old or all new. Waiting for those
+  answers never spends the charge for starting, or flattens the battery. Collecting the answers, printing
+  the list and the verdict, saying that it's late, and the exit code are only tested.
 
 The proofs begin with the car and the groups as they were read, and stop where each second's orders
 are handed to the tasks that send them. Reading the files, those tasks and the simulated car are only
@@ -152,6 +171,7 @@ expect that:
 - the versions that the worker collects are true, and a car that's called ready is fit to drive.
 - every unit really holds what its spare is known to, and is only restarted into a new image that's whole.
 - over enough short stops, each starting from the last one's saved file, every spare is filled.
+- skipping groups gives the same orders and news as taking them out of the release.
 
 Other tests lose, delay and reorder the worker's orders, send signals, cut the power during a save, and
 time cars of 1,000 units.
