@@ -109,56 +109,62 @@ changed are treated as if they were listed first, since the car can't be driven 
 | `early_return` | `at`, `seconds` | The driver calls, and needs the car in that many seconds |
 
 ## What's proved, and what's tested
-Proved, for every car and release and whatever the units answer:
-- **Starts and the reserve.** A group only starts if the estimates for installing and undoing it and
-  all groups underway fit the latest reading of the charge and time. No group is left installing unless
-  the estimates for undoing them all would still fit a second later. Neither counts on the charge that's
-  set aside, and nor does a sixth or later try at going back. The estimates are always the loads
-  and restarts that the worker counts as left, and a quarter more, and turning back never needs more
-  than was reserved for it. That a real undo takes no more than its estimate, and that a group which
-  fits does start, are only tested.
-- **Half-changed groups.** The worker's list has all the release's groups that aren't skipped, with the
-  half-changed ones ahead of the rest, and otherwise in the release's order. Telling which are half
-  changed, and that starts, shares, giving up and the news follow the list, are only tested.
-- **Skipping.** Just the groups that are named are marked as skipped, and any other name is refused. The
-  worker never loads, erases or restarts a unit of a marked group. A ready car is called up to date exactly
-  when every other group is new. Handing the names and the marked groups along, that the others go just as
-  if those weren't in the release, and what's printed and saved for a skipped group, are only tested.
-- **Giving up.** A group that's given up never turns forward again, and its units are only sent their
-  old software. A group that hasn't started is sent nothing but the blocks that it loads ahead. Giving
-  up at a failure or a signal is only tested.
-- **Loading ahead.** It only happens in a second when no group is underway and none would fit, and it
-  erases and restarts no unit. More than 30 seconds are left, and the second with all its blocks spends
-  neither the charge for starting nor what's set aside, and doesn't flatten the battery. That it takes
-  `--save`, that a signal, a lost unit or a failure ends it, and that it otherwise goes on, are only tested.
-- **Spares.** An install goes on from exactly what the spare is known to hold of that same image, and only
-  switches to the spare once that's all of it. What's known is what the car's file gave or the unit
-  acknowledged, and it's forgotten at a rejection, a restart or a new first block. The saved text reads
-  back with the versions, spares and charge that it was made from. Gathering those for the file, writing
-  it, and that a rewrite or a load on the way back is whole before its restart, are only tested.
-- **Gateways.** No gateway is told to restart, or is erased, in a second when a block is sent through
-  it, or while a load behind it has been acknowledged in part and is still going on, which one that's
-  paused or not yet resumed isn't. The gateways on the way to a unit are those that the car's wiring gives.
-- **Lines.** The blocks in a second's orders never add up to more than any line on their way can carry.
-  That the shares are fair, fit their units and waste none of a line is only tested.
-- **Whole groups.** Unless the battery goes flat, the update doesn't end until each group that started
-  has all its units on their new versions, or all but the lost ones on their old. A unit counts as on a
-  version if it was found or heard running it, and hasn't been told to restart or been erased since.
-  That the worker matches each reply to its order, and that the update ends at all, are only tested.
-- **Lost units.** A unit is only lost after a failed try on its way back. It's then lost exactly if it's
-  cut off, if that was its fifth rejected image or failed start, or its 120th try, or if it has had five
-  tries and what's left doesn't cover 30 seconds, another try and undoing the rest. Judging that a try
-  failed or a unit is cut off, and handing the reading and the other groups' total down to that
-  decision, are only tested.
-- **The verdict.** It's "ready" exactly when each group's units are all on their old versions or all on
-  their new, skipped or not, every unit is running, and there's charge to start. A group is judged
-  mismatched exactly when the versions that were heard can't be all old or all new. Waiting for those
-  answers never spends the charge for starting, or flattens the battery. Collecting the answers, printing
-  the list and the verdict, saying that it's late, and the exit code are only tested.
+The proofs are about the worker's decisions: which orders it gives each second, and how it judges the
+car at the end. They hold for every car and release, whatever the units answer. All the rules below rely
+on these jobs, which are only tested:
+- reading the files and options, and handing them to the worker.
+- the simulated car, with its readings of the charge and time that are left.
+- sending the orders, and matching each reply to its order.
+- printing the news, the version list and the verdict, saying that it's late, and the exit code.
 
-The proofs begin with the car and the groups as they were read, and stop where each second's orders
-are handed to the tasks that send them. Reading the files, those tasks and the simulated car are only
-tested.
+Proved:
+- **Starts and the reserve.** A group only starts if the charge and time cover the estimates for
+  installing and undoing it and all groups underway. Installing only goes on while the estimates for
+  undoing them all would still fit a second later. Neither counts on the charge that's set aside. An
+  estimate is the loads and restarts that are left, and a quarter more, and the one for undoing doesn't
+  grow when a group turns back. That a real undo keeps to its estimate, and that a group which fits does
+  start, are only tested. So it isn't proved that the car ends on time, or with the charge to start.
+- **Half-changed groups.** The worker lists every group that isn't skipped, with the half-changed ones
+  first, and otherwise in the release's order. Telling which are half changed is only tested, and so is
+  following that list when starting, sharing lines, giving up and telling the news.
+- **Skipping.** Just the named groups are skipped, and any other name is refused. Their units are never
+  loaded, erased or restarted. That the other groups go just as if those weren't in the release is only
+  tested.
+- **Giving up.** A group that's given up never turns forward again, and its units are only sent their
+  old software. A group that hasn't started is sent no software but what it loads ahead. That a failure
+  or a signal makes a group give up is only tested.
+- **Loading ahead.** It only happens when no group is underway, none would fit, and more than 30 seconds
+  are left. It erases and restarts no unit. It never spends the charge for starting or what's set aside,
+  or flattens the battery. That it needs `--save`, that a signal, a lost unit or a failure ends it, and
+  that it otherwise goes on, are only tested.
+- **Spares.** An install goes on from exactly what the spare is known to hold of the same image, and only
+  switches to the spare once that's all of it. What's known is what the car's file gave or the unit
+  acknowledged. It's forgotten at a rejection, a restart or a new first block. That a rewrite, or a load on
+  the way back, is whole before its restart is only tested.
+- **Saving.** The saved text holds exactly the versions, spares and charge that it was made from.
+  Gathering those, keeping the rest of the car as it was, writing the file, and that the next run accepts
+  it, are only tested.
+- **Gateways.** No gateway is told to restart, or is erased, while a load is going on through it, by the
+  car's own wiring. A load that's paused, or not yet resumed, doesn't count.
+- **Lines.** No line is sent more in a second than it can carry. That the shares are fair, fit their units
+  and waste none of a line is only tested.
+- **Whole groups.** When the update ends, each group that started has all its units on their new
+  versions, or all but the lost ones on their old. A unit only counts if it was found or heard running that
+  version, and hasn't been erased or told to restart since. This doesn't hold if the battery goes flat, or
+  the program is ended at once, as by a second Ctrl-C. That the update ends at all is only tested.
+- **Lost units.** A unit is only lost when a try at going back fails, and then exactly if:
+  - it's cut off by a lost gateway,
+  - that was its 120th try, or its fifth to end in a rejected image or a failed start, or
+  - it has had five tries, and the time or charge doesn't cover 30 seconds, another try and undoing the
+    rest. That can't count on the charge that's set aside.
+
+  Judging that a try failed or a unit is cut off is only tested. So is giving this decision the right
+  charge, time and work for the other groups.
+- **The verdict.** It's "ready" exactly when every unit was heard running, there's charge to start, and
+  each group, skipped or not, is all old or all new. A ready car is "up to date" exactly when every group
+  that isn't skipped is new. A group is mismatched exactly when the versions that were heard can't be all
+  old or all new. Waiting to hear them never spends the charge for starting, or flattens the battery.
+  Collecting those versions is only tested.
 
 The tests run whole updates of random cars of up to seven units, with every kind of fault, an
 independent watch on the lines, gateways and images, and a look at what each unit really runs. They
