@@ -40,3 +40,39 @@ None of these breaks a written rule, but each could hurt a user. All use the fil
    It's the open question in NOTES.md. I think that SPEC.md requires today's answer.
 7. **A second `--faults` silently replaces the first,** though `--skip` adds up. So a trial with two files
    of faults can end "Every group is up to date" without having met those in the first.
+
+## 2027-01-08, at 36caa09
+**No bug found.** This looked where the review above didn't, and used the release build:
+- 10,000 random cars of up to 14 units, many with only just the time or charge for a group. With no fault,
+  none went back or ended late. Failed starts left them ready and on time, and one short silence left them
+  able to start. Shuffling the units, lines and faults changed no news. `--save` only added to a run, and
+  cars could still finish after six stops that switched between a release, its reverse and other sizes.
+- 15,000 more, with one long or endless silence. No unit was given up with plenty left, or blamed for a bad
+  image, and the tries after the fifth never overran the time or the charge for starting.
+- `--save` to links, a folder, a pipe and odd names, past a limit on file size, and from 40 runs at once.
+  Odd numbers in the options, odd faults, a byte-order mark and UTF-16.
+- `nohup`, mixed signals, and six long suspends in one run.
+- `--speed` with 1,000 units, 900 dead units (2 s), and a file of 20,000 faults (3 s).
+
+### For the owner to decide
+These go on from the seven above. None breaks a written rule, and all use the files in examples/.
+
+8. **A first Ctrl-C can end the run at once.** With `--speed 100 --save next.json`, send SIGTERM or SIGHUP
+   after a second, and press Ctrl-C 0.3 seconds later. It ends with steering being rewritten, no verdict
+   and nothing saved. It also ends unsaved if the output's reader has gone first. README.md only warns of a
+   second Ctrl-C.
+9. **A mistyped `--save` is only found after the update.** `--save missing/car.json` changes seven units, and
+   then exits 4. The old car file is left with versions that are no longer true, and the next run believes
+   them. Should the folder be checked before the car is touched?
+10. **No unit is asked whether it's there before its group starts.** With steering silent for good from 0,
+    the brakes are erased and put back for nothing. Steering, which never took a byte, is then tried until
+    0:58:30, and the run costs 91 Wh. A dead mirror does the same, and takes `--charge 340` down to 301.
+11. **A gateway's update can strand a unit behind it.** With `--skip driving`, central restarts at 0:01:00,
+    between the mirror's rewrite and its restart. If central starts neither version, the mirror is left not
+    running. Likewise, if the mirror won't start 1.1 and the door won't start 1.4, the door goes back first
+    and cuts the mirror off, though the mirror could have gone back before it.
+12. **One short silence can make the car late, or not ready.** Charge is set aside for one, but time isn't.
+    With `--parked 72 --skip driving --skip doors` and central silent at 42 for 29 seconds, it ends 12 seconds
+    late. And with `--charge 300`, where nothing starts, lights silent at 0 for one second gives "NOT ready".
+13. **Repeated `damaged_image` faults don't add up.** Five of them for the door damage one image, with no
+    warning, and the car ends ready. Only `times` damages more.
