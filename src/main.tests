@@ -829,3 +829,45 @@ test "the files are checked as before, skipped groups included" with scenarios {
     expect run_command("car release --faults faults --skip driving") == refused
   })
 }
+
+const mended_ahead: Str = embed "expected/mended_ahead.txt"
+
+test "a half-changed group loads ahead until it fits, though other groups would fit first"
+    with scenarios {
+  with_tool(() => {
+    write_file("car", car_json.replace(`"2.0"`, `"2.1"`))
+    expect run_command("car release --parked 245 --save car")
+      == CommandResult { exit_code: 1, stdout: mended_ahead }
+  })
+}
+
+const mending_silent: Str = embed "expected/mending_silent.txt"
+
+test "the other groups start on the second that a half-changed one can't load ahead"
+    with scenarios {
+  with_tool(() => {
+    write_file("car", car_json.replace(`"2.0"`, `"2.1"`))
+    write_file("faults", `[{"type": "silence", "unit": "motor", "at": 10, "seconds": 40}]`)
+    expect run_command("car release --faults faults --parked 245 --save car")
+      == CommandResult { exit_code: 3, stdout: mending_silent }
+  })
+}
+
+// The sample release, with its groups listed last to first.
+fn reversed_release() -> Text {
+  opening = `{ "name"`
+  pieces = release_json.cut_last(']').0.split_text(opening).list()
+  groups = pieces[1..].map(piece => opening + piece.trim().trim_suffix(","))
+  "\{\"groups\": [{groups.reversed().join(",")}]}"
+}
+
+const mended_in_turn: Str = embed "expected/mended_in_turn.txt"
+
+test "the other groups wait while one half-changed group waits for another" with scenarios {
+  with_tool(() => {
+    write_file("car", car_json.replace(`"2.0"`, `"2.1"`).replace("1.4", "1.5"))
+    write_file("release", reversed_release())
+    expect run_command("car release --parked 292")
+      == CommandResult { exit_code: 1, stdout: mended_in_turn }
+  })
+}
