@@ -1,6 +1,7 @@
 // Whole updates of made-up cars. WatchedCar checks the lines, gateways and images in every second.
 import random
 import ./faults { Drain, EarlyReturn, Fault, WontStart }
+import ./input { Version }
 import ./random_cars { WatchedCar, World, leads_to, random_faults, random_world }
 import ./release { Image }
 
@@ -10,8 +11,9 @@ data Weather { lost_percent: Int = 0, stop_at: Int? = none, loads_ahead: Bool = 
 // What was left at the start of a second, and the units of the groups that were underway.
 data Reading { supply: Supply, underway: List<UnitId> }
 
-// One second's orders. They're ahead if no group was underway.
-data Plan { orders: List<Order>, is_ahead: Bool }
+// One second's orders. They're ahead if no group was underway. `started` counts the groups that
+// weren't waiting.
+data Plan { orders: List<Order>, is_ahead: Bool, started: Size }
 
 data Ending { watched: WatchedCar, news: Text, readings: List<Reading>, plans: List<Plan> }
 
@@ -32,7 +34,8 @@ fn run(world: World, faults: [Fault], weather: Weather, edit rng: random.Rng) ->
     if weather.stop_at == gauges.second { update.stop() }
     orders = update.plan_second(gauges.supply, gauges.charge) else break
     is_ahead = update.units_underway().is_empty()
-    plans.push(Plan { orders, is_ahead })
+    started = update.schedule.entries.count(entry => entry.stage is not :waiting)
+    plans.push(Plan { orders, is_ahead, started })
 
     var replies = List<Reply>()
     for order in orders {
@@ -205,15 +208,16 @@ test "whatever breaks, every group ends whole but for units that can't be saved"
   }
 }
 
+fn is_mixed(group: Group, world: World) -> Bool {
+  Set.of(group.changes.map(change => copy world.vehicle.units[change.unit].version)).size > 1
+}
+
 test "no optional work comes before a half-changed group, wherever that's listed" (seed: u32) {
   var rng = random.new(seed)
   for unit_count in 5..=7 {
     world = random_world(edit rng, unit_count)
-    var mixed = List<Group>(), whole = List<Group>()
-    for group in world.groups {
-      found = Set.of(group.changes.map(change => copy world.vehicle.units[change.unit].version))
-      if found.size > 1 { mixed.push(group) } else { whole.push(group) }
-    }
+    mixed = world.groups.filter(group => is_mixed(group, world))
+    whole = world.groups.filter(group => not is_mixed(group, world))
 
     // The first is mended if it would have been with nothing else to do.
     first = mixed.first() else continue
@@ -226,6 +230,73 @@ test "no optional work comes before a half-changed group, wherever that's listed
     call = Fault.early_return(EarlyReturn { at: rng.below(60), seconds: rng.below(200) })
     expect run(world, [call], Weather {}, edit rng).news
       == run(World { ..world, groups: mixed + whole }, [call], Weather {}, edit rng).news
+  }
+}
+
+// A world in which some groups are found half changed, and the rest are all old.
+fn half_changed_world(edit rng: random.Rng) -> World {
+  loop {
+    var world = random_world(edit rng, 7)
+    var versions: List<Version?> = List.filled(7, "old")
+    for group in world.groups {
+      if group.changes.size > 1 and rng.below(3) > 0 { versions[group.changes[0].unit] = "new" }
+    }
+
+    spares = world.vehicle.units.map(unit => copy unit.spare)
+    source = world.vehicle.next_file(world.vehicle.battery.charge_wh, versions, spares)
+    world.vehicle = car.parse(source) catch e { panic("{e.why}") }
+    if 0 < world.groups.count(group => is_mixed(group, world)) < world.groups.size { return world }
+  }
+}
+
+fn skipping_optional_groups(world: World) -> World {
+  groups = world.groups.map(group => Group { ..group, is_skipped: not is_mixed(group, world) })
+  World { ..world, groups }
+}
+
+fn ends_ready(world: World, loads_ahead: Bool, edit rng: random.Rng) -> Bool {
+  watched = run(world, [], Weather { loads_ahead }, edit rng).watched
+  gauges = watched.simulator.gauges()
+  gauges.supply.microjoules >= 0 and not gauges.is_flat() and world.groups.all(group => {
+    first = watched.version_of(group.changes[0].unit)
+    first is not none and group.changes.all(change => watched.version_of(change.unit) == first)
+  })
+}
+
+test "a car that would end ready with its optional groups skipped ends ready with none skipped" (
+  seed: u32,
+) {
+  loads_ahead = each(false, true)
+  var rng = random.new(seed)
+  var world = half_changed_world(edit rng)
+
+  // This closes in on the shortest stop that mends the car, where there's the least to spare.
+  var too_short = 0, enough = 512
+  while enough - too_short > 1 {
+    seconds = (too_short + enough) / 2
+    world.vehicle = world.vehicle.at_stop(seconds, none)
+    if ends_ready(skipping_optional_groups(world), loads_ahead, edit rng) {
+      expect ends_ready(world, loads_ahead, edit rng)
+      enough = seconds
+    } else {
+      too_short = seconds
+    }
+  }
+}
+
+test "whatever breaks, nothing but mending is done until it has all started or can't go on" (
+  seed: u32,
+) {
+  weather = Weather { loads_ahead: each(false, true) }
+  var rng = random.new(seed)
+  var world = half_changed_world(edit rng)
+  for _ in 0..4 {
+    world.vehicle = world.vehicle.at_stop(rng.below(200), none)
+    faults = random_faults(world, edit rng)
+    mending = run(skipping_optional_groups(world), faults, weather, edit rng).plans
+    mixed_count = world.groups.count(group => is_mixed(group, world))
+    wait = mending.count(plan => plan.started < mixed_count)
+    expect run(world, faults, weather, edit rng).plans.first_items(wait) == mending[..wait]
   }
 }
 
