@@ -25,10 +25,13 @@
    start before.
 10. The verdict says "late" exactly when the run ended after the car was needed.
 11. A saved car never shows a version that wasn't heard, or a byte that its spare doesn't hold.
-12. Loading ahead never erases or restarts a unit, delays a group, or spends the charge for starting.
+12. Loading ahead never erases or restarts a unit, or spends the charge for starting. Nor does it delay a
+    group, except that a half-changed group's loading ahead comes before the groups that aren't.
 13. No unit is restarted into an image that's incomplete, or pieced together from different images.
 14. A skipped group's units are never loaded, erased or restarted.
 15. The other groups are updated just as if the skipped ones weren't in the release.
+16. With no faults or signals, a car that would end ready with every group skipped that isn't half changed
+    also ends ready with none skipped.
 
 ## Other rules that a user would notice
 - A group matches if all its units run the release's `to` versions, or all run its `from` versions.
@@ -42,7 +45,9 @@
 - Groups that are found with both old and new units come first, and then the rest, each in the release's
   order. That order is for starting, sharing lines, giving up and the news. The verdict names groups in
   the release's own order.
-- A group that doesn't fit doesn't hold up a later one.
+- A group that doesn't fit doesn't hold up a later one, unless it's half changed, as README.md says.
+  Whether the others wait is judged afresh each second, by what the half-changed groups would load with
+  the lines to themselves. Once the others may load ahead, the half-changed groups take part as any do.
 - A half-changed group needs the whole reserve to start. Without that it stays mixed, and the car isn't
   ready. If it goes back, all of it does, even a unit that the worker didn't change.
 - When only the reserve is left, the last group that's installing goes back first.

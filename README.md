@@ -65,6 +65,16 @@ the next second. A group starts as soon as it comes to fit, and all loading ahea
 rejected image or 30 seconds of silence ends one unit's loading ahead, though its group may still start. A
 signal or a lost unit ends it for all.
 
+## Mending comes first
+A group that's found with both old and new units is half changed, and the car can't be driven until it's
+mended. Such groups are treated as if they were listed first. While one of them hasn't started, the groups
+that aren't half changed neither start nor load ahead, for as long as:
+- another half-changed group is underway, or
+- a half-changed group's spare can load ahead, which it then does even if some other group would fit.
+
+Each half-changed group starts on the second that it fits, with the whole reserve. The wait gets no line in
+the news, and a skipped group holds up nothing.
+
 ## Skipping a group
 `--skip GROUP` leaves a group alone for this run, and may be given several times. The name has to be
 exactly one of the release's groups, and the files are still checked whole. The other groups are updated
@@ -95,8 +105,7 @@ All three are JSON, with whole numbers, and examples/ has one of each.
   loading goes on from there, with or without `--save`. Any other spare counts for nothing.
 
 **The release** lists `groups`, most important first. Each has `changes` that take a `unit` `from` one
-image `to` another, and an image has a `version` and a size in `bytes`. Groups that are found half
-changed are treated as if they were listed first, since the car can't be driven until they're mended.
+image `to` another, and an image has a `version` and a size in `bytes`.
 
 **The faults** are a list of surprises for the worker. `at` is a second of the car's time.
 
@@ -125,18 +134,21 @@ Proved:
   grow when a group turns back. That a real undo keeps to its estimate, and that a group which fits does
   start, are only tested. So it isn't proved that the car ends on time, or with the charge to start.
 - **Half-changed groups.** The worker lists every group that isn't skipped, with the half-changed ones
-  first, and otherwise in the release's order. Telling which are half changed is only tested, and so is
-  following that list when starting, sharing lines, giving up and telling the news.
+  first, and otherwise in the release's order. No other group starts in a second when one half-changed group
+  is left waiting and another is underway. That the others also wait for a half-changed group's loading
+  ahead, and wait no longer, is only tested. So is telling which are half changed, and following that list
+  when starting, sharing lines, giving up and telling the news.
 - **Skipping.** Just the named groups are skipped, and any other name is refused. Their units are never
   loaded, erased or restarted. That the other groups go just as if those weren't in the release is only
   tested.
 - **Giving up.** A group that's given up never turns forward again, and its units are only sent their
   old software. A group that hasn't started is sent no software but what it loads ahead. That a failure
   or a signal makes a group give up is only tested.
-- **Loading ahead.** It only happens when no group is underway, none would fit, and more than 30 seconds
-  are left. It erases and restarts no unit. It never spends the charge for starting or what's set aside,
-  or flattens the battery. That it needs `--save`, that a signal, a lost unit or a failure ends it, and
-  that it otherwise goes on, are only tested.
+- **Loading ahead.** It only happens when no group is underway, no half-changed group would fit, and more
+  than 30 seconds are left. If another group would fit, only half-changed groups load. It erases and
+  restarts no unit. It never spends the charge for starting or what's set aside, or flattens the battery.
+  That it needs `--save`, that a signal, a lost unit or a failure ends it, and that it otherwise goes on,
+  are only tested.
 - **Spares.** An install goes on from exactly what the spare is known to hold of the same image, and only
   switches to the spare once that's all of it. What's known is what the car's file gave or the unit
   acknowledged. It's forgotten at a rejection, a restart or a new first block. That a rewrite, or a load on
@@ -178,6 +190,8 @@ expect that:
 - every unit really holds what its spare is known to, and is only restarted into a new image that's whole.
 - over enough short stops, each starting from the last one's saved file, every spare is filled.
 - skipping groups gives the same orders and news as taking them out of the release.
+- with no faults, a car that ends ready with all but its half-changed groups skipped also does with none
+  skipped, and a group that fits only ever waits for mending.
 
 Other tests lose, delay and reorder the worker's orders, send signals, cut the power during a save, and
 time cars of 1,000 units.

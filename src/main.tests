@@ -871,3 +871,16 @@ test "the other groups wait while one half-changed group waits for another" with
       == CommandResult { exit_code: 1, stdout: mended_in_turn }
   })
 }
+
+test "the other groups' loading ahead is announced when it takes over from a half-changed one's"
+    with scenarios {
+  with_tool(() => {
+    write_file("car", car_json.replace(`"2.0"`, `"2.1"`))
+    result = run_command("car release --parked 100 --save car")
+    expect result.stdout.lines().filter(line => line.contains("loading ahead")) == [
+      "0:00:00  motor: loading ahead with 6.0",
+      "0:01:00  central: loading ahead with 4.1",
+      "0:01:00  screen: loading ahead with 12.0",
+    ]
+  })
+}

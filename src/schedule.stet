@@ -56,12 +56,21 @@ pub spec fn is_reserve_safe(supply: Supply, entries: [Entry]) -> Bool {
   keeps_reserve(supply, entries) or every entry in entries { entry.stage is not :installing }
 }
 
-// Whether no group is underway, and none could start.
-pub spec fn is_at_a_standstill(supply: Supply, entries: [Entry]) -> Bool {
-  every entry in entries {
+pub spec fn is_same_outside(first: Int, end: Int, before: [Entry], after: [Entry]) -> Bool {
+  after.size == before.size
+    and every group, entry in before { first <= group < end or after[group] == entry }
+}
+
+pub spec fn is_any_underway(entries: [Entry]) -> Bool {
+  any entry in entries { entry.stage.is_underway }
+}
+
+// Whether no waiting group in `first..end` would fit, even by itself.
+pub spec fn none_can_start(first: Int, end: Int, supply: Supply, entries: [Entry]) -> Bool {
+  every group, entry in entries {
     Estimate { install, undo } = entry.estimate
     fits = is_enough(supply, install.seconds + undo.seconds, install.microjoules + undo.microjoules)
-    entry.stage is :finished or (entry.stage is :waiting and not fits)
+    if first <= group < end and entry.stage is :waiting { not fits }
   }
 }
 
@@ -82,8 +91,10 @@ pub fn Schedule.new(estimates: [Estimate]) -> Schedule {
   Schedule { entries }
 }
 
-// Starts the first waiting group for which there's enough, along with all groups underway.
-pub fn Schedule.start_next(edit self, supply: Supply) -> GroupId? {
+// Starts the first waiting group in `first..end` for which there's enough, along with all groups
+// underway.
+pub fn Schedule.start_next(edit self, supply: Supply, first: GroupId, end: GroupId) -> GroupId? {
+  require first <= end <= @entries.size
   require @entries.all(entry => entry.stage is not :waiting or entry.estimate.install.seconds > 0)
   claim if result is some(group) {
     group < @entries.size
@@ -92,13 +103,15 @@ pub fn Schedule.start_next(edit self, supply: Supply) -> GroupId? {
   }
 
   claim if result is none { @entries == old @entries }
-  claim is_at_a_standstill(supply, @entries) or any entry in @entries { entry.stage.is_underway }
+  claim is_same_outside(first, end, old @entries, @entries)
+  claim none_can_start(first, end, supply, @entries) or is_any_underway(@entries)
 
   underway = @underway()
-  group = try @entries.find_where(entry => {
+  place = try @entries[first..end].find_where(entry => {
     entry.stage is :waiting and supply.covers(underway.plus(entry.estimate).both_ways())
   })
 
+  group = first + place
   @entries[group].stage = :installing
   group
 }

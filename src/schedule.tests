@@ -15,29 +15,29 @@ fn supply_of(seconds: Int, joules: Int) -> Supply {
 
 test "a group needs the time and the charge to install and to undo" {
   var schedule = three_groups()
-  expect schedule.start_next(supply_of(29, 63)) is none
-  expect schedule.start_next(supply_of(30, 62)) is none
-  expect schedule.start_next(supply_of(-1, -1)) is none
-  expect schedule.start_next(supply_of(30, 63)) == 0
+  expect schedule.start_next(supply_of(29, 63), 0, 3) is none
+  expect schedule.start_next(supply_of(30, 62), 0, 3) is none
+  expect schedule.start_next(supply_of(-1, -1), 0, 3) is none
+  expect schedule.start_next(supply_of(30, 63), 0, 3) == 0
 }
 
 test "groups underway count until they've finished" {
   var schedule = three_groups()
-  expect schedule.start_next(supply_of(60, 126)) == 0
-  expect schedule.start_next(supply_of(59, 126)) is none
+  expect schedule.start_next(supply_of(60, 126), 0, 3) == 0
+  expect schedule.start_next(supply_of(59, 126), 0, 3) is none
 
   undo = Work { seconds: 5 }
   schedule.revise(0, Entry { stage: :going_back, estimate: Estimate { undo } })
-  expect schedule.start_next(supply_of(34, 126)) is none
+  expect schedule.start_next(supply_of(34, 126), 0, 3) is none
 
   schedule.revise(0, Entry { stage: :finished, estimate: Estimate { undo } })
-  expect schedule.start_next(supply_of(30, 63)) == 1
+  expect schedule.start_next(supply_of(30, 63), 0, 3) == 1
 }
 
 test "the last group is given up a second before the reserve would be touched" {
   var schedule = three_groups()
-  expect schedule.start_next(supply_of(99, 999)) == 0
-    and schedule.start_next(supply_of(99, 999)) == 1
+  expect schedule.start_next(supply_of(99, 999), 0, 3) == 0
+    and schedule.start_next(supply_of(99, 999), 0, 3) == 1
   expect schedule.group_to_give_up(supply_of(41, 88)) is none
   expect schedule.group_to_give_up(supply_of(40, 88)) == 1
   expect schedule.group_to_give_up(supply_of(41, 87)) == 1

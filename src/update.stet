@@ -9,7 +9,8 @@ import ./release { Group, changes_no_unit_twice, in_working_order, without_skipp
 import ./report
 import ./rollout { Answer, Rollout, only_busy_answer, only_changes }
 import ./schedule {
-  Entry, GroupId, Schedule, covers_everything, is_at_a_standstill, is_reserve_safe, none_started,
+  Entry, GroupId, Schedule, covers_everything, is_any_underway, is_reserve_safe, is_same_outside,
+  none_can_start, none_started,
 }
 import ./supply { Supply, Work, is_enough }
 import ./traffic { Traffic }
@@ -21,12 +22,13 @@ pub type Update {
   capacities: List<Size>,
   joules_per_mb: List<JoulesPerMegabyte>,
   rollouts: List<Rollout>,
+  half_changed_count: Size,  // how many of the first groups were found half changed
   pub readonly schedule: Schedule,
   pub readonly traffic: Traffic,
   news: List<Text> = [],
   closed_because: Text? = none,  // why no more groups may start
   may_load_ahead: Bool,
-  pub readonly is_loading_ahead: Bool = false,  // whether that's what this second's orders do
+  ahead_count: Size = 0,  // how many of the first groups this second's orders load ahead for
 }
   // It goes by the wiring of the car that it was made for.
   claim @traffic.routes == @vehicle.routes
@@ -48,10 +50,17 @@ pub type Update {
   }
   claim every method { @listed == old @listed }
 
+  // The groups that the others wait for are just the half-changed ones.
+  claim @half_changed_count <= @groups.size and every id, group in @groups {
+    group.is_half_changed(@vehicle) == (id < @half_changed_count)
+  }
+
   // The schedule is never out of date, so its rules are about the real work.
   claim @schedule.entries.size == @rollouts.size
   claim every group, rollout in @rollouts { rollout.is_described_by(@schedule.entries[group]) }
-  claim every method except [plan_second, start_groups] { none_started(old @schedule, @schedule) }
+  claim every method except [plan_second, start_or_load_ahead, start_groups] {
+    none_started(old @schedule, @schedule)
+  }
 
   // Nor is the traffic, so its rule about gateways is about the real transfers.
   claim every rollout in @rollouts { rollout.is_tracked_by(@traffic.activities) }
@@ -90,6 +99,8 @@ pub fn Update.new(vehicle: Car, listed: [Group], may_load_ahead: Bool = false) -
     joules_per_mb: vehicle.units.map(unit => unit.joules_per_mb),
     schedule: Schedule.new(rollouts.map(rollout => rollout.estimate())),
     rollouts,
+    half_changed_count: groups.find_where(group => not group.is_half_changed(vehicle))
+      else groups.size,
     traffic: Traffic.new(vehicle.routes),
     may_load_ahead,
   }
@@ -100,6 +111,9 @@ pub fn Update.new(vehicle: Car, listed: [Group], may_load_ahead: Bool = false) -
 pub fn Update.plan_second(edit self, supply: Supply, charge: Int) -> List<Order>? {
   // If a group starts, there's enough to install and undo it and all the others underway.
   claim covers_everything(supply, @schedule.entries) or none_started(old @schedule, @schedule)
+
+  // No other group starts while one half-changed group is waiting and another is underway.
+  claim @has_kept_others_waiting(old @schedule)
 
   // No group goes on installing at the cost of the reserve.
   claim is_reserve_safe(supply, @schedule.entries)
@@ -139,14 +153,17 @@ pub fn Update.plan_second(edit self, supply: Supply, charge: Int) -> List<Order>
     every order in orders { not is_unit_skipped(order.unit, @listed) }
   }
 
-  // Loading ahead is only done if it was asked for, and never once the update is closed. It delays
-  // no group, since none is underway and none would fit.
-  claim if @is_loading_ahead {
-    @may_load_ahead and @closed_because is none and is_at_a_standstill(supply, @schedule.entries)
+  // Loading ahead is only done if it was asked for, and never once the update is closed, or while a
+  // group is underway.
+  claim if @is_loading_ahead() {
+    @may_load_ahead and @closed_because is none and not is_any_underway(@schedule.entries)
   }
 
+  // It delays no half-changed group, and only delays another when it's for the half-changed alone.
+  claim if @is_loading_ahead() { @only_delays_to_mend(supply) }
+
   // It takes no unit down, and leaves 30 seconds, the charge for them and the charge for starting.
-  claim if @is_loading_ahead {
+  claim if @is_loading_ahead() {
     result is some(orders)
       and orders.all(order => not takes_down(order, @vehicle))
       and can_afford_ahead(supply, charge, charge_written(orders, @vehicle))
@@ -166,12 +183,11 @@ pub fn Update.plan_second(edit self, supply: Supply, charge: Int) -> List<Order>
     }
   }
 
-  was_loading_ahead = replace(edit @is_loading_ahead, false)
   @protect_reserve(supply)
-  if @closed_because is none { @start_groups(supply) }
+  if @start_or_load_ahead(supply, charge) is some(orders) { return orders }
+
   underway = @groups_underway()
   if underway.is_empty() {
-    if @load_ahead(was_loading_ahead, supply, charge) is some(orders) { return orders }
     @explain_waiting_groups(supply)
     return none
   }
@@ -202,15 +218,44 @@ fn Update.protect_reserve(edit self, supply: Supply) {
   }
 }
 
-// A group that doesn't fit yet doesn't hold up a later one that does.
-fn Update.start_groups(edit self, supply: Supply) {
-  require @closed_because is none
+// Starts the groups that may. If none is then underway, returns any blocks for loading ahead.
+//
+// The car can't be driven until it's mended. A half-changed group that doesn't fit may come to, by
+// loading ahead or when another has finished, so the rest mustn't use up the stop meanwhile.
+fn Update.start_or_load_ahead(edit self, supply: Supply, charge: Int) -> List<Order>? {
   claim @schedule.entries == (old @schedule).entries
     or (covers_everything(supply, @schedule.entries) and is_reserve_safe(supply, @schedule.entries))
-  claim is_at_a_standstill(supply, @schedule.entries)
-    or any entry in @schedule.entries { entry.stage.is_underway }
+  claim @has_kept_others_waiting(old @schedule)
+  claim if result is some(orders) {
+    @may_send_ahead(orders, supply, charge) and @only_delays_to_mend(supply)
+  } else {
+    not @is_loading_ahead()
+  }
 
-  while @schedule.start_next(supply) is some(group) {
+  announced = replace(edit @ahead_count, 0)
+  if @is_mending_waiting() { @start_groups(supply, 0, @half_changed_count) }
+  if @is_mending_waiting() {
+    if @is_mending_underway() { return none }
+    if @load_ahead(@half_changed_count, announced, supply, charge) is some(orders) { return orders }
+  }
+
+  @start_groups(supply, @half_changed_count, @rollouts.size)
+  @load_ahead(@rollouts.size, announced, supply, charge)
+}
+
+// Starts the groups in `first..end` that fit. One that doesn't yet holds up none of the others.
+fn Update.start_groups(edit self, supply: Supply, first: GroupId, end: GroupId) {
+  require first <= end <= @rollouts.size
+  claim @schedule.entries == (old @schedule).entries
+    or (covers_everything(supply, @schedule.entries) and is_reserve_safe(supply, @schedule.entries))
+  claim @schedule.entries == (old @schedule).entries or is_any_underway(@schedule.entries)
+  claim is_same_outside(first, end, (old @schedule).entries, @schedule.entries)
+  claim @closed_because is not none
+    or none_can_start(first, end, supply, @schedule.entries)
+    or is_any_underway(@schedule.entries)
+
+  if @closed_because is not none { return }
+  while @schedule.start_next(supply, first, end) is some(group) {
     rollout = @rollouts[group]
     @news.push("group {rollout.name}: started; {report.need_text(rollout.estimate(), supply)}")
   }
@@ -222,47 +267,61 @@ fn Update.begin_steps(edit self, group: GroupId) {
   @rollouts[group].begin_steps(edit @traffic, edit @news)
 }
 
-// Returns a second's blocks for the spares of the waiting groups, or none if the run should end.
+// Returns a second's blocks for the spares of those of the first `count` groups that are waiting,
+// or none if they can't load ahead. The first `announced` groups were loading in the second before.
 //
-// No group is underway, so no gateway can go down, and these loads needn't hold any. They're paused
-// just by not being planned.
-fn Update.load_ahead(edit self, is_announced: Bool, supply: Supply, charge: Int) -> List<Order>? {
-  proved require not @is_loading_ahead
-  claim @schedule.entries == (old @schedule).entries and @is_loading_ahead == (result is not none)
-  claim if result is some(orders) {
-    @may_load_ahead
-      and @closed_because is none
-      and can_afford_ahead(supply, charge, charge_written(orders, @vehicle))
-      and orders.all(order => @may_give(order))
-      and every line, capacity in @capacities {
-        bytes_on(line, orders, @traffic.routes) <= capacity
-      }
-  }
+// It waits until no group is underway, so no gateway can go down, and these loads needn't hold any.
+// They're paused just by not being planned.
+fn Update.load_ahead(
+  edit self,
+  count: Size,
+  announced: Size,
+  supply: Supply,
+  charge: Int,
+) -> List<Order>? {
+  require count <= @rollouts.size
+  proved require not @is_loading_ahead()
+  claim @schedule.entries == (old @schedule).entries
+  claim @ahead_count == if result is none { 0 } else { count }
+  claim if result is some(orders) { @may_send_ahead(orders, supply, charge) }
 
   if not @may_load_ahead or @closed_because is not none or supply.seconds <= job.patience {
     return none
   }
 
+  if @schedule.entries.any(entry => entry.stage.is_underway) { return none }
+
   var announcements = List<Text>()
-  if not is_announced {
-    for group in 0..@rollouts.size {
-      if @is_waiting(group) { @rollouts[group].resume_ahead(edit announcements) }
-    }
+  for group in announced..count {
+    if @is_waiting(group) { @rollouts[group].resume_ahead(edit announcements) }
   }
 
-  @is_loading_ahead = true
+  @ahead_count = count
   orders = @orders()
   second = Work { seconds: 1, microjoules: @charge_for_blocks(orders) }
 
   // A flat battery starts no car, however little it needs.
   is_affordable = supply.covers(second) and supply.charge_for(second) < charge
-  @is_loading_ahead = is_affordable and not orders.is_empty()
-  if not @is_loading_ahead { return none }
+  if not is_affordable or orders.is_empty() {
+    @ahead_count = 0
+    return none
+  }
+
   @news.append(announcements)
   orders
 }
 
 fn Update.is_waiting(self, group: GroupId) -> Bool { @schedule.entries[group].stage is :waiting }
+
+pub fn Update.is_loading_ahead(self) -> Bool { @ahead_count > 0 }
+
+fn Update.is_mending_waiting(self) -> Bool {
+  @schedule.entries[..@half_changed_count].any(entry => entry.stage is :waiting)
+}
+
+fn Update.is_mending_underway(self) -> Bool {
+  @schedule.entries[..@half_changed_count].any(entry => entry.stage.is_underway)
+}
 
 fn Update.charge_for_blocks(self, orders: [Order]) -> i128 {
   claim result == charge_written(orders, @vehicle)
@@ -323,7 +382,7 @@ fn Update.restarts_and_loads(self) -> (List<Order>, List<(UnitId, Block)>) {
   var restarts = List<Order>(), loads = List<(UnitId, Block)>()
   for group, rollout in @rollouts {
     is_waiting = @is_waiting(group)
-    if is_waiting and not @is_loading_ahead { continue }
+    if is_waiting and group >= @ahead_count { continue }
     for job in rollout.jobs {
       match @traffic.activities[job.unit] {
         :loading_spare | :rewriting => loads.push((job.unit, job.largest_block()))
@@ -355,6 +414,31 @@ spec fn bytes_on(line: LineId, orders: [Order], routes: [Route]) -> Int {
   })
 }
 
+spec fn Update.has_kept_others_waiting(self, before: Schedule) -> Bool {
+  if @is_mending_waiting() and @is_mending_underway() {
+    every group, entry in before.entries {
+      if group >= @half_changed_count and entry.stage is :waiting {
+        @schedule.entries.get(group)?.stage == :waiting
+      }
+    }
+  }
+}
+
+spec fn Update.only_delays_to_mend(self, supply: Supply) -> Bool {
+  none_can_start(0, @half_changed_count, supply, @schedule.entries)
+    and (none_can_start(0, @groups.size, supply, @schedule.entries)
+      or (@ahead_count == @half_changed_count and @is_mending_waiting()))
+}
+
+spec fn Update.may_send_ahead(self, orders: [Order], supply: Supply, charge: Int) -> Bool {
+  @may_load_ahead
+    and @closed_because is none
+    and not is_any_underway(@schedule.entries)
+    and can_afford_ahead(supply, charge, charge_written(orders, @vehicle))
+    and orders.all(order => @may_give(order))
+    and every line, capacity in @capacities { bytes_on(line, orders, @traffic.routes) <= capacity }
+}
+
 spec fn can_afford_ahead(supply: Supply, charge: Int, microjoules: Int) -> Bool {
   supply.seconds > 30
     and is_enough(supply, 1, microjoules)
@@ -384,13 +468,14 @@ spec fn takes_down(order: Order, vehicle: Car) -> Bool {
 }
 
 pub spec fn Update.may_give(self, order: Order) -> Bool {
-  @is_next_underway(order) or (@is_loading_ahead and @is_next_ahead(order))
+  @is_next_underway(order) or @is_next_ahead(order)
 }
 
-// Whether an order is the next block for a spare in a group that hasn't started.
+// Whether an order is the next block for a spare in a waiting group that's loading ahead.
 spec fn Update.is_next_ahead(self, order: Order) -> Bool {
   any group, rollout in @rollouts {
-    @schedule.entries.get(group) is some(entry)
+    group < @ahead_count
+      and @schedule.entries.get(group) is some(entry)
       and entry.stage is :waiting
       and any job in rollout.jobs { job.can_load_ahead() and job.calls_for(order) }
   }
@@ -420,7 +505,7 @@ spec fn is_allowed(order: Order, traffic: Traffic) -> Bool {
 
 // Takes in the replies to this second's orders, in the same order, and what that second has left.
 pub fn Update.hear(edit self, orders: [Order], replies: [Reply], supply: Supply) {
-  proved require @is_loading_ahead or every order in orders { is_allowed(order, @traffic) }
+  proved require @is_loading_ahead() or every order in orders { is_allowed(order, @traffic) }
 
   var answers = Map<UnitId, Answer>()
   for i, order in orders {
@@ -428,7 +513,7 @@ pub fn Update.hear(edit self, orders: [Order], replies: [Reply], supply: Supply)
     answers[order.unit] = Answer { reply: replies[i], block_size }
   }
 
-  if @is_loading_ahead {
+  if @is_loading_ahead() {
     for group in 0..@rollouts.size {
       if @is_waiting(group) { @hear_ahead(group, answers) }
     }

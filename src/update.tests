@@ -34,6 +34,7 @@ fn run(world: World, faults: [Fault], weather: Weather, edit rng: random.Rng) ->
     if weather.stop_at == gauges.second { update.stop() }
     orders = update.plan_second(gauges.supply, gauges.charge) else break
     is_ahead = update.units_underway().is_empty()
+    expect_no_needless_wait(world, update, orders, gauges.supply)
     started = update.schedule.entries.count(entry => entry.stage is not :waiting)
     plans.push(Plan { orders, is_ahead, started })
 
@@ -52,6 +53,23 @@ fn run(world: World, faults: [Fault], weather: Weather, edit rng: random.Rng) ->
 
   expect_true_spares(update.spares(world.vehicle), watched)
   Ending { watched, news: update.take_news().join("\n"), readings, plans }
+}
+
+fn is_only_for(groups: [Group], orders: [Order]) -> Bool {
+  orders.all(order => groups.any(group => group.changes.any(change => change.unit == order.unit)))
+}
+
+// A group that fits is only left waiting for a half-changed one that's being brought to fit.
+fn expect_no_needless_wait(world: World, update: Update, orders: [Order], supply: Supply) {
+  var schedule = copy update.schedule
+  fitting = schedule.start_next(supply, 0, schedule.entries.size) else return
+  if update.closed_because is not none { return }
+
+  mixed = world.groups.filter(group => not group.is_skipped and is_mixed(group, world))
+  stages = schedule.entries[..mixed.size].map(entry => entry.stage)
+  expect fitting >= mixed.size and stages.has(:waiting)
+  expect stages.any(stage => stage.is_underway)
+    or (update.units_underway().is_empty() and is_only_for(mixed, orders))
 }
 
 // The spares are all that was acknowledged, and no byte that a unit doesn't really hold.
@@ -363,7 +381,12 @@ test "loading ahead only adds blocks for spares, with time and charge that no gr
     plain = run(world, faults, weather, edit rng)
     ending = run(world, faults, Weather { ..weather, loads_ahead: true }, edit rng)
     expect_whole_groups(world, ending)
-    expect ending.plans.first_items(plain.plans.size) == plain.plans
+
+    // It only changes the run if a half-changed group loads ahead, alone, before the others.
+    mending = world.groups.filter(group => is_mixed(group, world))
+    same = ending.plans.find_where(plan => plan.is_ahead and is_only_for(mending, plan.orders))
+      else plain.plans.size
+    expect ending.plans.first_items(min(same, plain.plans.size)) == plain.plans.first_items(same)
     expect not plain.news.contains("loading ahead")
 
     (_, after_loss) = ending.news.cut_text("can't be brought back")
