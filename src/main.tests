@@ -884,3 +884,30 @@ test "the other groups' loading ahead is announced when it takes over from a hal
     ]
   })
 }
+
+test "a first Ctrl-C after SIGTERM or SIGHUP still lets the groups go back, and the car be saved"
+    with scenarios {
+  with_tool(() => {
+    process = start_command("car release --speed 1 --save next")
+    wait(100s)
+    process.signal(each(:term, :hup))
+    wait(30s)
+    process.signal(:int)
+    expect process.wait_for_exit(5m) == 1
+    expect process.stdout().contains("group driving: put back\n")
+    expect process.stdout().ends_with("Still to be updated: driving, network, display.\n")
+    expect read_file("next") is not none
+  })
+}
+
+test "so does a first Ctrl-C after the reader has gone" with scenarios {
+  with_tool(() => {
+    process = start_command("car release --speed 1 --save next")
+    wait(100s)
+    process.close_output()
+    wait(30s)
+    process.signal(:int)
+    expect process.wait_for_exit(5m) == 141
+    expect read_file("next") is not none
+  })
+}
