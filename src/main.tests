@@ -1,7 +1,8 @@
 // These tests run the real main on a simulated machine.
 import json
 import server/scenarios {
-  CommandResult, check_all_or_nothing, read_file, run_command, start_command, wait, write_file,
+  CommandResult, HostProcess, check_all_or_nothing, read_file, remove_file, run_command,
+  start_command, wait, write_file,
 }
 import ./samples { car_json, release_json, sample_car, sample_groups, with_spare }
 
@@ -909,5 +910,63 @@ test "so does a first Ctrl-C after the reader has gone" with scenarios {
     process.signal(:int)
     expect process.wait_for_exit(5m) == 141
     expect read_file("next") is not none
+  })
+}
+
+type Interruption = ctrl_c | term | hup | reader_gone
+
+// Interrupts the sample every two seconds, from just before its news at 0:01:50. Putting it back
+// takes a minute, and the silent lights then keep the version check going until 0:03:10.
+fn interrupt(interruptions: [Interruption]) -> HostProcess {
+  remove_file("next")
+  write_file("faults", `[{"type": "silence", "unit": "lights", "at": 0, "seconds": 190}]`)
+  process = start_command("car release --faults faults --speed 1 --save next")
+  wait(109.5s)
+  for interruption in interruptions {
+    match interruption {
+      :ctrl_c => process.signal(:int)
+      :term => process.signal(:term)
+      :hup => process.signal(:hup)
+      :reader_gone => process.close_output()
+    }
+
+    wait(2s)
+  }
+
+  process
+}
+
+fn ending_of(process: HostProcess) -> (Int?, Text, Text?) {
+  (process.wait_for_exit(5m), process.stdout(), read_file("next"))
+}
+
+test "whatever came before, a first Ctrl-C changes nothing in a run that's going back"
+    with scenarios {
+  with_tool(() => {
+    others: List<Interruption> = [:term, :hup, :reader_gone]
+    before = [each(others), each(others)].first_items(each(1, 2))
+    without = ending_of(interrupt(before))
+    expect without.2 is not none
+
+    for delay in [0s, 70s] {
+      process = interrupt(before)
+      wait(delay)
+      expect process.exit_code() is none
+      process.signal(:int)
+      expect ending_of(process) == without
+    }
+  })
+}
+
+test "only a second Ctrl-C ends a run at once, whatever comes before it or between the two"
+    with scenarios {
+  with_tool(() => {
+    other = each(Interruption.term, :hup, :reader_gone)
+    first: List<Interruption> = each([:ctrl_c], [other, :ctrl_c], [:ctrl_c, other])
+    (exit_code, _, saved) = ending_of(interrupt(first))
+    expect exit_code == if first[0] is :reader_gone { 141 } else { 1 }
+    expect saved is not none
+
+    expect interrupt(first + [:ctrl_c]).exit_code() == 130 and read_file("next") is none
   })
 }
