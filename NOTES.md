@@ -32,6 +32,7 @@
 15. The other groups are updated just as if the skipped ones weren't in the release.
 16. With no faults or signals, a car that would end ready with every group skipped that isn't half changed
     also ends ready with none skipped.
+17. A first Ctrl-C never ends a run before its groups are back and the car is saved.
 
 ## Other rules that a user would notice
 - A group matches if all its units run the release's `to` versions, or all run its `from` versions.
@@ -80,6 +81,9 @@
 - "Loaded for next time" lists every saved spare, even one that counts for nothing in this release. It
   isn't printed if the file couldn't be written.
 - The car is saved before the verdict is printed, and even if the output's reader has gone.
+- A reader that has gone is only noticed at the next line of output. If a signal comes before that, the exit
+  code is the verdict's and not 141.
+- Until the files and options have been checked, there's no run yet, and any signal ends the program at once.
 - The names for `--skip` are checked after all the files, and only the first wrong one is reported.
 - A release is refused if a unit runs neither of its two versions, or is changed twice.
 - Unknown fields are refused. So are numbers too large for exact arithmetic: over 10^12 bytes, 10^9

@@ -28,7 +28,8 @@ The second run, in which the motor's new software doesn't start, prints this amo
 
 The times are the car's. It runs as fast as it can, or with `--speed N` at up to N times real time,
 with the same result. Ctrl-C, SIGTERM or SIGHUP puts the unfinished groups back and then reports and
-saves as usual. A second Ctrl-C ends it at once, with nothing saved.
+saves as usual. So does finding that the output's reader has gone, which ends the run with 141. Only a second
+Ctrl-C ends it at once, with nothing saved. A first one changes nothing in a run that's already going back.
 
 If the run, with its final version check, ends after the car is needed, the verdict ends with a sentence
 like `Finished 0:00:30 late.` Ending on the very second isn't late, a call that comes after the run

@@ -93,11 +93,13 @@ fn run(options: Options) -> u8 {
   pace = if options.speed is some(speed) { 1s / speed } else { 0s }
   (exit_code, signal) = with SimulatedCar = Simulator.new(vehicle, mishaps) {
     with Link = (Bench { pace }) {
-      sockets.until_signal(
-        [:int, :term, :hup],
-        forever,
-        () => update_and_report(vehicle, as_read, groups, options.save),
-      )
+      // A Ctrl-C kills the run if it follows a signal that the same call caught, so it has a call
+      // of its own.
+      sockets.until_signal([:term, :hup], forever, () => {
+        sockets.until_signal([:int], forever, () => {
+          update_and_report(vehicle, as_read, groups, options.save)
+        }).0
+      })
     }
   }
 

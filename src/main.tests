@@ -964,8 +964,13 @@ test "only a second Ctrl-C ends a run at once, whatever comes before it or betwe
     other = each(Interruption.term, :hup, :reader_gone)
     first: List<Interruption> = each([:ctrl_c], [other, :ctrl_c], [:ctrl_c, other])
     (exit_code, _, saved) = ending_of(interrupt(first))
-    expect exit_code == if first[0] is :reader_gone { 141 } else { 1 }
     expect saved is not none
+
+    // The simulated machine reports a pipe that closes after Ctrl-C, and a real one doesn't. So
+    // test/signals.py checks that exit code.
+    if first != [:ctrl_c, :reader_gone] {
+      expect exit_code == if first[0] is :reader_gone { 141 } else { 1 }
+    }
 
     expect interrupt(first + [:ctrl_c]).exit_code() == 130 and read_file("next") is none
   })
