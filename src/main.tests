@@ -975,3 +975,12 @@ test "only a second Ctrl-C ends a run at once, whatever comes before it or betwe
     expect interrupt(first + [:ctrl_c]).exit_code() == 130 and read_file("next") is none
   })
 }
+
+test "--save may not replace the release" with scenarios {
+  with_tool(() => {
+    expect run_command("car release --save ./release")
+      == CommandResult { exit_code: 2, stderr: "carupdate: --save: ./release is the release\n" }
+
+    expect read_file("release") == release_json
+  })
+}
