@@ -1,7 +1,9 @@
 // These tests run the real main on a simulated machine.
+import file_details
+import io
 import json
 import server/scenarios {
-  CommandResult, HostProcess, check_all_or_nothing, read_file, remove_file, run_command,
+  CommandResult, HostProcess, check_all_or_nothing, main_host, read_file, remove_file, run_command,
   start_command, wait, write_file,
 }
 import ./samples { car_json, release_json, sample_car, sample_groups, with_spare }
@@ -981,6 +983,68 @@ test "--save may not replace the release" with scenarios {
     expect run_command("car release --save ./release")
       == CommandResult { exit_code: 2, stderr: "carupdate: --save: ./release is the release\n" }
 
+    expect read_file("release") == release_json
+  })
+}
+
+// Gives a file more names, and returns all the ways to spell it.
+fn names_for(file: Literal) -> List<Text> {
+  main_host().run_function(() => {
+    io.make_folders("folder")
+    file_details.make_symlink("{file}", "{file}-link")
+    file_details.make_symlink("../{file}-link", "folder/{file}")
+    file_details.make_symlink(".", "here")
+    file_details.make_hard_link("{file}", "{file}-twin")
+  })
+
+  spellings = ["", "./", "/here/", "folder/../", "folder/", "here/"].map(way => "{way}{file}")
+  spellings + ["{file}-link", "{file}-twin"]
+}
+
+// Expects the run to stop with that one message, and to leave every file as it was.
+fn expect_refusal(arguments: Str, why: Str) {
+  before = main_host().edit_disk(disk => copy disk.files)
+  expect run_command(arguments) == CommandResult { exit_code: 2, stderr: "carupdate: {why}\n" }
+  expect main_host().edit_disk(disk => copy disk.files) == before
+}
+
+test "under whatever names they're given, --save is refused the release and the faults"
+    with scenarios {
+  with_tool(() => {
+    write_file("faults", "[]")
+    is_release = each(true, false)
+    names = if is_release { names_for("release") } else { names_for("faults") }
+    for given in names {
+      (inputs, what) = if is_release {
+        ("{given} --faults faults", "the release")
+      } else {
+        ("release --faults {given}", "a file of faults")
+      }
+
+      for saved in names {
+        expect_refusal("car {inputs} --parked 0 --save {saved}", "--save: {saved} is {what}")
+      }
+    }
+  })
+}
+
+test "--save may replace the car under any name, or a copy of the release" with scenarios {
+  with_tool(() => {
+    write_file("copy", release_json)
+    for i, saved in names_for("car") + ["copy"] {
+      saving = run_command("car release --parked 0 --charge {333 + i} --save {saved}")
+      expect saving.exit_code == 1 and run_command("{saved} release --parked 0") == saving
+    }
+  })
+}
+
+test "--save doesn't replace the release by a link that's made during the run" with scenarios {
+  with_tool(() => {
+    process = start_command("car release --speed 1 --save release-link")
+    wait(90s)
+    _ = names_for("release")
+    expect process.wait_for_exit(10m) == 4
+    expect process.stderr() == "carupdate: the car wasn't saved: release-link is the release\n"
     expect read_file("release") == release_json
   })
 }
