@@ -33,6 +33,7 @@
 16. With no faults or signals, a car that would end ready with every group skipped that isn't half changed
     also ends ready with none skipped.
 17. A first Ctrl-C never ends a run before its groups are back and the car is saved.
+18. `--save` never replaces the run's release or faults.
 
 ## Other rules that a user would notice
 - A group matches if all its units run the release's `to` versions, or all run its `from` versions.
@@ -84,6 +85,8 @@
 - A reader that has gone is only noticed at the next line of output. If a signal comes before that, the exit
   code is the verdict's and not 141.
 - Until the files and options have been checked, there's no run yet, and any signal ends the program at once.
+- The file for `--save` is checked after the files and `--skip`. If it only comes to be the release or a file
+  of faults during the run, the save fails like any other.
 - The names for `--skip` are checked after all the files, and only the first wrong one is reported.
 - A release is refused if a unit runs neither of its two versions, or is changed twice.
 - Unknown fields are refused. So are numbers too large for exact arithmetic: over 10^12 bytes, 10^9

@@ -60,6 +60,9 @@ rejected the image or been told to restart. The line before the verdict lists th
 
     Loaded for next time: screen 43%, motor 100%.
 
+FILE is refused with exit 2, before the car is touched, if it's the release or a file of faults, however
+it's spelled or linked.
+
 With `--save`, when no group is underway and none can start, the groups that haven't started load their
 spares ahead. That needs no reserve, and goes on while more than 30 seconds are left and the charge covers
 the next second. A group starts as soon as it comes to fit, and all loading ahead pauses meanwhile. A

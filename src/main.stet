@@ -45,32 +45,54 @@ Options is cli.Cli {
 // The worker's claims cover every order that the car gets.
 claim never uses Link.send except [worker.drive, worker.inspect]
 
+// No file is changed but by `save`, which first makes sure that it isn't the release or the faults.
+claim never uses files except [files.read, save]
+
 // Reads and parses a file, and names it in any complaint.
 fn load<T: Owned>(file: cli.File, parse: fn([u8]) -> T fails Invalid) -> T {
   source = io.read(file.path()) catch e { fail Invalid { why: e.unquoted() } }
   parse(source) catch e { fail Invalid { why: "{file.text()}: {e.why}" } }
 }
 
+// Refuses to save over a file that the run was given, other than the car.
+fn check_is_no_input(file: cli.File, options: Options) {
+  if io.is_same_file(file.path(), options.release.path()) {
+    fail Invalid { why: "{file.text()} is the release" }
+  }
+
+  if options.faults is some(faults_file) and io.is_same_file(file.path(), faults_file.path()) {
+    fail Invalid { why: "{file.text()} is a file of faults" }
+  }
+}
+
 // Saves even after a signal, and then says which spares were saved.
-fn save(file: cli.File, as_read: Car, findings: Findings, spares: [Spare?]) {
+fn save(file: cli.File, options: Options, as_read: Car, findings: Findings, spares: [Spare?]) {
+  claim before io.save { check_is_no_input returned _ }
+
   text = as_read.next_file(findings.charge / microjoules_per_wh, findings.versions, spares)
-  tasks.uncanceled(forever, () => io.save(file.path(), text))
+  tasks.uncanceled(forever, () => {
+    check_is_no_input(file, options)  // A link may have been made during the run.
+    io.save(file.path(), text)
+  }) catch io.Error(e) {
+    fail Invalid { why: e.unquoted() }
+  }
+
   if report.spares_line(as_read, spares) is some(line) { Console.print(line) }
 }
 
 // `as_read` is the car without this stop's options.
-fn update_and_report(vehicle: Car, as_read: Car, groups: [Group], save_to: cli.File?) -> u8 {
+fn update_and_report(vehicle: Car, as_read: Car, groups: [Group], options: Options) -> u8 {
   proved require release.changes_no_unit_twice(groups)
 
-  ended = worker.drive(Update.new(vehicle, groups, may_load_ahead: save_to is not none))
+  ended = worker.drive(Update.new(vehicle, groups, may_load_ahead: options.save is not none))
   findings = worker.inspect(vehicle.units.size)
   outcome = verdict.judge(groups, findings)
   Console.print("\n{report.version_list(vehicle, groups, findings)}")
 
   var exit_code = outcome.exit_code
-  if save_to is some(file) {
-    save(file, as_read, findings, ended.spares(vehicle)) catch e {
-      io.print_error("carupdate: the car wasn't saved: {e.unquoted()}")
+  if options.save is some(file) {
+    save(file, options, as_read, findings, ended.spares(vehicle)) catch e {
+      io.print_error("carupdate: the car wasn't saved: {e.why}")
       if outcome is not :not_ready { exit_code = 4 }
     }
   }
@@ -90,6 +112,13 @@ fn run(options: Options) -> u8 {
   }
 
   groups = release.skip(listed, options.skip)
+  if options.save is some(file) {
+    check_is_no_input(file, options) catch e {
+      // Any other trouble with the file is left for saving to report.
+      if e is Invalid(refusal) { fail Invalid { why: "--save: {refusal.why}" } }
+    }
+  }
+
   pace = if options.speed is some(speed) { 1s / speed } else { 0s }
   (exit_code, signal) = with SimulatedCar = Simulator.new(vehicle, mishaps) {
     with Link = (Bench { pace }) {
@@ -97,7 +126,7 @@ fn run(options: Options) -> u8 {
       // of its own.
       sockets.until_signal([:term, :hup], forever, () => {
         sockets.until_signal([:int], forever, () => {
-          update_and_report(vehicle, as_read, groups, options.save)
+          update_and_report(vehicle, as_read, groups, options)
         }).0
       })
     }
