@@ -1048,3 +1048,9 @@ test "--save doesn't replace the release by a link that's made during the run" w
     expect read_file("release") == release_json
   })
 }
+
+test "a mistyped folder for --save is refused before the car is touched" with scenarios {
+  with_tool(() => {
+    expect_refusal("car release --save missing/car", "--save: missing/car has no folder to go in")
+  })
+}
