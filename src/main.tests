@@ -1054,3 +1054,57 @@ test "a mistyped folder for --save is refused before the car is touched" with sc
     expect_refusal("car release --save missing/car", "--save: missing/car has no folder to go in")
   })
 }
+
+// Makes a folder, and links that lead to it, into it and to nowhere.
+fn make_places() {
+  main_host().run_function(() => {
+    io.make_folders("folder")
+    file_details.make_symlink("folder", "to-folder")
+    file_details.make_symlink("folder/new", "to-new")
+    file_details.make_symlink("missing/new", "to-missing")
+    file_details.make_symlink("../to-missing", "folder/to-link")
+    file_details.make_symlink("car/new", "to-file")
+  })
+}
+
+test "whatever names make up the path for --save, the car is either saved or never touched"
+    with scenarios {
+  with_tool(() => {
+    make_places()
+    way = each("", "./", "folder/", "to-folder/", "folder/../", "missing/", "missing/../", "car/")
+    name = each("new", "folder", "to-folder", "to-new", "to-missing", "to-link", "to-file", ".")
+    path = way + name + each("", "/")
+    saving = run_command("car release --parked 0 --charge 333 --save {path}")
+    if saving.exit_code == 2 {
+      expect saving.stdout == "" and saving.stderr.starts_with("carupdate: --save: {path} ")
+    } else {
+      expect saving.exit_code == 1 and run_command("{path} release --parked 0") == saving
+    }
+  })
+}
+
+test "--save is refused a folder, or a file with no folder to go in, and makes any other"
+    with scenarios {
+  with_tool(() => {
+    make_places()
+    for path in ["folder", "folder/", "to-folder", ".", "folder/.."] {
+      expect_refusal("car release --save {path}", "--save: {path} is a folder")
+    }
+
+    for path in ["missing/", "car/", "car/new", "missing/../new", "folder/to-link", "to-file"] {
+      expect_refusal("car release --save {path}", "--save: {path} has no folder to go in")
+    }
+
+    for path in ["new", "to-new", "folder/other", "to-folder/third"] {
+      expect run_command("car release --parked 0 --save {path}").exit_code == 1
+    }
+  })
+}
+
+test "the files and --skip are checked before --save" with scenarios {
+  with_tool(() => {
+    wrong = each("gone release", "car gone", "car release --faults gone", "car release --skip gone")
+    refused = run_command("{wrong} --save {each("release", "missing/car", ".")}")
+    expect refused.exit_code == 2 and refused == run_command(wrong)
+  })
+}
