@@ -87,6 +87,8 @@
 - Until the files and options have been checked, there's no run yet, and any signal ends the program at once.
 - The file for `--save` is checked after the files and `--skip`. If it only comes to be the release or a file
   of faults during the run, the save fails like any other.
+- If the file for `--save` is a link to nothing, it's the folder at the link's far end that has to be there. A
+  link to nothing that a save may not follow is refused too. A name that ends in a slash is always refused.
 - The names for `--skip` are checked after all the files, and only the first wrong one is reported.
 - A release is refused if a unit runs neither of its two versions, or is changed twice.
 - Unknown fields are refused. So are numbers too large for exact arithmetic: over 10^12 bytes, 10^9

@@ -60,8 +60,13 @@ rejected the image or been told to restart. The line before the verdict lists th
 
     Loaded for next time: screen 43%, motor 100%.
 
-FILE is refused with exit 2, before the car is touched, if it's the release or a file of faults, however
-it's spelled or linked.
+FILE is refused with exit 2, before the car is touched, if:
+- it's the release or a file of faults, however it's spelled or linked.
+- it's a folder, or the folder that should hold it is missing or isn't a folder.
+
+Any other failure to save, such as a full disk or a folder that you may not write, is only found after the
+update. It gives exit 4, or 3 if the car isn't ready. CAR's versions may then be stale, so correct them from
+the version list before the next run.
 
 With `--save`, when no group is underway and none can start, the groups that haven't started load their
 spares ahead. That needs no reserve, and goes on while more than 30 seconds are left and the charge covers

@@ -9,6 +9,7 @@ import system
 import tasks
 import ./bench { Bench, SimulatedCar }
 import ./car { Car, Spare }
+import ./destination { check_folder, check_is_no_input }
 import ./faults
 import ./input { Invalid, Seconds, WattHours }
 import ./link { Link }
@@ -54,14 +55,13 @@ fn load<T: Owned>(file: cli.File, parse: fn([u8]) -> T fails Invalid) -> T {
   parse(source) catch e { fail Invalid { why: "{file.text()}: {e.why}" } }
 }
 
-// Refuses to save over a file that the run was given, other than the car.
-fn check_is_no_input(file: cli.File, options: Options) {
-  if io.is_same_file(file.path(), options.release.path()) {
-    fail Invalid { why: "{file.text()} is the release" }
-  }
-
-  if options.faults is some(faults_file) and io.is_same_file(file.path(), faults_file.path()) {
-    fail Invalid { why: "{file.text()} is a file of faults" }
+fn check_destination(file: cli.File, options: Options) {
+  {
+    check_folder(file)
+    check_is_no_input(file, options.release, options.faults)
+  } catch e {
+    // Any other trouble with the file is left for saving to report.
+    if e is Invalid(refusal) { fail Invalid { why: "--save: {refusal.why}" } }
   }
 }
 
@@ -71,7 +71,8 @@ fn save(file: cli.File, options: Options, as_read: Car, findings: Findings, spar
 
   text = as_read.next_file(findings.charge / microjoules_per_wh, findings.versions, spares)
   tasks.uncanceled(forever, () => {
-    check_is_no_input(file, options)  // A link may have been made during the run.
+    // A link may have been made during the run.
+    check_is_no_input(file, options.release, options.faults)
     io.save(file.path(), text)
   }) catch io.Error(e) {
     fail Invalid { why: e.unquoted() }
@@ -112,12 +113,7 @@ fn run(options: Options) -> u8 {
   }
 
   groups = release.skip(listed, options.skip)
-  if options.save is some(file) {
-    check_is_no_input(file, options) catch e {
-      // Any other trouble with the file is left for saving to report.
-      if e is Invalid(refusal) { fail Invalid { why: "--save: {refusal.why}" } }
-    }
-  }
+  if options.save is some(file) { check_destination(file, options) }
 
   pace = if options.speed is some(speed) { 1s / speed } else { 0s }
   (exit_code, signal) = with SimulatedCar = Simulator.new(vehicle, mishaps) {

@@ -554,10 +554,15 @@ test "a car that can't be saved is still reported, with 4 in place of 0 or 1" wi
   with_tool(() => {
     write_file("car", with_spare(car_json, "motor", "9", 1000, 999))
     (stop, exit_code) = each(("--parked 3600", 4), ("--parked 0", 4), ("--charge 299", 3))
-    expect run_command("car release {stop} --save gone/car") == CommandResult {
+    (is_full, why) = each((true, "the disk is full"), (false, "access is denied"))
+    main_host().edit_disk(disk => {
+      if is_full { disk.free_bytes = 0 } else { disk.denied = ["next"] }
+    })
+
+    expect run_command("car release {stop} --save next") == CommandResult {
       exit_code,
       stdout: run_command("car release {stop}").stdout,
-      stderr: "carupdate: the car wasn't saved: gone/car: no such file or folder\n",
+      stderr: "carupdate: the car wasn't saved: next: {why}\n",
     }
   })
 }

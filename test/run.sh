@@ -37,5 +37,22 @@ for code_of_stop in 1 1 0; do
   expect_exit "$code_of_stop" "$PROGRAM" car.json "$examples/release.json" --parked 300 --save car.json
 done
 
-expect_exit 4 "$PROGRAM" car.json "$examples/release.json" --save missing/car.json
+# A real disk's folders and links. A refusal is all that's printed.
+cp "$examples/release.json" release.json
+mkdir folder
+ln release.json twin
+ln -s release.json to-release
+ln -s missing/car.json to-missing
+for refused in folder missing/ missing/car.json car.json/next to-missing twin to-release; do
+  expect_exit 2 "$PROGRAM" car.json release.json --save "$refused"
+  expect_text "carupdate: --save: $refused "
+  [ "$(wc -l < out)" -eq 1 ] || { echo "$refused: expected one line, but got: $(cat out)"; exit 1; }
+done
+
+ln -s folder/next.json to-next
+expect_exit 0 "$PROGRAM" car.json release.json --save to-next
+cmp car.json folder/next.json
+
+mkfifo pipe
+expect_exit 4 "$PROGRAM" car.json release.json --save pipe
 expect_text 'Ready to drive. Every group is up to date.'
