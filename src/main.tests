@@ -1113,3 +1113,14 @@ test "the files and --skip are checked before --save" with scenarios {
     expect refused.exit_code == 2 and refused == run_command(wrong)
   })
 }
+
+const two_files_of_faults: Str = embed "expected/two_files_of_faults.txt"
+
+test "a second --faults adds to the first" with scenarios {
+  with_tool(() => {
+    write_file("faults", `[{"type": "wont_start", "unit": "motor", "version": "6.0"}]`)
+    write_file("more", `[{"type": "damaged_image", "unit": "door"}]`)
+    expect run_command("car release --faults faults --faults more")
+      == CommandResult { exit_code: 1, stdout: two_files_of_faults }
+  })
+}
