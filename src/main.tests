@@ -1124,3 +1124,44 @@ test "a second --faults adds to the first" with scenarios {
       == CommandResult { exit_code: 1, stdout: two_files_of_faults }
   })
 }
+
+test "however the faults are dealt among files, the run is as if they were in one" with scenarios {
+  with_tool(() => {
+    // Each of these changes the news.
+    all = [
+      `{"type": "wont_start", "unit": "motor", "version": "6.0"}`,
+      `{"type": "damaged_image", "unit": "door", "times": 2}`,
+      `{"type": "early_return", "at": 140, "seconds": 90}`,
+    ]
+
+    var files: List<List<Str>> = [[], [], []]
+    for fault in all { files[each(0..3)].push(fault) }
+    for i, dealt in files { write_file("part{i}", "[{dealt.join(",")}]") }
+    expect run_command("car release --faults part0 --faults part1 --faults part2")
+      == run_with_faults("[{all.join(",")}]")
+  })
+}
+
+test "every file of faults is checked, and the first wrong one is named" with scenarios {
+  with_tool(() => {
+    write_file("right", "[]")
+    write_file("broken", "[")
+    write_file("mistyped", `[{"type": "silence", "unit": "wiper", "at": 0}]`)
+    names = List.filled_by(3, _ => each("right", "broken", "mistyped", "gone"))
+    first_wrong = names.first_where(name => name != "right") else "right"
+    expect run_command("car release --parked 0 --faults {names.join(" --faults ")}")
+      == run_command("car release --parked 0 --faults {first_wrong}")
+  })
+}
+
+test "--save is refused each of several files of faults" with scenarios {
+  with_tool(() => {
+    write_file("faults", `[{"type": "wont_start", "unit": "motor", "version": "6.0"}]`)
+    write_file("more", "[]")
+    saved = each("faults", "more")
+    expect_refusal(
+      "car release --faults faults --faults more --save {saved}",
+      "--save: {saved} is a file of faults",
+    )
+  })
+}
