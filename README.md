@@ -116,7 +116,9 @@ All three are JSON, with whole numbers, and examples/ has one of each.
 **The release** lists `groups`, most important first. Each has `changes` that take a `unit` `from` one
 image `to` another, and an image has a `version` and a size in `bytes`.
 
-**The faults** are a list of surprises for the worker. `at` is a second of the car's time.
+**The faults** are a list of surprises for the worker. `at` is a second of the car's time. `--faults` may be
+given several times, and the run is then as if all their faults were in one file. The files are checked in
+the order given, and the first wrong one is named.
 
 | `type` | Fields | What happens |
 |-|-|-|

@@ -29,12 +29,12 @@ fn lacks_folder(path: Path) -> Bool {
 }
 
 // Refuses a file that the run was given, other than the car.
-pub fn check_is_no_input(file: cli.File, release: cli.File, faults: cli.File?) {
+pub fn check_is_no_input(file: cli.File, release: cli.File, faults: [cli.File]) {
   if io.is_same_file(file.path(), release.path()) {
     fail Invalid { why: "{file.text()} is the release" }
   }
 
-  if faults is some(given) and io.is_same_file(file.path(), given.path()) {
+  if faults.any(given => io.is_same_file(file.path(), given.path())) {
     fail Invalid { why: "{file.text()} is a file of faults" }
   }
 }

@@ -25,6 +25,11 @@ expect_text 'Ready to drive. Every group is up to date.'
 expect_exit 2 "$PROGRAM" "$examples/car.json" missing
 expect_text 'no such file or folder'
 
+echo '[]' > none.json
+expect_exit 1 "$PROGRAM" "$examples/car.json" "$examples/release.json" \
+  --faults "$examples/faults.json" --faults none.json
+expect_text 'Still to be updated: driving.'
+
 # A real SIGTERM, half a second into an update that would take five.
 expect_exit 1 timeout --preserve-status 0.5 \
   "$PROGRAM" "$examples/car.json" "$examples/release.json" --speed 100
