@@ -1,11 +1,7 @@
 # Notes
 
 ## Open questions about the spec
-- Should a car be called ready when a skipped group is half changed, or has a unit that isn't heard? The
-  ticket for `--skip` says that skipped groups don't count toward the verdict or the exit code. But
-  SPEC.md and rule 6 allow "ready" only when every group's versions match, and skipping doesn't make mixed
-  brakes and steering safe. So for now that car is NOT ready, with exit 3, as in `NOT ready to drive.
-  Versions don't match in: driving. Skipped: driving.`
+None.
 
 ## Rules that must always hold
 1. A group starts only if the estimated charge and time cover installing and undoing it, along with

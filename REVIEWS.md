@@ -1,5 +1,7 @@
 # Reviews
 
+The owner has since decided cases 1, 6, 7, 8 and 9 below, and the first half of case 4. README.md has the answers.
+
 ## 2027-01-08, at 5d72b80
 **No bug found.** All of this was tried on the built program:
 - The 24 given cases, and 20,000 random cars of up to nine units, with nested gateways, spares,

@@ -809,6 +809,17 @@ test "nor does skipping a group whose unit isn't heard" with scenarios {
   })
 }
 
+const skipped_half_changed: Str = embed "expected/skipped_half_changed.txt"
+
+test "a skipped group that's half changed holds up nothing, though it could load ahead"
+    with scenarios {
+  with_tool(() => {
+    write_file("car", car_json.replace(`"2.0"`, `"2.1"`))
+    expect run_command("car release --parked 245 --skip driving --save car")
+      == CommandResult { exit_code: 3, stdout: skipped_half_changed }
+  })
+}
+
 test "a name to skip has to be exactly a group's" with scenarios {
   with_tool(() => {
     name = each("motor", "Driving", "driv", "driving,display", "")
