@@ -124,3 +124,22 @@ small, large = (cpu_seconds(*crowded_car([10**9] * count, 1830), 1, "--save", "n
 assert large < 35 * small, f"loading ahead: ten times the car took {large / small:.0f} times as long"
 with open("next.json") as saved:
     assert [unit["spare"]["loaded"] for unit in json.load(saved)["units"]] == [1800] * 1000
+
+
+def mending_car(count):
+    """Half the units are in half-changed pairs, which load ahead for a minute while the rest wait."""
+    car, groups = crowded_car([1] * count, 30 * count + 90)
+    pairs = count // 4
+    for i in range(pairs):
+        car["units"][2 * i]["version"] = "2"
+        car["units"][2 * i + 1]["restart_seconds"] = 10**6
+    mixed = [
+        {"name": f"pair-{i}", "changes": [change(f"unit-{u}", 60_000 // pairs) for u in (2 * i, 2 * i + 1)]}
+        for i in range(pairs)
+    ]
+    return car, groups[2 * pairs:] + mixed
+
+
+result = run(*mending_car(1000), "--save", "next.json")
+starts = [line for line in result.stdout.splitlines() if ": started" in line]
+assert result.returncode == 3 and len(starts) == 500 and starts[0].startswith("0:01:00"), starts[:1]
