@@ -166,7 +166,7 @@ Proved:
   the way back, is whole before its restart is only tested.
 - **Saving.** The saved text holds exactly the versions, spares and charge that it was made from.
   Gathering those, keeping the rest of the car as it was, writing the file, and that the next run accepts
-  it, are only tested.
+  it, are only tested. So is refusing the release, the faults or a wrong folder.
 - **Gateways.** No gateway is told to restart, or is erased, while a load is going on through it, by the
   car's own wiring. A load that's paused, or not yet resumed, doesn't count.
 - **Lines.** No line is sent more in a second than it can carry. That the shares are fair, fit their units
@@ -204,11 +204,12 @@ expect that:
 - with no faults, a car that ends ready with all but its half-changed groups skipped also does with none
   skipped, and a group that fits only ever waits for mending.
 
-Other tests lose, delay and reorder the worker's orders, send signals, cut the power during a save, and
-time cars of 1,000 units.
+Other tests lose, delay and reorder the worker's orders, mix signals, save through
+links, cut the power during a save, and time cars of 1,000 units.
 Indexes, arithmetic and `require` lines that the compiler can't prove safe are checked at run time.
 
 ## The code
 src/worker.stet sends each second's orders as concurrent tasks, through the port in src/link.stet, to
 the car in src/simulator.stet. src/update.stet plans them with no ports, from `schedule` (which groups
 run), `rollout` (one group), `job` (one unit), `traffic` (gateways) and `lines` (shares).
+src/destination.stet checks the file for `--save`.
