@@ -1,5 +1,5 @@
-// carupdate CAR RELEASE [--faults FILE]... [--speed N] [--parked SECONDS] [--charge WH]
-//   [--save FILE] [--skip GROUP]...
+// carupdate CAR RELEASE [--speed N] [--parked SECONDS] [--charge WH] [--save FILE]
+//   [--faults FILE]... [--skip GROUP]...
 //
 // Reads the files, connects the worker to a simulated car, and prints how it went.
 import cli
@@ -25,11 +25,11 @@ import ./worker
 data Options {
   car: cli.File,           // the car's battery, lines and units, in JSON
   release: cli.File,       // the groups of units to change, in JSON
-  faults: List<cli.File>,  // what goes wrong in the car, in JSON
   speed: Speed?,           // run at N times real time, and not as fast as possible
   parked: Seconds?,        // the time until the car is needed, in place of its parked_seconds
   charge: WattHours?,      // the battery's charge, in place of its charge_wh
   save: cli.File?,         // write the car for the next run, which may replace CAR
+  faults: List<cli.File>,  // what goes wrong in the car, in JSON
   skip: List<Text>,        // leave this group alone for this run
 }
 
@@ -107,7 +107,7 @@ fn run(options: Options) -> u8 {
   vehicle = as_read.at_stop(options.parked, options.charge)
   listed = load(options.release, source => release.parse(source, vehicle))
   mishaps =
-    options.faults.flat_map(file => { load(file, source => faults.parse(source, vehicle, listed)) })
+    options.faults.flat_map(file => load(file, source => faults.parse(source, vehicle, listed)))
 
   groups = release.skip(listed, options.skip)
   if options.save is some(file) { check_destination(file, options) }
