@@ -98,6 +98,7 @@ pub fn Schedule.start_next(edit self, supply: Supply, first: GroupId, end: Group
   require @entries.all(entry => entry.stage is not :waiting or entry.estimate.install.seconds > 0)
   claim if result is some(group) {
     group < @entries.size
+      and is_any_underway(@entries)
       and covers_everything(supply, @entries)
       and is_reserve_safe(supply, @entries)
   }
