@@ -28,7 +28,7 @@ pub type Update {
   news: List<Text> = [],
   closed_because: Text? = none,  // why no more groups may start
   may_load_ahead: Bool,
-  ahead_count: Size = 0,  // how many of the first groups this second's orders load ahead for
+  announced_count: Size = 0,  // how many of the first groups the news has as loading ahead
 }
   // It goes by the wiring of the car that it was made for.
   claim @traffic.routes == @vehicle.routes
@@ -145,7 +145,7 @@ pub fn Update.plan_second(edit self, supply: Supply, charge: Int) -> List<Order>
   // A unit is only sent the software that its group is heading for, and only once that has started,
   // unless it's loading ahead.
   claim if result is some(orders) {
-    every order in orders { @may_give(order) }
+    every order in orders { @may_give(order, @groups.size) }
   }
 
   // A skipped group's units get no orders, so they're never loaded, erased or restarted.
@@ -153,19 +153,20 @@ pub fn Update.plan_second(edit self, supply: Supply, charge: Int) -> List<Order>
     every order in orders { not is_unit_skipped(order.unit, @listed) }
   }
 
-  // Loading ahead is only done if it was asked for, and never once the update is closed, or while a
-  // group is underway.
-  claim if @is_loading_ahead() {
-    @may_load_ahead and @closed_because is none and not is_any_underway(@schedule.entries)
+  // Orders that are given with no group underway load ahead. That's only done if it was asked for,
+  // and never once the update is closed.
+  claim if result is not none and not is_any_underway(@schedule.entries) {
+    @may_load_ahead and @closed_because is none
   }
 
   // It delays no half-changed group, and only delays another when it's for the half-changed alone.
-  claim if @is_loading_ahead() { @only_delays_to_mend(supply) }
+  claim if result is some(orders) and not is_any_underway(@schedule.entries) {
+    @only_delays_to_mend(orders, supply)
+  }
 
   // It takes no unit down, and leaves 30 seconds, the charge for them and the charge for starting.
-  claim if @is_loading_ahead() {
-    result is some(orders)
-      and orders.all(order => not takes_down(order, @vehicle))
+  claim if result is some(orders) and not is_any_underway(@schedule.entries) {
+    orders.all(order => not takes_down(order, @vehicle))
       and can_afford_ahead(supply, charge, charge_written(orders, @vehicle))
   }
 
@@ -185,6 +186,7 @@ pub fn Update.plan_second(edit self, supply: Supply, charge: Int) -> List<Order>
 
   @protect_reserve(supply)
   if @start_or_load_ahead(supply, charge) is some(orders) { return orders }
+  @announced_count = 0  // Loading ahead is announced again if it resumes.
 
   underway = @groups_underway()
   if underway.is_empty() {
@@ -193,7 +195,7 @@ pub fn Update.plan_second(edit self, supply: Supply, charge: Int) -> List<Order>
   }
 
   for group in underway { @begin_steps(group) }
-  @orders()
+  @orders(ahead_count: 0)
 }
 
 // Starts nothing more, and sends back the groups that are installing. It's safe to call again.
@@ -227,20 +229,17 @@ fn Update.start_or_load_ahead(edit self, supply: Supply, charge: Int) -> List<Or
     or (covers_everything(supply, @schedule.entries) and is_reserve_safe(supply, @schedule.entries))
   claim @has_kept_others_waiting(old @schedule)
   claim if result is some(orders) {
-    @may_send_ahead(orders, supply, charge) and @only_delays_to_mend(supply)
-  } else {
-    not @is_loading_ahead()
+    @may_send_ahead(orders, @groups.size, supply, charge) and @only_delays_to_mend(orders, supply)
   }
 
-  announced = replace(edit @ahead_count, 0)
   if @is_mending_waiting() { @start_groups(supply, 0, @half_changed_count) }
   if @is_mending_waiting() {
     if @is_mending_underway() { return none }
-    if @load_ahead(@half_changed_count, announced, supply, charge) is some(orders) { return orders }
+    if @load_ahead(@half_changed_count, supply, charge) is some(orders) { return orders }
   }
 
   @start_groups(supply, @half_changed_count, @rollouts.size)
-  @load_ahead(@rollouts.size, announced, supply, charge)
+  @load_ahead(@rollouts.size, supply, charge)
 }
 
 // Starts the groups in `first..end` that fit. One that doesn't yet holds up none of the others.
@@ -268,52 +267,43 @@ fn Update.begin_steps(edit self, group: GroupId) {
 }
 
 // Returns a second's blocks for the spares of those of the first `count` groups that are waiting,
-// or none if they can't load ahead. The first `announced` groups were loading in the second before.
+// or none if they can't load ahead.
 //
 // It waits until no group is underway, so no gateway can go down, and these loads needn't hold any.
 // They're paused just by not being planned.
-fn Update.load_ahead(
-  edit self,
-  count: Size,
-  announced: Size,
-  supply: Supply,
-  charge: Int,
-) -> List<Order>? {
+fn Update.load_ahead(edit self, count: Size, supply: Supply, charge: Int) -> List<Order>? {
   require count <= @rollouts.size
-  proved require not @is_loading_ahead()
   claim @schedule.entries == (old @schedule).entries
-  claim @ahead_count == if result is none { 0 } else { count }
-  claim if result is some(orders) { @may_send_ahead(orders, supply, charge) }
+  claim if result is some(orders) { @may_send_ahead(orders, count, supply, charge) }
 
   if not @may_load_ahead or @closed_because is not none or supply.seconds <= job.patience {
     return none
   }
 
-  if @schedule.entries.any(entry => entry.stage.is_underway) { return none }
+  if @has_group_underway() { return none }
 
   var announcements = List<Text>()
-  for group in announced..count {
+  for group in @announced_count..count {
     if @is_waiting(group) { @rollouts[group].resume_ahead(edit announcements) }
   }
 
-  @ahead_count = count
-  orders = @orders()
+  orders = @orders(ahead_count: count)
   second = Work { seconds: 1, microjoules: @charge_for_blocks(orders) }
 
   // A flat battery starts no car, however little it needs.
   is_affordable = supply.covers(second) and supply.charge_for(second) < charge
-  if not is_affordable or orders.is_empty() {
-    @ahead_count = 0
-    return none
-  }
+  if not is_affordable or orders.is_empty() { return none }
 
   @news.append(announcements)
+  @announced_count = count
   orders
 }
 
 fn Update.is_waiting(self, group: GroupId) -> Bool { @schedule.entries[group].stage is :waiting }
 
-pub fn Update.is_loading_ahead(self) -> Bool { @ahead_count > 0 }
+fn Update.has_group_underway(self) -> Bool {
+  @schedule.entries.any(entry => entry.stage.is_underway)
+}
 
 fn Update.is_mending_waiting(self) -> Bool {
   @schedule.entries[..@half_changed_count].any(entry => entry.stage is :waiting)
@@ -346,12 +336,13 @@ fn Update.explain_waiting_groups(edit self, supply: Supply) {
 }
 
 // One order for each unit that's busy or loading ahead, if it has a share of its lines, or needs
-// none.
-fn Update.orders(self) -> List<Order> {
-  claim every order in result { @may_give(order) }
+// none. Of the groups that are waiting, only those among the first `ahead_count` load ahead.
+fn Update.orders(self, ahead_count: Size) -> List<Order> {
+  proved require ahead_count == 0 or not is_any_underway(@schedule.entries)
+  claim every order in result { @may_give(order, ahead_count) }
   claim every line, capacity in @capacities { bytes_on(line, result, @traffic.routes) <= capacity }
 
-  (restarts, loads) = @restarts_and_loads()
+  (restarts, loads) = @restarts_and_loads(ahead_count)
   transfers = loads.map(((unit, block)) => {
     Transfer { lines: @traffic.routes[unit].lines, wanted: block.size }
   })
@@ -359,7 +350,7 @@ fn Update.orders(self) -> List<Order> {
   var orders = restarts
   shares = lines.divide(@capacities, transfers)
   for i, size in shares {
-    invariant every order in orders { @may_give(order) }
+    invariant every order in orders { @may_give(order, ahead_count) }
     invariant every line in 0..@capacities.size {
       bytes_on(line, orders, @traffic.routes)
         == range_list(0, i).sum(k => if transfers[k].lines.has(line) { Int(shares[k]) } else { 0 })
@@ -367,7 +358,7 @@ fn Update.orders(self) -> List<Order> {
 
     (unit, block) = loads[i]
     if size > 0 {
-      proof may_give_less(self, unit, block, size)
+      proof may_give_less(self, ahead_count, unit, block, size)
       orders.push(Order { unit, command: :write(Block { ..block, size }) })
     }
   }
@@ -376,13 +367,14 @@ fn Update.orders(self) -> List<Order> {
 }
 
 // What those units would be sent if each had its lines to itself.
-fn Update.restarts_and_loads(self) -> (List<Order>, List<(UnitId, Block)>) {
-  claim @may_give_all(result.0, result.1)
+fn Update.restarts_and_loads(self, ahead_count: Size) -> (List<Order>, List<(UnitId, Block)>) {
+  proved require ahead_count == 0 or not is_any_underway(@schedule.entries)
+  claim @may_give_all(result.0, result.1, ahead_count)
 
   var restarts = List<Order>(), loads = List<(UnitId, Block)>()
   for group, rollout in @rollouts {
     is_waiting = @is_waiting(group)
-    if is_waiting and group >= @ahead_count { continue }
+    if is_waiting and group >= ahead_count { continue }
     for job in rollout.jobs {
       match @traffic.activities[job.unit] {
         :loading_spare | :rewriting => loads.push((job.unit, job.largest_block()))
@@ -397,9 +389,9 @@ fn Update.restarts_and_loads(self) -> (List<Order>, List<(UnitId, Block)>) {
   (restarts, loads)
 }
 
-proof fn may_give_less(update: Update, unit: UnitId, block: Block, size: Size) {
-  require update.may_give(Order { unit, command: :write(block) }), size <= block.size
-  claim update.may_give(Order { unit, command: :write(Block { ..block, size }) })
+proof fn may_give_less(update: Update, ahead_count: Size, unit: UnitId, block: Block, size: Size) {
+  require update.may_give(Order { unit, command: :write(block) }, ahead_count), size <= block.size
+  claim update.may_give(Order { unit, command: :write(Block { ..block, size }) }, ahead_count)
 }
 
 spec fn bytes_on(line: LineId, orders: [Order], routes: [Route]) -> Int {
@@ -424,18 +416,24 @@ spec fn Update.has_kept_others_waiting(self, before: Schedule) -> Bool {
   }
 }
 
-spec fn Update.only_delays_to_mend(self, supply: Supply) -> Bool {
+spec fn Update.only_delays_to_mend(self, orders: [Order], supply: Supply) -> Bool {
   none_can_start(0, @half_changed_count, supply, @schedule.entries)
     and (none_can_start(0, @groups.size, supply, @schedule.entries)
-      or (@ahead_count == @half_changed_count and @is_mending_waiting()))
+      or (@is_mending_waiting() and orders.all(order => @may_give(order, @half_changed_count))))
 }
 
-spec fn Update.may_send_ahead(self, orders: [Order], supply: Supply, charge: Int) -> Bool {
+spec fn Update.may_send_ahead(
+  self,
+  orders: [Order],
+  count: Size,
+  supply: Supply,
+  charge: Int,
+) -> Bool {
   @may_load_ahead
     and @closed_because is none
     and not is_any_underway(@schedule.entries)
     and can_afford_ahead(supply, charge, charge_written(orders, @vehicle))
-    and orders.all(order => @may_give(order))
+    and orders.all(order => @may_give(order, count))
     and every line, capacity in @capacities { bytes_on(line, orders, @traffic.routes) <= capacity }
 }
 
@@ -467,14 +465,15 @@ spec fn takes_down(order: Order, vehicle: Car) -> Bool {
   }
 }
 
-pub spec fn Update.may_give(self, order: Order) -> Bool {
-  @is_next_underway(order) or @is_next_ahead(order)
+// Whether an order is called for, if only the first `ahead_count` groups may load ahead.
+pub spec fn Update.may_give(self, order: Order, ahead_count: Size) -> Bool {
+  @is_next_underway(order) or @is_next_ahead(order, ahead_count)
 }
 
-// Whether an order is the next block for a spare in a waiting group that's loading ahead.
-spec fn Update.is_next_ahead(self, order: Order) -> Bool {
-  any group, rollout in @rollouts {
-    group < @ahead_count
+// Whether an order is the next block for a spare in a waiting group, while no group is underway.
+spec fn Update.is_next_ahead(self, order: Order, ahead_count: Size) -> Bool {
+  not is_any_underway(@schedule.entries) and any group, rollout in @rollouts {
+    group < ahead_count
       and @schedule.entries.get(group) is some(entry)
       and entry.stage is :waiting
       and any job in rollout.jobs { job.can_load_ahead() and job.calls_for(order) }
@@ -490,9 +489,14 @@ spec fn Update.is_next_underway(self, order: Order) -> Bool {
   }
 }
 
-spec fn Update.may_give_all(self, restarts: [Order], loads: [(UnitId, Block)]) -> Bool {
-  restarts.all(order => order.command is :restart(_) and @may_give(order))
-    and loads.all(((unit, block)) => @may_give(Order { unit, command: :write(block) }))
+spec fn Update.may_give_all(
+  self,
+  restarts: [Order],
+  loads: [(UnitId, Block)],
+  ahead_count: Size,
+) -> Bool {
+  restarts.all(order => order.command is :restart(_) and @may_give(order, ahead_count))
+    and loads.all(((unit, block)) => @may_give(Order { unit, command: :write(block) }, ahead_count))
 }
 
 spec fn is_allowed(order: Order, traffic: Traffic) -> Bool {
@@ -505,7 +509,8 @@ spec fn is_allowed(order: Order, traffic: Traffic) -> Bool {
 
 // Takes in the replies to this second's orders, in the same order, and what that second has left.
 pub fn Update.hear(edit self, orders: [Order], replies: [Reply], supply: Supply) {
-  proved require @is_loading_ahead() or every order in orders { is_allowed(order, @traffic) }
+  proved require not is_any_underway(@schedule.entries)
+    or every order in orders { is_allowed(order, @traffic) }
 
   var answers = Map<UnitId, Answer>()
   for i, order in orders {
@@ -513,7 +518,8 @@ pub fn Update.hear(edit self, orders: [Order], replies: [Reply], supply: Supply)
     answers[order.unit] = Answer { reply: replies[i], block_size }
   }
 
-  if @is_loading_ahead() {
+  // With no group underway, the orders were for loading ahead.
+  if not @has_group_underway() {
     for group in 0..@rollouts.size {
       if @is_waiting(group) { @hear_ahead(group, answers) }
     }
