@@ -849,18 +849,18 @@ test "the files are checked as before, skipped groups included" with scenarios {
   })
 }
 
-const mended_ahead: Str = embed "expected/mended_ahead.txt"
+const half_changed_ahead: Str = embed "expected/half_changed_ahead.txt"
 
 test "a half-changed group loads ahead until it fits, though other groups would fit first"
     with scenarios {
   with_tool(() => {
     write_file("car", car_json.replace(`"2.0"`, `"2.1"`))
     expect run_command("car release --parked 245 --save car")
-      == CommandResult { exit_code: 1, stdout: mended_ahead }
+      == CommandResult { exit_code: 1, stdout: half_changed_ahead }
   })
 }
 
-const mending_silent: Str = embed "expected/mending_silent.txt"
+const half_changed_silent: Str = embed "expected/half_changed_silent.txt"
 
 test "the other groups start on the second that a half-changed one can't load ahead"
     with scenarios {
@@ -868,7 +868,7 @@ test "the other groups start on the second that a half-changed one can't load ah
     write_file("car", car_json.replace(`"2.0"`, `"2.1"`))
     write_file("faults", `[{"type": "silence", "unit": "motor", "at": 10, "seconds": 40}]`)
     expect run_command("car release --faults faults --parked 245 --save car")
-      == CommandResult { exit_code: 3, stdout: mending_silent }
+      == CommandResult { exit_code: 3, stdout: half_changed_silent }
   })
 }
 
@@ -880,14 +880,14 @@ fn reversed_release() -> Text {
   "\{\"groups\": [{groups.reversed().join(",")}]}"
 }
 
-const mended_in_turn: Str = embed "expected/mended_in_turn.txt"
+const half_changed_in_turn: Str = embed "expected/half_changed_in_turn.txt"
 
 test "the other groups wait while one half-changed group waits for another" with scenarios {
   with_tool(() => {
     write_file("car", car_json.replace(`"2.0"`, `"2.1"`).replace("1.4", "1.5"))
     write_file("release", reversed_release())
     expect run_command("car release --parked 292")
-      == CommandResult { exit_code: 1, stdout: mended_in_turn }
+      == CommandResult { exit_code: 1, stdout: half_changed_in_turn }
   })
 }
 

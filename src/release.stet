@@ -153,7 +153,7 @@ pub spec fn keeps_listed_order(groups: [Group], listed: [Group], vehicle: Car) -
   }
 }
 
-// The car can't be driven until its half-changed groups are mended, so they come before the rest.
+// The car can't be driven while a group is half changed, so those come before the rest.
 pub fn in_working_order(groups: [Group], vehicle: Car) -> List<Group> {
   proved require changes_no_unit_twice(groups)
   claim changes_no_unit_twice(result) and is_permutation(result, groups)

@@ -95,7 +95,10 @@ pub fn Schedule.new(estimates: [Estimate]) -> Schedule {
 // underway.
 pub fn Schedule.start_next(edit self, supply: Supply, first: GroupId, end: GroupId) -> GroupId? {
   require first <= end <= @entries.size
-  require @entries.all(entry => entry.stage is not :waiting or entry.estimate.install.seconds > 0)
+  proved require every entry in @entries {
+    if entry.stage is :waiting { entry.estimate.install.seconds > 0 }
+  }
+
   claim if result is some(group) {
     group < @entries.size
       and is_any_underway(@entries)

@@ -161,7 +161,7 @@ pub fn Update.plan_second(edit self, supply: Supply, charge: Int) -> List<Order>
 
   // It delays no half-changed group, and only delays another when it's for the half-changed alone.
   claim if result is some(orders) and not is_any_underway(@schedule.entries) {
-    @only_delays_to_mend(orders, supply)
+    @only_delays_for_half_changed(orders, supply)
   }
 
   // It takes no unit down, and leaves 30 seconds, the charge for them and the charge for starting.
@@ -222,19 +222,20 @@ fn Update.protect_reserve(edit self, supply: Supply) {
 
 // Starts the groups that may. If none is then underway, returns any blocks for loading ahead.
 //
-// The car can't be driven until it's mended. A half-changed group that doesn't fit may come to, by
+// The car can't be driven while a group is half changed. One that doesn't fit may come to, by
 // loading ahead or when another has finished, so the rest mustn't use up the stop meanwhile.
 fn Update.start_or_load_ahead(edit self, supply: Supply, charge: Int) -> List<Order>? {
   claim @schedule.entries == (old @schedule).entries
     or (covers_everything(supply, @schedule.entries) and is_reserve_safe(supply, @schedule.entries))
   claim @has_kept_others_waiting(old @schedule)
   claim if result is some(orders) {
-    @may_send_ahead(orders, @groups.size, supply, charge) and @only_delays_to_mend(orders, supply)
+    @may_send_ahead(orders, @groups.size, supply, charge)
+      and @only_delays_for_half_changed(orders, supply)
   }
 
-  if @is_mending_waiting() { @start_groups(supply, 0, @half_changed_count) }
-  if @is_mending_waiting() {
-    if @is_mending_underway() { return none }
+  @start_groups(supply, 0, @half_changed_count)
+  if @has_half_changed_waiting() {
+    if @has_half_changed_underway() { return none }
     if @load_ahead(@half_changed_count, supply, charge) is some(orders) { return orders }
   }
 
@@ -254,6 +255,9 @@ fn Update.start_groups(edit self, supply: Supply, first: GroupId, end: GroupId) 
     or is_any_underway(@schedule.entries)
 
   if @closed_because is not none { return }
+
+  // This runs every second, and `start_next` adds up all the groups underway.
+  if not @schedule.entries[first..end].any(entry => entry.stage is :waiting) { return }
   while @schedule.start_next(supply, first, end) is some(group) {
     rollout = @rollouts[group]
     @news.push("group {rollout.name}: started; {report.need_text(rollout.estimate(), supply)}")
@@ -305,11 +309,11 @@ fn Update.has_group_underway(self) -> Bool {
   @schedule.entries.any(entry => entry.stage.is_underway)
 }
 
-fn Update.is_mending_waiting(self) -> Bool {
+fn Update.has_half_changed_waiting(self) -> Bool {
   @schedule.entries[..@half_changed_count].any(entry => entry.stage is :waiting)
 }
 
-fn Update.is_mending_underway(self) -> Bool {
+fn Update.has_half_changed_underway(self) -> Bool {
   @schedule.entries[..@half_changed_count].any(entry => entry.stage.is_underway)
 }
 
@@ -407,7 +411,7 @@ spec fn bytes_on(line: LineId, orders: [Order], routes: [Route]) -> Int {
 }
 
 spec fn Update.has_kept_others_waiting(self, before: Schedule) -> Bool {
-  if @is_mending_waiting() and @is_mending_underway() {
+  if @has_half_changed_waiting() and @has_half_changed_underway() {
     every group, entry in before.entries {
       if group >= @half_changed_count and entry.stage is :waiting {
         @schedule.entries.get(group)?.stage == :waiting
@@ -416,10 +420,11 @@ spec fn Update.has_kept_others_waiting(self, before: Schedule) -> Bool {
   }
 }
 
-spec fn Update.only_delays_to_mend(self, orders: [Order], supply: Supply) -> Bool {
+spec fn Update.only_delays_for_half_changed(self, orders: [Order], supply: Supply) -> Bool {
   none_can_start(0, @half_changed_count, supply, @schedule.entries)
     and (none_can_start(0, @groups.size, supply, @schedule.entries)
-      or (@is_mending_waiting() and orders.all(order => @may_give(order, @half_changed_count))))
+      or (@has_half_changed_waiting()
+        and orders.all(order => @may_give(order, @half_changed_count))))
 }
 
 spec fn Update.may_send_ahead(

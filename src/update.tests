@@ -237,11 +237,11 @@ test "no optional work comes before a half-changed group, wherever that's listed
     mixed = world.groups.filter(group => is_mixed(group, world))
     whole = world.groups.filter(group => not is_mixed(group, world))
 
-    // The first is mended if it would have been with nothing else to do.
+    // The first is installed if it would have been with nothing else to do.
     first = mixed.first() else continue
-    mended = "{first.name}: installed"
-    if run(World { ..world, groups: [first] }, [], Weather {}, edit rng).news.contains(mended) {
-      expect run(world, [], Weather {}, edit rng).news.contains(mended)
+    installed = "{first.name}: installed"
+    if run(World { ..world, groups: [first] }, [], Weather {}, edit rng).news.contains(installed) {
+      expect run(world, [], Weather {}, edit rng).news.contains(installed)
     }
 
     // An early return shows the order of giving up too.
@@ -288,7 +288,8 @@ test "a car that would end ready with its optional groups skipped ends ready wit
   var rng = random.new(seed)
   var world = half_changed_world(edit rng)
 
-  // This closes in on the shortest stop that mends the car, where there's the least to spare.
+  // This closes in on the shortest stop that leaves the car ready, where there's the least to
+  // spare.
   var too_short = 0, enough = 512
   while enough - too_short > 1 {
     seconds = (too_short + enough) / 2
@@ -302,7 +303,7 @@ test "a car that would end ready with its optional groups skipped ends ready wit
   }
 }
 
-test "whatever breaks, nothing but mending is done until it has all started or can't go on" (
+test "whatever breaks, only half-changed groups get orders until all have started or can't go on" (
   seed: u32,
 ) {
   weather = Weather { loads_ahead: each(false, true) }
@@ -311,10 +312,10 @@ test "whatever breaks, nothing but mending is done until it has all started or c
   for _ in 0..4 {
     world.vehicle = world.vehicle.at_stop(rng.below(200), none)
     faults = random_faults(world, edit rng)
-    mending = run(skipping_optional_groups(world), faults, weather, edit rng).plans
+    alone = run(skipping_optional_groups(world), faults, weather, edit rng).plans
     mixed_count = world.groups.count(group => is_mixed(group, world))
-    wait = mending.count(plan => plan.started < mixed_count)
-    expect run(world, faults, weather, edit rng).plans.first_items(wait) == mending[..wait]
+    wait = alone.count(plan => plan.started < mixed_count)
+    expect run(world, faults, weather, edit rng).plans.first_items(wait) == alone[..wait]
   }
 }
 
@@ -383,8 +384,8 @@ test "loading ahead only adds blocks for spares, with time and charge that no gr
     expect_whole_groups(world, ending)
 
     // It only changes the run if a half-changed group loads ahead, alone, before the others.
-    mending = world.groups.filter(group => is_mixed(group, world))
-    same = ending.plans.find_where(plan => plan.is_ahead and is_only_for(mending, plan.orders))
+    mixed = world.groups.filter(group => is_mixed(group, world))
+    same = ending.plans.find_where(plan => plan.is_ahead and is_only_for(mixed, plan.orders))
       else plain.plans.size
     expect ending.plans.first_items(min(same, plain.plans.size)) == plain.plans.first_items(same)
     expect not plain.news.contains("loading ahead")

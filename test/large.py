@@ -126,7 +126,7 @@ with open("next.json") as saved:
     assert [unit["spare"]["loaded"] for unit in json.load(saved)["units"]] == [1800] * 1000
 
 
-def mending_car(count):
+def half_changed_car(count):
     """Half the units are in half-changed pairs, which load ahead for a minute while the rest wait."""
     car, groups = crowded_car([1] * count, 30 * count + 90)
     pairs = count // 4
@@ -140,6 +140,6 @@ def mending_car(count):
     return car, groups[2 * pairs:] + mixed
 
 
-result = run(*mending_car(1000), "--save", "next.json")
+result = run(*half_changed_car(1000), "--save", "next.json")
 starts = [line for line in result.stdout.splitlines() if ": started" in line]
 assert result.returncode == 3 and len(starts) == 500 and starts[0].startswith("0:01:00"), starts[:1]
