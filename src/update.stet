@@ -16,11 +16,16 @@ import ./supply { Supply, Work, is_enough }
 import ./traffic { Traffic }
 
 pub type Update {
+  // Only claims can read these three, and a build leaves them out. The rules about skipping need
+  // all of the release, and the rest need just the groups that are worked on.
   pub readonly vehicle: ProofOnly<Car>,
-  pub readonly groups: ProofOnly<List<Group>>,
   pub readonly listed: ProofOnly<List<Group>>,  // the release, with its skipped groups
-  capacities: List<Size>,
-  joules_per_mb: List<JoulesPerMegabyte>,
+  pub readonly groups: ProofOnly<List<Group>>,  // those that aren't skipped, in working order
+
+  // Since the code can't read `vehicle`, it has its own copy of the figures that it needs.
+  capacities: List<Size>,                  // each line's bytes per second
+  joules_per_mb: List<JoulesPerMegabyte>,  // for each unit
+
   rollouts: List<Rollout>,
   half_changed_count: Size,  // how many of the first groups were found half changed
   pub readonly schedule: Schedule,
