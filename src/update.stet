@@ -1,5 +1,7 @@
 // The whole update, one second at a time. It uses no ports: it gives orders and is told the
-// replies.
+// replies. This file has its state, each second's plan and turning groups back.
+part update/starting, update/loading_ahead, update/orders, update/replies, update/rules
+
 import ./car { Car, LineId, Route, Spare, UnitId }
 import ./input { JoulesPerMegabyte }
 import ./job { Progress }
@@ -203,6 +205,12 @@ pub fn Update.plan_second(edit self, supply: Supply, charge: Int) -> List<Order>
   @orders(ahead_count: 0)
 }
 
+fn Update.begin_steps(edit self, group: GroupId) {
+  require group < @rollouts.size, @schedule.entries[group].stage.is_underway
+
+  @rollouts[group].begin_steps(edit @traffic, edit @news)
+}
+
 // Starts nothing more, and sends back the groups that are installing. It's safe to call again.
 pub fn Update.stop(edit self) {
   claim @closed_because is not none
@@ -225,365 +233,6 @@ fn Update.protect_reserve(edit self, supply: Supply) {
   }
 }
 
-// Starts the groups that may. If none is then underway, returns any blocks for loading ahead.
-//
-// The car can't be driven while a group is half changed. One that doesn't fit may come to, by
-// loading ahead or when another has finished, so the rest mustn't use up the stop meanwhile.
-fn Update.start_or_load_ahead(edit self, supply: Supply, charge: Int) -> List<Order>? {
-  claim @schedule.entries == (old @schedule).entries
-    or (covers_everything(supply, @schedule.entries) and is_reserve_safe(supply, @schedule.entries))
-  claim @has_kept_others_waiting(old @schedule)
-  claim if result is some(orders) {
-    @may_send_ahead(orders, @groups.size, supply, charge)
-      and @only_delays_for_half_changed(orders, supply)
-  }
-
-  @start_groups(supply, 0, @half_changed_count)
-  if @has_half_changed_waiting() {
-    if @has_half_changed_underway() { return none }
-    if @load_ahead(@half_changed_count, supply, charge) is some(orders) { return orders }
-  }
-
-  @start_groups(supply, @half_changed_count, @rollouts.size)
-  @load_ahead(@rollouts.size, supply, charge)
-}
-
-// Starts the groups in `first..end` that fit. One that doesn't yet holds up none of the others.
-fn Update.start_groups(edit self, supply: Supply, first: GroupId, end: GroupId) {
-  require first <= end <= @rollouts.size
-  claim @schedule.entries == (old @schedule).entries
-    or (covers_everything(supply, @schedule.entries) and is_reserve_safe(supply, @schedule.entries))
-  claim @schedule.entries == (old @schedule).entries or is_any_underway(@schedule.entries)
-  claim is_same_outside(first, end, (old @schedule).entries, @schedule.entries)
-  claim @closed_because is not none
-    or none_can_start(first, end, supply, @schedule.entries)
-    or is_any_underway(@schedule.entries)
-
-  if @closed_because is not none { return }
-
-  // This runs every second, and `start_next` adds up all the groups underway.
-  if not @schedule.entries[first..end].any(entry => entry.stage is :waiting) { return }
-  while @schedule.start_next(supply, first, end) is some(group) {
-    rollout = @rollouts[group]
-    @news.push("group {rollout.name}: started; {report.need_text(rollout.estimate(), supply)}")
-  }
-}
-
-fn Update.begin_steps(edit self, group: GroupId) {
-  require group < @rollouts.size, @schedule.entries[group].stage.is_underway
-
-  @rollouts[group].begin_steps(edit @traffic, edit @news)
-}
-
-// Returns a second's blocks for the spares of those of the first `count` groups that are waiting,
-// or none if they can't load ahead.
-//
-// It waits until no group is underway, so no gateway can go down, and these loads needn't hold any.
-// They're paused just by not being planned.
-fn Update.load_ahead(edit self, count: Size, supply: Supply, charge: Int) -> List<Order>? {
-  require count <= @rollouts.size
-  claim @schedule.entries == (old @schedule).entries
-  claim if result is some(orders) { @may_send_ahead(orders, count, supply, charge) }
-
-  if not @may_load_ahead or @closed_because is not none or supply.seconds <= job.patience {
-    return none
-  }
-
-  if @has_group_underway() { return none }
-
-  var announcements = List<Text>()
-  for group in @announced_count..count {
-    if @is_waiting(group) { @rollouts[group].resume_ahead(edit announcements) }
-  }
-
-  orders = @orders(ahead_count: count)
-  second = Work { seconds: 1, microjoules: @charge_for_blocks(orders) }
-
-  // A flat battery starts no car, however little it needs.
-  is_affordable = supply.covers(second) and supply.charge_for(second) < charge
-  if not is_affordable or orders.is_empty() { return none }
-
-  @news.append(announcements)
-  @announced_count = count
-  orders
-}
-
-fn Update.is_waiting(self, group: GroupId) -> Bool { @schedule.entries[group].stage is :waiting }
-
-fn Update.has_group_underway(self) -> Bool {
-  @schedule.entries.any(entry => entry.stage.is_underway)
-}
-
-fn Update.has_half_changed_waiting(self) -> Bool {
-  @schedule.entries[..@half_changed_count].any(entry => entry.stage is :waiting)
-}
-
-fn Update.has_half_changed_underway(self) -> Bool {
-  @schedule.entries[..@half_changed_count].any(entry => entry.stage.is_underway)
-}
-
-fn Update.charge_for_blocks(self, orders: [Order]) -> i128 {
-  claim result == charge_written(orders, @vehicle)
-
-  var microjoules: i128 = 0
-  for order in orders {
-    if order.command is :write(block) {
-      microjoules += i128(block.size) * @joules_per_mb[order.unit]
-    }
-  }
-
-  microjoules
-}
-
-fn Update.explain_waiting_groups(edit self, supply: Supply) {
-  for group, rollout in @rollouts {
-    if not @is_waiting(group) { continue }
-    why = @closed_because
-      else "{report.need_text(rollout.estimate(), supply)}, and has {report.supply_text(supply)}"
-    @news.push("group {rollout.name}: not started; {why}")
-  }
-}
-
-// One order for each unit that's busy or loading ahead, if it has a share of its lines, or needs
-// none. Of the groups that are waiting, only those among the first `ahead_count` load ahead.
-fn Update.orders(self, ahead_count: Size) -> List<Order> {
-  proved require ahead_count == 0 or not is_any_underway(@schedule.entries)
-  claim every order in result { @may_give(order, ahead_count) }
-  claim every line, capacity in @capacities { bytes_on(line, result, @traffic.routes) <= capacity }
-
-  (restarts, loads) = @restarts_and_loads(ahead_count)
-  transfers = loads.map(((unit, block)) => {
-    Transfer { lines: @traffic.routes[unit].lines, wanted: block.size }
-  })
-
-  var orders = restarts
-  shares = lines.divide(@capacities, transfers)
-  for i, size in shares {
-    invariant every order in orders { @may_give(order, ahead_count) }
-    invariant every line in 0..@capacities.size {
-      bytes_on(line, orders, @traffic.routes)
-        == range_list(0, i).sum(k => if transfers[k].lines.has(line) { Int(shares[k]) } else { 0 })
-    }
-
-    (unit, block) = loads[i]
-    if size > 0 {
-      proof may_give_less(self, ahead_count, unit, block, size)
-      orders.push(Order { unit, command: :write(Block { ..block, size }) })
-    }
-  }
-
-  orders
-}
-
-// What those units would be sent if each had its lines to itself.
-fn Update.restarts_and_loads(self, ahead_count: Size) -> (List<Order>, List<(UnitId, Block)>) {
-  proved require ahead_count == 0 or not is_any_underway(@schedule.entries)
-  claim @may_give_all(result.0, result.1, ahead_count)
-
-  var restarts = List<Order>(), loads = List<(UnitId, Block)>()
-  for group, rollout in @rollouts {
-    is_waiting = @is_waiting(group)
-    if is_waiting and group >= ahead_count { continue }
-    for job in rollout.jobs {
-      match @traffic.activities[job.unit] {
-        :loading_spare | :rewriting => loads.push((job.unit, job.largest_block()))
-        :restarting =>
-          restarts.push(Order { unit: job.unit, command: :restart(job.target().version) })
-        :idle if is_waiting and job.can_load_ahead() => loads.push((job.unit, job.largest_block()))
-        :idle | :halted | :lost => {}
-      }
-    }
-  }
-
-  (restarts, loads)
-}
-
-proof fn may_give_less(update: Update, ahead_count: Size, unit: UnitId, block: Block, size: Size) {
-  require update.may_give(Order { unit, command: :write(block) }, ahead_count), size <= block.size
-  claim update.may_give(Order { unit, command: :write(Block { ..block, size }) }, ahead_count)
-}
-
-spec fn bytes_on(line: LineId, orders: [Order], routes: [Route]) -> Int {
-  orders.sum(order => {
-    if order.command is :write(block)
-        and routes.get(order.unit) is some(route)
-        and route.lines.has(line) {
-      Int(block.size)
-    } else {
-      0
-    }
-  })
-}
-
-spec fn Update.has_kept_others_waiting(self, before: Schedule) -> Bool {
-  if @has_half_changed_waiting() and @has_half_changed_underway() {
-    every group, entry in before.entries {
-      if group >= @half_changed_count and entry.stage is :waiting {
-        @schedule.entries.get(group)?.stage == :waiting
-      }
-    }
-  }
-}
-
-spec fn Update.only_delays_for_half_changed(self, orders: [Order], supply: Supply) -> Bool {
-  none_can_start(0, @half_changed_count, supply, @schedule.entries)
-    and (none_can_start(0, @groups.size, supply, @schedule.entries)
-      or (@has_half_changed_waiting()
-        and orders.all(order => @may_give(order, @half_changed_count))))
-}
-
-spec fn Update.may_send_ahead(
-  self,
-  orders: [Order],
-  count: Size,
-  supply: Supply,
-  charge: Int,
-) -> Bool {
-  @may_load_ahead
-    and @closed_because is none
-    and not is_any_underway(@schedule.entries)
-    and can_afford_ahead(supply, charge, charge_written(orders, @vehicle))
-    and orders.all(order => @may_give(order, count))
-    and every line, capacity in @capacities { bytes_on(line, orders, @traffic.routes) <= capacity }
-}
-
-spec fn can_afford_ahead(supply: Supply, charge: Int, microjoules: Int) -> Bool {
-  supply.seconds > 30
-    and is_enough(supply, 1, microjoules)
-    and microjoules + supply.watts * 1_000_000 < charge
-}
-
-spec fn charge_written(orders: [Order], vehicle: Car) -> Int {
-  orders.sum(order => {
-    if order.command is :write(block) and vehicle.units.get(order.unit) is some(unit) {
-      block.size * unit.joules_per_mb
-    } else {
-      0
-    }
-  })
-}
-
-spec fn is_unit_skipped(unit: UnitId, listed: [Group]) -> Bool {
-  any group in listed { group.is_skipped and group.has_unit(unit) }
-}
-
-spec fn takes_down(order: Order, vehicle: Car) -> Bool {
-  match order.command {
-    :write(_) => not (vehicle.units.get(order.unit) is some(unit) and unit.has_spare)
-    :restart(_) => true
-    :report => false
-  }
-}
-
-// Whether an order is called for, if only the first `ahead_count` groups may load ahead.
-pub spec fn Update.may_give(self, order: Order, ahead_count: Size) -> Bool {
-  @is_next_underway(order) or @is_next_ahead(order, ahead_count)
-}
-
-// Whether an order is the next block for a spare in a waiting group, while no group is underway.
-spec fn Update.is_next_ahead(self, order: Order, ahead_count: Size) -> Bool {
-  not is_any_underway(@schedule.entries) and any group, rollout in @rollouts {
-    group < ahead_count
-      and @schedule.entries.get(group) is some(entry)
-      and entry.stage is :waiting
-      and any job in rollout.jobs { job.can_load_ahead() and job.calls_for(order) }
-  }
-}
-
-// Whether an order is the next that a group underway needs, and its way is clear.
-spec fn Update.is_next_underway(self, order: Order) -> Bool {
-  is_allowed(order, @traffic) and any group, rollout in @rollouts {
-    @schedule.entries.get(group) is some(entry)
-      and entry.stage.is_underway
-      and any job in rollout.jobs { job.calls_for(order) }
-  }
-}
-
-spec fn Update.may_give_all(
-  self,
-  restarts: [Order],
-  loads: [(UnitId, Block)],
-  ahead_count: Size,
-) -> Bool {
-  restarts.all(order => order.command is :restart(_) and @may_give(order, ahead_count))
-    and loads.all(((unit, block)) => @may_give(Order { unit, command: :write(block) }, ahead_count))
-}
-
-spec fn is_allowed(order: Order, traffic: Traffic) -> Bool {
-  order.unit < traffic.activities.size and match order.command {
-    :write(_) => traffic.activities[order.unit] is :loading_spare | :rewriting
-    :restart(_) => traffic.activities[order.unit] is :restarting
-    :report => false
-  }
-}
-
-// Takes in the replies to this second's orders, in the same order, and what that second has left.
-pub fn Update.hear(edit self, orders: [Order], replies: [Reply], supply: Supply) {
-  proved require not is_any_underway(@schedule.entries)
-    or every order in orders { is_allowed(order, @traffic) }
-
-  var answers = Map<UnitId, Answer>()
-  for i, order in orders {
-    block_size = if order.command is :write(block) { block.size } else { 0 }
-    answers[order.unit] = Answer { reply: replies[i], block_size }
-  }
-
-  // With no group underway, the orders were for loading ahead.
-  if not @has_group_underway() {
-    for group in 0..@rollouts.size {
-      if @is_waiting(group) { @hear_ahead(group, answers) }
-    }
-
-    return
-  }
-
-  var heard = List<GroupId>(), outcomes = Map<UnitId, Progress>()
-  for group in 0..@rollouts.size {
-    invariant every later in group..@groups.size {
-      only_busy_answer(@groups[later], answers, @traffic.activities)
-    }
-
-    if not @schedule.entries[group].stage.is_underway { continue }
-    @hear_group(group, answers, edit outcomes)
-    heard.push(group)
-  }
-
-  // Every group is heard first, since another try depends on the work that they all have left.
-  for group in heard {
-    if @rollouts[group].has_outcome(outcomes, @traffic) { @respond(group, outcomes, supply) }
-  }
-}
-
-fn Update.hear_ahead(edit self, group: GroupId, answers: Map<UnitId, Answer>) {
-  require group < @rollouts.size, @schedule.entries[group].stage is :waiting
-
-  @rollouts[group].hear_ahead(answers, edit @news)
-  @schedule.revise(group, Entry { stage: :waiting, estimate: @rollouts[group].estimate() })
-}
-
-fn Update.hear_group(
-  edit self,
-  group: GroupId,
-  answers: Map<UnitId, Answer>,
-  edit outcomes: Map<UnitId, Progress>,
-) {
-  proved require group < @groups.size
-    and only_busy_answer(@groups[group], answers, @traffic.activities)
-  claim only_changes(@groups[group], (old @traffic).activities, @traffic.activities)
-
-  @rollouts[group].hear(answers, edit @traffic, edit outcomes)
-  @schedule.revise(group, @rollouts[group].entry())
-}
-
-fn Update.respond(edit self, group: GroupId, outcomes: Map<UnitId, Progress>, supply: Supply) {
-  require group < @rollouts.size, @schedule.entries[group].stage is not :waiting
-
-  others = @schedule.undo_without(group)
-  @rollouts[group].respond(outcomes, supply, others, edit @traffic, edit @news)
-  @schedule.revise(group, @rollouts[group].entry())
-  @note_outcome(group)
-}
-
 fn Update.turn_back(edit self, group: GroupId, why: Str) {
   claim @rollouts[group].is_going_back
 
@@ -596,6 +245,12 @@ fn Update.note_outcome(edit self, group: GroupId) {
   rollout = @rollouts[group]
   if rollout.stage() is :finished { @news.push("group {rollout.name}: {rollout.ending()}") }
   if rollout.has_lost_a_unit() { @closed_because = "the car needs repair" }
+}
+
+fn Update.is_waiting(self, group: GroupId) -> Bool { @schedule.entries[group].stage is :waiting }
+
+fn Update.has_group_underway(self) -> Bool {
+  @schedule.entries.any(entry => entry.stage.is_underway)
 }
 
 fn Update.groups_underway(self) -> List<GroupId> {
