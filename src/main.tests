@@ -6,7 +6,11 @@ import server/scenarios {
   CommandResult, HostProcess, check_all_or_nothing, main_host, read_file, remove_file, run_command,
   start_command, wait, write_file,
 }
-import ./samples { car_json, release_json, sample_car, sample_groups, with_spare }
+import ./car { Battery }
+import ./samples {
+  Grouping, LoneUnit, PlainCar, car_json, display, doors, driving, network, release_json,
+  release_of, sample_car, sample_groups, with_spare,
+}
 
 fn with_tool(scene: fn()) {
   scenarios.run(
@@ -113,12 +117,7 @@ const half_changed_first: Str = embed "expected/half_changed.txt"
 test "a group that's found half changed goes first, though it's listed last" with scenarios {
   with_tool(() => {
     write_file("car", car_json.replace(`"2.0"`, `"2.1"`).replace("3600", "300"))
-    driving_at = release_json.find_bytes(`{ "name": "driving"`) else panic("it's in the sample")
-    network_at = release_json.find_bytes(`{ "name": "network"`) else panic("it's in the sample")
-    driving = release_json[driving_at..network_at]
-    without_driving = release_json.replace(driving, "")
-    (others, _) = without_driving.cut_last(']')
-    write_file("release", "{others}, {driving.trim().trim_suffix(",")}]}")
+    write_file("release", release_of([network, doors, display, driving]))
     expect run_command("car release") == CommandResult { exit_code: 1, stdout: half_changed_first }
 
     // The verdict still names it last.
@@ -246,31 +245,26 @@ test "a unit that's silent for more than five tries is still put back" with scen
   })
 }
 
+fn write_plain_car(plain: PlainCar) {
+  write_file("car", plain.car_file())
+  write_file("release", plain.release_file())
+}
+
 // The car draws 0.1 Wh a second. Each unit is a group, with estimates of 20 s to install and 20 s
 // to undo.
 fn write_small_car(names: [Str], parked_seconds: Int = 3600, charge_wh: Int = 420) {
-  var units = List<Text>(), groups = List<Text>()
-  for name in names {
-    units.push("""
-      \{"name": "{name}", "line": "body", "version": "1", "has_spare": false,
-      "bytes_per_second": 1000, "joules_per_mb": 0, "restart_seconds": 1}
-      """)
+  units = names.map(name => LoneUnit {
+    name,
+    group: "{name}s",
+    has_spare: false,
+    joules_per_mb: 0,
+    restart_seconds: 1,
+    old_bytes: 13_000,
+    new_bytes: 13_000,
+  })
 
-    groups.push("""
-      \{"name": "{name}s", "changes": [\{"unit": "{name}",
-      "from": \{"version": "1", "bytes": 13000}, "to": \{"version": "2", "bytes": 13000}}]}
-      """)
-  }
-
-  write_file("release", "\{\"groups\": [{groups.join(",")}]}")
-  write_file(
-    "car",
-    """
-      \{"parked_seconds": {parked_seconds}, "units": [{units.join(",")}],
-      "battery": \{"charge_wh": {charge_wh}, "start_wh": 300, "awake_watts": 360},
-      "lines": [\{"name": "body", "bytes_per_second": 1000}]}
-      """,
-  )
+  battery = Battery { charge_wh, start_wh: 300, awake_watts: 360 }
+  write_plain_car(PlainCar { units, bytes_per_second: 1000, parked_seconds, battery })
 }
 
 const out_of_time: Str = embed "expected/out_of_time.txt"
@@ -322,9 +316,9 @@ test "a group is mismatched if the units that are heard disagree" with scenarios
 
 test "a unit behind a lost gateway isn't waited for" with scenarios {
   with_tool(() => {
-    // The door and the mirror are now groups of their own.
-    split = `] }, { "name": "mirrors", "changes": [ { "unit": "mirror"`
-    write_file("release", release_json.replace(",\n      \{ \"unit\": \"mirror\"", split))
+    door = Grouping { name: "doors", units: ["door"] }
+    mirror = Grouping { name: "mirrors", units: ["mirror"] }
+    write_file("release", release_of([driving, network, door, mirror, display]))
     result = run_with_faults(`[{"type": "damaged_image", "unit": "door", "times": 99}]`)
     expect result.exit_code == 3
     expect result.stdout.contains("mirror: is cut off by a lost gateway\n")
@@ -493,11 +487,7 @@ test "a spare of the right image is resumed, even after its gateway has restarte
     var source = with_spare(car_json, "central", "4.1", 24_000_000, 24_000_000)
     source = with_spare(source, "screen", "12.0", 800_000_000, 800_000_000)
     write_file("car", with_spare(source, "motor", "6.0", 3_000_000, 300_000))
-
-    // The network is now listed before driving.
-    var pieces = release_json.split_text(`{ "name"`).map(piece => copy piece)
-    pieces.swap(1, 2)
-    write_file("release", pieces.join(`{ "name"`))
+    write_file("release", release_of([network, driving, doors, display]))
     expect run_command("car release --parked 400")
       == CommandResult { exit_code: 1, stdout: spares_found }
   })
@@ -648,23 +638,23 @@ test "a signal ends loading ahead, and what was loaded is saved" with scenarios 
 
 // A screen whose update never fits. It loads 1% of its image each second.
 fn write_screen(charge_wh: Int, start_wh: Int, awake_watts: Int, joules_per_mb: Int) {
-  write_file(
-    "car",
-    """
-      \{"parked_seconds": 100, "lines": [\{"name": "body", "bytes_per_second": 1000000}],
-      "battery": \{"charge_wh": {charge_wh}, "start_wh": {start_wh}, "awake_watts": {awake_watts}},
-      "units": [\{"name": "screen", "line": "body", "version": "1", "has_spare": true,
-      "bytes_per_second": 1000000, "joules_per_mb": {joules_per_mb}, "restart_seconds": 100}]}
-      """,
-  )
+  screen = LoneUnit {
+    name: "screen",
+    group: "display",
+    has_spare: true,
+    joules_per_mb,
+    restart_seconds: 100,
+    old_bytes: 1,
+    new_bytes: 100_000_000,
+  }
 
-  write_file(
-    "release",
-    """
-      \{"groups": [\{"name": "display", "changes": [\{"unit": "screen",
-      "from": \{"version": "1", "bytes": 1}, "to": \{"version": "2", "bytes": 100000000}}]}]}
-      """,
-  )
+  battery = Battery { charge_wh, start_wh, awake_watts }
+  write_plain_car(PlainCar {
+    units: [screen],
+    bytes_per_second: 1_000_000,
+    parked_seconds: 100,
+    battery,
+  })
 }
 
 test "loading ahead uses the last second and the last charge that it may, but leaves the car able to start"
@@ -696,11 +686,7 @@ test "loading ahead isn't announced if it can't begin" with scenarios {
 test "a group may still start after one of its units has failed to load ahead" with scenarios {
   with_tool(() => {
     // Central now changes along with the screen, whose loading makes them fit.
-    pieces = release_json.split_text(`{ "name"`).list()
-    (_, central) = pieces[2].cut('[')
-    (_, screen) = pieces[4].cut('[')
-    changes = "{(central else "").cut(']').0}, {screen else ""}"
-    write_file("release", `{"groups": [{"name": "both", "changes": [` + changes)
+    write_file("release", release_of([Grouping { name: "both", units: ["central", "screen"] }]))
     (fault, failure, resumed) = each(
       (`{"type": "damaged_image", "unit": "central"}`, "0:00:30  central: rejected the image", ""),
       (
@@ -872,20 +858,12 @@ test "the other groups start on the second that a half-changed one can't load ah
   })
 }
 
-// The sample release, with its groups listed last to first.
-fn reversed_release() -> Text {
-  opening = `{ "name"`
-  pieces = release_json.cut_last(']').0.split_text(opening).list()
-  groups = pieces[1..].map(piece => opening + piece.trim().trim_suffix(","))
-  "\{\"groups\": [{groups.reversed().join(",")}]}"
-}
-
 const half_changed_in_turn: Str = embed "expected/half_changed_in_turn.txt"
 
 test "the other groups wait while one half-changed group waits for another" with scenarios {
   with_tool(() => {
     write_file("car", car_json.replace(`"2.0"`, `"2.1"`).replace("1.4", "1.5"))
-    write_file("release", reversed_release())
+    write_file("release", release_of([display, doors, network, driving]))
     expect run_command("car release --parked 292")
       == CommandResult { exit_code: 1, stdout: half_changed_in_turn }
   })

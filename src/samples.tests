@@ -1,5 +1,6 @@
-// The files in examples/, for the tests of every module.
-import ./car { Car, UnitId }
+// The files in examples/, variations on them, and plainer cars, for the tests of every module.
+import json { Tree }
+import ./car { Battery, Car, UnitId }
 import ./release { Group }
 
 pub const car_json: Str = embed "../examples/car.json"
@@ -21,4 +22,78 @@ pub fn with_spare(source: Str, unit: Str, version: Str, bytes: Int, loaded: Int)
   source.replace(name, """
     {name}, "spare": \{"version": "{version}", "bytes": {bytes}, "loaded": {loaded}}
     """)
+}
+
+fn tree_of(source: Str) -> Tree { Tree.read_json(source) else panic("it isn't JSON") }
+
+// A group's name, and the names of its units.
+pub data Grouping { name: Text, units: List<Text> }
+
+pub const driving = Grouping { name: "driving", units: ["brakes", "steering", "motor"] }
+pub const network = Grouping { name: "network", units: ["central"] }
+pub const doors = Grouping { name: "doors", units: ["door", "mirror"] }
+pub const display = Grouping { name: "display", units: ["screen"] }
+
+// A release file that puts the sample's changes in these groups.
+pub fn release_of(groupings: [Grouping]) -> Text {
+  sample = tree_of(release_json)
+  changes = (sample.list_at("groups") else panic("it has no groups")).flat_map(group => {
+    copy (group.list_at("changes") else panic("it has no changes"))
+  })
+
+  groups = groupings.map(grouping => {
+    chosen = grouping.units.map(unit => {
+      change = changes.first_where(change => change.at("unit").as_text() == unit)
+      copy (change else panic("the sample doesn't change {unit}"))
+    })
+
+    json.from_members([("name", :text(grouping.name)), ("changes", :list(chosen))])
+  })
+
+  json.from_members([("groups", :list(groups))]).json()
+}
+
+expect json.equals(release_of([driving, network, doors, display]), release_json)
+
+// A unit that's a group of its own, and goes from version 1 to version 2.
+pub data LoneUnit {
+  name: Text,
+  group: Text,
+  has_spare: Bool,
+  joules_per_mb: Int,
+  restart_seconds: Int,
+  old_bytes: Int,
+  new_bytes: Int,
+}
+
+// A car that has one line, which is as fast as each of its units.
+pub data PlainCar {
+  units: List<LoneUnit>,
+  bytes_per_second: Int,
+  parked_seconds: Int,
+  battery: Battery,
+}
+
+pub fn PlainCar.car_file(self) -> Text {
+  units = @units.map(unit => """
+    \{"name": "{unit.name}", "line": "body", "version": "1", "has_spare": {unit.has_spare},
+    "bytes_per_second": {@bytes_per_second}, "joules_per_mb": {unit.joules_per_mb},
+    "restart_seconds": {unit.restart_seconds}}
+    """)
+
+  """
+    \{"parked_seconds": {@parked_seconds}, "battery": {json.encode(@battery)},
+    "lines": [\{"name": "body", "bytes_per_second": {@bytes_per_second}}],
+    "units": [{units.join(",")}]}
+    """
+}
+
+pub fn PlainCar.release_file(self) -> Text {
+  groups = @units.map(unit => """
+    \{"name": "{unit.group}", "changes": [\{"unit": "{unit.name}",
+    "from": \{"version": "1", "bytes": {unit.old_bytes}},
+    "to": \{"version": "2", "bytes": {unit.new_bytes}}}]}
+    """)
+
+  "\{\"groups\": [{groups.join(",")}]}"
 }
