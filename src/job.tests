@@ -1,4 +1,4 @@
-import ./samples { car_json, sample_car, sample_groups, with_spare }
+import ./samples { car_json, sample_car, sample_groups, with_spare, with_version }
 
 // The brakes have no spare, and the motor has one.
 fn brakes() -> Job { Job.new(sample_car(), sample_groups()[0].changes[0]) }
@@ -112,7 +112,7 @@ test tries_until_lost {
 }
 
 fn motor_with_spare(runs: Str, version: Str, bytes: Int, loaded: Int) -> Job {
-  source = with_spare(car_json.replace("5.1", runs), "motor", version, bytes, loaded)
+  source = with_spare(with_version(car_json, "motor", runs), "motor", version, bytes, loaded)
   Job.new(car.parse(source) catch e { panic("{e.why}") }, sample_groups()[0].changes[2])
 }
 

@@ -9,7 +9,8 @@ import server/scenarios {
 import ./car { Battery }
 import ./samples {
   Grouping, LoneUnit, PlainCar, car_json, display, doors, driving, network, release_json,
-  release_of, sample_car, sample_groups, with_spare,
+  release_of, sample_car, sample_groups, with_spare, half_changed_car, partly_updated_car,
+  with_battery, with_charge, with_parked_seconds, with_version,
 }
 
 fn with_tool(scene: fn()) {
@@ -33,7 +34,7 @@ test "an empty release lists the car's versions" with scenarios {
 
 test "a car that's too low to start isn't ready" with scenarios {
   with_tool(() => {
-    write_file("car", car_json.replace(`"charge_wh": 420`, `"charge_wh": 299`))
+    write_file("car", with_charge(car_json, 299))
     result = run_command("car release")
     expect result.exit_code == 3
     expect result.stdout.ends_with("\nNOT ready to drive. The battery is too low to start.\n")
@@ -80,7 +81,7 @@ test "the sample is installed, with its groups side by side" with scenarios {
 
 test "a group waits until others have freed enough time" with scenarios {
   with_tool(() => {
-    write_file("car", car_json.replace("3600", "900"))
+    write_file("car", with_parked_seconds(car_json, 900))
     result = run_command("car release")
     expect result.exit_code == 0
     expect result.stdout.contains("0:02:12  group display: started")
@@ -89,7 +90,7 @@ test "a group waits until others have freed enough time" with scenarios {
 
 test "a group that the battery can't cover is left for another day" with scenarios {
   with_tool(() => {
-    write_file("car", car_json.replace(`"charge_wh": 420`, `"charge_wh": 316`))
+    write_file("car", with_charge(car_json, 316))
     result = run_command("car release")
     expect result.exit_code == 1
     expect result.stdout.contains("group display: not started; it needs 0:10:42 and 17.3 Wh")
@@ -100,12 +101,11 @@ test "a group that the battery can't cover is left for another day" with scenari
 
 test "a group that's found half changed is finished, or else the car isn't ready" with scenarios {
   with_tool(() => {
-    half_changed = car_json.replace(`"2.0"`, `"2.1"`)
-    write_file("car", half_changed)
+    write_file("car", half_changed_car())
     finished = run_command("car release")
     expect finished.exit_code == 0 and not finished.stdout.contains("brakes:")
 
-    write_file("car", half_changed.replace("3600", "0"))
+    write_file("car", with_parked_seconds(half_changed_car(), 0))
     refused = run_command("car release")
     expect refused.exit_code == 3
     expect refused.stdout.ends_with("\nNOT ready to drive. Versions don't match in: driving.\n")
@@ -116,7 +116,7 @@ const half_changed_first: Str = embed "expected/half_changed.txt"
 
 test "a group that's found half changed goes first, though it's listed last" with scenarios {
   with_tool(() => {
-    write_file("car", car_json.replace(`"2.0"`, `"2.1"`).replace("3600", "300"))
+    write_file("car", with_parked_seconds(half_changed_car(), 300))
     write_file("release", release_of([network, doors, display, driving]))
     expect run_command("car release") == CommandResult { exit_code: 1, stdout: half_changed_first }
 
@@ -146,7 +146,7 @@ test "a unit that won't start takes its group back, and a short silence does no 
 
 test "a group that's found half changed goes back whole" with scenarios {
   with_tool(() => {
-    write_file("car", car_json.replace(`"2.0"`, `"2.1"`))
+    write_file("car", half_changed_car())
     result = run_with_faults(faults_json)
     expect result.stdout.contains("group driving: put back\n")
     expect result.stdout.contains("\nbrakes    2.1   2.0   driving  not updated\n")
@@ -223,7 +223,7 @@ test "a unit that the release changes can only fail to start one of its own two 
 
 test "a unit that never answers again leaves the car not ready" with scenarios {
   with_tool(() => {
-    write_file("car", car_json.replace("3600", "800"))
+    write_file("car", with_parked_seconds(car_json, 800))
     result = run_with_faults(`[{"type": "silence", "unit": "brakes", "at": 70}]`)
     expect result.exit_code == 3
 
@@ -306,7 +306,7 @@ test "a unit is lost at its fifth rejected image, however long it was silent" wi
 
 test "a group is mismatched if the units that are heard disagree" with scenarios {
   with_tool(() => {
-    write_file("car", car_json.replace(`"2.0"`, `"2.1"`).replace("3600", "0"))
+    write_file("car", with_parked_seconds(half_changed_car(), 0))
     result = run_with_faults(`[{"type": "silence", "unit": "motor", "at": 0}]`)
     expect result.stdout.contains("\nsteering  7.3   7.3      driving  MISMATCHED\n")
     problems = "Versions don't match in: driving. Not heard running: motor."
@@ -383,7 +383,7 @@ const low_charge: Str = embed "expected/low_charge.txt"
 
 test "a short silence doesn't strand a car that's low on charge" with scenarios {
   with_tool(() => {
-    write_file("car", car_json.replace(`"charge_wh": 420`, `"charge_wh": 302`))
+    write_file("car", with_charge(car_json, 302))
     expect run_with_faults(`[{"type": "silence", "unit": "central", "at": 39, "seconds": 29}]`)
       == CommandResult { exit_code: 1, stdout: low_charge }
   })
@@ -412,8 +412,8 @@ test "a sixth try can't count on the charge that's set aside" with scenarios {
 test "a silent unit is only waited for while there's charge to spare" with scenarios {
   with_tool(() => {
     // There's 1 Wh to spare, which starts no group, and keeps the car awake for 18 s.
-    low = car_json.replace(`"charge_wh": 420`, `"charge_wh": 301`)
-    write_file("car", low.replace(`"awake_watts": 90`, `"awake_watts": 200`))
+    battery = Battery { charge_wh: 301, start_wh: 300, awake_watts: 200 }
+    write_file("car", with_battery(car_json, battery))
     heard = run_with_faults(`[{"type": "silence", "unit": "lights", "at": 0, "seconds": 18}]`)
     expect heard.exit_code == 1
 
@@ -426,11 +426,8 @@ test "waiting for a silent unit doesn't flatten a battery that needs nothing to 
     with scenarios {
   with_tool(() => {
     // The battery holds exactly 18 s.
-    battery = `"charge_wh": 1, "start_wh": 0, "awake_watts": 200`
-    write_file(
-      "car",
-      car_json.replace(`"charge_wh": 420, "start_wh": 300, "awake_watts": 90`, battery),
-    )
+    battery = Battery { charge_wh: 1, start_wh: 0, awake_watts: 200 }
+    write_file("car", with_battery(car_json, battery))
     result = run_with_faults(`[{"type": "silence", "unit": "lights", "at": 0, "seconds": 19}]`)
     expect result.stdout.lines().last() == "NOT ready to drive. Not heard running: lights."
   })
@@ -469,12 +466,16 @@ test "a reader that goes away ends the tool with 141" with scenarios {
 
 test "--parked and --charge stand in for the car's own, with the same limits" with scenarios {
   with_tool(() => {
-    (option, own) = each(("--parked", "3600"), ("--charge", "420"))
     value = each(-1, 0, 306, 1_000_000_000, 1_000_000_001)
+    (option, own) = each(
+      ("--parked", with_parked_seconds(car_json, value)),
+      ("--charge", with_charge(car_json, value)),
+    )
+
     given = run_command("car release {option} {value}")
     expect (given.exit_code == 2) == (value < 0 or value > 1_000_000_000)
 
-    write_file("car", car_json.replace(own, "{value}"))
+    write_file("car", own)
     in_file = run_command("car release")
     expect given.exit_code == in_file.exit_code and given.stdout == in_file.stdout
   })
@@ -508,8 +509,7 @@ test "a spare is saved though its group went back, unless it was restarted into"
     expect run_command("car release --faults faults --save car")
       == CommandResult { exit_code: 1, stdout: gone_back }
 
-    updated = car_json.replace("4.0", "4.1").replace("1.4", "1.5").replace("1.0", "1.1")
-    drained = updated.replace("420", "412")
+    drained = with_charge(partly_updated_car(), 412)
     expect holds("car", with_spare(drained, "screen", "12.0", 900_000_000, 487_736_000))
   })
 }
@@ -522,7 +522,7 @@ test "a saved car keeps its own parked_seconds, and the spares that were sent no
     write_file("release", each(release_json, `{"groups": []}`))
     result = run_command("car release --parked 0 --charge 333 --save next")
     expect result.stdout.contains("\n\nLoaded for next time: screen 0%, motor 99%.\nReady")
-    expect holds("next", source.replace("420", "333")) and read_file("car") == source
+    expect holds("next", with_charge(source, 333)) and read_file("car") == source
   })
 }
 
@@ -530,7 +530,7 @@ test "a unit that wasn't heard is saved with no version, and that car is refused
   with_tool(() => {
     write_file("faults", `[{"type": "silence", "unit": "lights", "at": 0}]`)
     expect run_command("car release --faults faults --parked 0 --save car").exit_code == 3
-    expect holds("car", car_json.replace(`"3.3"`, "null").replace("420", "419"))
+    expect holds("car", with_charge(with_version(car_json, "lights", none), 419))
     expect run_command("car release --save next") == CommandResult {
       exit_code: 2,
       stderr: "carupdate: car: lights has no version, since it wasn't heard at the last stop\n",
@@ -613,8 +613,7 @@ const silent_ahead: Str = embed "expected/silent_ahead.txt"
 
 test "loading ahead pauses for a group that comes to fit, and ends at a silence" with scenarios {
   with_tool(() => {
-    updated = car_json.replace("4.0", "4.1").replace("1.4", "1.5").replace("1.0", "1.1")
-    write_file("car", updated.replace("3600", "300"))
+    write_file("car", with_parked_seconds(partly_updated_car(), 300))
     write_file("faults", `[{"type": "silence", "unit": "screen", "at": 150}]`)
     expect run_command("car release --faults faults --save car")
       == CommandResult { exit_code: 3, stdout: silent_ahead }
@@ -735,7 +734,7 @@ test "a skipped group's spare is saved as it was read, and the skip is forgotten
     expect run_command("car release --parked 200 --skip display --save car")
       == CommandResult { exit_code: 1, stdout: skipped_spare }
 
-    updated = source.replace("4.0", "4.1").replace("420", "417")
+    updated = with_charge(with_version(source, "central", "4.1"), 417)
     expect holds("car", with_spare(updated, "motor", "6.0", 3_000_000, 3_000_000))
     expect run_command("car release --save car")
       == CommandResult { exit_code: 0, stdout: after_skip }
@@ -756,7 +755,7 @@ const skipped_all: Str = embed "expected/skipped_all.txt"
 
 test "every group may be skipped, even one that's up to date" with scenarios {
   with_tool(() => {
-    write_file("car", car_json.replace("4.0", "4.1"))
+    write_file("car", with_version(car_json, "central", "4.1"))
     expect run_command("car release --skip doors --skip display --skip network --skip driving")
       == CommandResult { exit_code: 0, stdout: skipped_all }
   })
@@ -774,7 +773,7 @@ test "a verdict of not ready names the skipped groups too" with scenarios {
 
 test "skipping a half-changed group doesn't make the car ready" with scenarios {
   with_tool(() => {
-    write_file("car", car_json.replace(`"2.0"`, `"2.1"`))
+    write_file("car", half_changed_car())
     result = run_command("car release --skip driving")
     expect result.exit_code == 3 and not result.stdout.contains("group driving")
     expect result.stdout.contains("group display: installed\n")
@@ -800,7 +799,7 @@ const skipped_half_changed: Str = embed "expected/skipped_half_changed.txt"
 test "a skipped group that's half changed holds up nothing, though it could load ahead"
     with scenarios {
   with_tool(() => {
-    write_file("car", car_json.replace(`"2.0"`, `"2.1"`))
+    write_file("car", half_changed_car())
     expect run_command("car release --parked 245 --skip driving --save car")
       == CommandResult { exit_code: 3, stdout: skipped_half_changed }
   })
@@ -822,7 +821,7 @@ test "the files are checked as before, skipped groups included" with scenarios {
   with_tool(() => {
     write_file("faults", "[]")
     (file, source) = each(
-      ("car", car_json.replace(`"2.0"`, `"1.9"`)),
+      ("car", with_version(car_json, "brakes", "1.9")),
       ("release", release_json.replace(`"brakes"`, `"wiper"`)),
       ("release", release_json.replace(`"mirror"`, `"brakes"`).replace(`"1.0"`, `"2.0"`)),
       ("faults", copy `[{"type": "wont_start", "unit": "motor", "version": "6.00"}]`),
@@ -840,7 +839,7 @@ const half_changed_ahead: Str = embed "expected/half_changed_ahead.txt"
 test "a half-changed group loads ahead until it fits, though other groups would fit first"
     with scenarios {
   with_tool(() => {
-    write_file("car", car_json.replace(`"2.0"`, `"2.1"`))
+    write_file("car", half_changed_car())
     expect run_command("car release --parked 245 --save car")
       == CommandResult { exit_code: 1, stdout: half_changed_ahead }
   })
@@ -851,7 +850,7 @@ const half_changed_silent: Str = embed "expected/half_changed_silent.txt"
 test "the other groups start on the second that a half-changed one can't load ahead"
     with scenarios {
   with_tool(() => {
-    write_file("car", car_json.replace(`"2.0"`, `"2.1"`))
+    write_file("car", half_changed_car())
     write_file("faults", `[{"type": "silence", "unit": "motor", "at": 10, "seconds": 40}]`)
     expect run_command("car release --faults faults --parked 245 --save car")
       == CommandResult { exit_code: 3, stdout: half_changed_silent }
@@ -862,7 +861,7 @@ const half_changed_in_turn: Str = embed "expected/half_changed_in_turn.txt"
 
 test "the other groups wait while one half-changed group waits for another" with scenarios {
   with_tool(() => {
-    write_file("car", car_json.replace(`"2.0"`, `"2.1"`).replace("1.4", "1.5"))
+    write_file("car", with_version(half_changed_car(), "door", "1.5"))
     write_file("release", release_of([display, doors, network, driving]))
     expect run_command("car release --parked 292")
       == CommandResult { exit_code: 1, stdout: half_changed_in_turn }
@@ -872,7 +871,7 @@ test "the other groups wait while one half-changed group waits for another" with
 test "the other groups' loading ahead is announced when it takes over from a half-changed one's"
     with scenarios {
   with_tool(() => {
-    write_file("car", car_json.replace(`"2.0"`, `"2.1"`))
+    write_file("car", half_changed_car())
     result = run_command("car release --parked 100 --save car")
     expect result.stdout.lines().filter(line => line.contains("loading ahead")) == [
       "0:00:00  motor: loading ahead with 6.0",

@@ -16,15 +16,47 @@ pub fn sample_groups() -> List<Group> {
   release.parse(release_json, sample_car()) catch e { panic("{e.why}") }
 }
 
-// A car file with a spare added to one of its units.
-pub fn with_spare(source: Str, unit: Str, version: Str, bytes: Int, loaded: Int) -> Text {
-  name = "\"name\": \"{unit}\""
-  source.replace(name, """
-    {name}, "spare": \{"version": "{version}", "bytes": {bytes}, "loaded": {loaded}}
-    """)
+fn tree_of(source: Str) -> Tree { Tree.read_json(source) else panic("it isn't JSON") }
+
+fn with_field(source: Str, path: [Str], take value: Tree) -> Text {
+  var tree = tree_of(source)
+  if not tree.put_at(path, value) { panic("there's no place for {path.join(".")}") }
+  tree.json()
 }
 
-fn tree_of(source: Str) -> Tree { Tree.read_json(source) else panic("it isn't JSON") }
+// Each of these takes a file of the sample car, and returns it with one thing changed.
+
+pub fn with_parked_seconds(source: Str, seconds: Int) -> Text {
+  with_field(source, ["parked_seconds"], json.from_int(seconds))
+}
+
+pub fn with_charge(source: Str, charge_wh: Int) -> Text {
+  with_field(source, ["battery", "charge_wh"], json.from_int(charge_wh))
+}
+
+pub fn with_battery(source: Str, battery: Battery) -> Text {
+  with_field(source, ["battery"], tree_of(json.encode(battery)))
+}
+
+// With no version, the unit is as a saved car shows one that wasn't heard.
+pub fn with_version(source: Str, unit: Str, version: Str?) -> Text {
+  value = if version is some(known) { json.from_text(known) } else { Tree.null }
+  with_field(source, ["units", "{id_of(unit)}", "version"], value)
+}
+
+pub fn with_spare(source: Str, unit: Str, version: Str, bytes: Int, loaded: Int) -> Text {
+  spare = "\{\"version\": \"{version}\", \"bytes\": {bytes}, \"loaded\": {loaded}}"
+  with_field(source, ["units", "{id_of(unit)}", "spare"], tree_of(spare))
+}
+
+// The brakes are new and their partners are old, so driving is half changed.
+pub fn half_changed_car() -> Text { with_version(car_json, "brakes", "2.1") }
+
+// The network and the doors are up to date, and driving and the display aren't.
+pub fn partly_updated_car() -> Text {
+  source = with_version(car_json, "central", "4.1")
+  with_version(with_version(source, "door", "1.5"), "mirror", "1.1")
+}
 
 // A group's name, and the names of its units.
 pub data Grouping { name: Text, units: List<Text> }
