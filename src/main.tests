@@ -22,6 +22,13 @@ fn with_tool(scene: fn()) {
   )
 }
 
+// Expects the run to stop with that one message, and to leave every file as it was.
+fn expect_refusal(arguments: Str, why: Str) {
+  before = main_host().edit_disk(disk => copy disk.files)
+  expect run_command(arguments) == CommandResult { exit_code: 2, stderr: "carupdate: {why}\n" }
+  expect main_host().edit_disk(disk => copy disk.files) == before
+}
+
 test "an empty release lists the car's versions" with scenarios {
   with_tool(() => {
     write_file("release", `{"groups": []}`)
@@ -43,13 +50,11 @@ test "a car that's too low to start isn't ready" with scenarios {
 
 test "wrong input is refused before the car is touched" with scenarios {
   with_tool(() => {
-    expect run_command("car gone")
-      == CommandResult { exit_code: 2, stderr: "carupdate: gone: no such file or folder\n" }
+    expect_refusal("car gone", "gone: no such file or folder")
 
     write_file("release", release_json.replace(`"mirror"`, `"wiper"`))
-    expect run_command("car release")
-      == CommandResult { exit_code: 2, stderr: "carupdate: release: the car has no unit wiper\n" }
-    expect run_command("car").exit_code == 2
+    expect_refusal("car release", "release: the car has no unit wiper")
+    expect_refusal("car", "too few arguments for CAR RELEASE: expected 2 (see --help)")
     expect run_command("--help").stdout.contains("usage")
   })
 }
@@ -182,18 +187,18 @@ test "a drain on the battery stops the update while the car can still start" wit
 
 test "a fault has to name a unit of the car" with scenarios {
   with_tool(() => {
-    expect run_with_faults(`[{"type": "silence", "unit": "wiper", "at": 0}]`)
-      == CommandResult { exit_code: 2, stderr: "carupdate: faults: the car has no unit wiper\n" }
+    write_file("faults", `[{"type": "silence", "unit": "wiper", "at": 0}]`)
+    expect_refusal("car release --faults faults", "faults: the car has no unit wiper")
   })
 }
 
 test "a fault with a mistyped version is refused" with scenarios {
   with_tool(() => {
-    expect run_with_faults(`[{"type": "wont_start", "unit": "motor", "version": "6.00"}]`)
-      == CommandResult {
-        exit_code: 2,
-        stderr: "carupdate: faults: the release has no version 6.00 for motor, only 5.1 and 6.0\n",
-      }
+    write_file("faults", `[{"type": "wont_start", "unit": "motor", "version": "6.00"}]`)
+    expect_refusal(
+      "car release --faults faults",
+      "faults: the release has no version 6.00 for motor, only 5.1 and 6.0",
+    )
   })
 }
 
@@ -204,18 +209,23 @@ test "a unit that the release changes can only fail to start one of its own two 
     images = changes.flat_map(change => [(change.unit, change.from), (change.unit, change.to)])
     unit = each(0..sample_car().units.size)
     name = sample_car().units[unit].name
-    is_changed = changes.any(change => change.unit == unit)
+    own = changes.first_where(change => change.unit == unit)
     for (owner, image) in images {
-      result = run_with_faults("""
+      // The early return only keeps the run short.
+      faults_file = """
         [\{"type": "early_return", "at": 0, "seconds": 0},
         \{"type": "wont_start", "unit": "{name}", "version": "{image.version}"}]
-        """)
+        """
 
-      if is_changed and owner != unit {
-        expect result.exit_code == 2 and result.stdout == ""
-        expect result.stderr.contains("version {image.version} for {name}")
+      if own is some(change) and owner != unit {
+        write_file("faults", faults_file)
+        known = "{change.from.version} and {change.to.version}"
+        expect_refusal(
+          "car release --faults faults",
+          "faults: the release has no version {image.version} for {name}, only {known}",
+        )
       } else {
-        expect result.exit_code == 1  // The early return only keeps the run short.
+        expect run_with_faults(faults_file).exit_code == 1
       }
     }
   })
@@ -441,7 +451,7 @@ test "a second's orders are in flight together, and the speed changes nothing el
     // The update takes 497 s of the car's time, in which it gives about 1,000 orders.
     expect 497s <= Clock.monotonic() - began < 510s
     expect paced == run_command("car release")
-    expect run_command("car release --speed 0").exit_code == 2
+    expect_refusal("car release --speed 0", "--speed: must be at least 1 (see --help)")
   })
 }
 
@@ -473,7 +483,14 @@ test "--parked and --charge stand in for the car's own, with the same limits" wi
     )
 
     given = run_command("car release {option} {value}")
-    expect (given.exit_code == 2) == (value < 0 or value > 1_000_000_000)
+    if 0 <= value <= 1_000_000_000 {
+      expect given.exit_code != 2
+    } else {
+      expect_refusal(
+        "car release {option} {value}",
+        "{option} must be 0 to 1000000000 (see --help)",
+      )
+    }
 
     write_file("car", own)
     in_file = run_command("car release")
@@ -531,12 +548,10 @@ test "a unit that wasn't heard is saved with no version, and that car is refused
     write_file("faults", `[{"type": "silence", "unit": "lights", "at": 0}]`)
     expect run_command("car release --faults faults --parked 0 --save car").exit_code == 3
     expect holds("car", with_charge(with_version(car_json, "lights", none), 419))
-    expect run_command("car release --save next") == CommandResult {
-      exit_code: 2,
-      stderr: "carupdate: car: lights has no version, since it wasn't heard at the last stop\n",
-    }
-
-    expect read_file("next") is none
+    expect_refusal(
+      "car release --save next",
+      "car: lights has no version, since it wasn't heard at the last stop",
+    )
   })
 }
 
@@ -618,8 +633,10 @@ test "loading ahead pauses for a group that comes to fit, and ends at a silence"
     expect run_command("car release --faults faults --save car")
       == CommandResult { exit_code: 3, stdout: silent_ahead }
 
-    refused = run_command("car release --save car")
-    expect refused.exit_code == 2 and refused.stdout == "" and refused.stderr.contains("screen")
+    expect_refusal(
+      "car release --save car",
+      "car: screen has no version, since it wasn't heard at the last stop",
+    )
   })
 }
 
@@ -808,29 +825,38 @@ test "a skipped group that's half changed holds up nothing, though it could load
 test "a name to skip has to be exactly a group's" with scenarios {
   with_tool(() => {
     name = each("motor", "Driving", "driv", "driving,display", "")
-    expect run_command("car release --skip doors --skip={name} --save next") == CommandResult {
-      exit_code: 2,
-      stderr: "carupdate: --skip: the release has no group \"{name}\"\n",
-    }
-
-    expect read_file("next") is none
+    expect_refusal(
+      "car release --skip doors --skip={name} --save next",
+      "--skip: the release has no group \"{name}\"",
+    )
   })
 }
 
 test "the files are checked as before, skipped groups included" with scenarios {
   with_tool(() => {
     write_file("faults", "[]")
-    (file, source) = each(
-      ("car", with_version(car_json, "brakes", "1.9")),
-      ("release", release_json.replace(`"brakes"`, `"wiper"`)),
-      ("release", release_json.replace(`"mirror"`, `"brakes"`).replace(`"1.0"`, `"2.0"`)),
-      ("faults", copy `[{"type": "wont_start", "unit": "motor", "version": "6.00"}]`),
+    (file, source, why) = each(
+      ("car", with_version(car_json, "brakes", "1.9"), "release: brakes runs 1.9, not 2.0 or 2.1"),
+      (
+        "release",
+        release_json.replace(`"brakes"`, `"wiper"`),
+        "release: the car has no unit wiper",
+      ),
+      (
+        "release",
+        release_json.replace(`"mirror"`, `"brakes"`).replace(`"1.0"`, `"2.0"`),
+        "release: brakes is changed twice",
+      ),
+      (
+        "faults",
+        copy `[{"type": "wont_start", "unit": "motor", "version": "6.00"}]`,
+        "faults: the release has no version 6.00 for motor, only 5.1 and 6.0",
+      ),
     )
 
     write_file(file, source)
-    refused = run_command("car release --faults faults")
-    expect refused.exit_code == 2
-    expect run_command("car release --faults faults --skip driving") == refused
+    expect_refusal("car release --faults faults", why)
+    expect_refusal("car release --faults faults --skip driving", why)
   })
 }
 
@@ -973,10 +999,7 @@ test "only a second Ctrl-C ends a run at once, whatever comes before it or betwe
 
 test "--save may not replace the release" with scenarios {
   with_tool(() => {
-    expect run_command("car release --save ./release")
-      == CommandResult { exit_code: 2, stderr: "carupdate: --save: ./release is the release\n" }
-
-    expect read_file("release") == release_json
+    expect_refusal("car release --save ./release", "--save: ./release is the release")
   })
 }
 
@@ -992,13 +1015,6 @@ fn names_for(file: Literal) -> List<Text> {
 
   spellings = ["", "./", "/here/", "folder/../", "folder/", "here/"].map(way => "{way}{file}")
   spellings + ["{file}-link", "{file}-twin"]
-}
-
-// Expects the run to stop with that one message, and to leave every file as it was.
-fn expect_refusal(arguments: Str, why: Str) {
-  before = main_host().edit_disk(disk => copy disk.files)
-  expect run_command(arguments) == CommandResult { exit_code: 2, stderr: "carupdate: {why}\n" }
-  expect main_host().edit_disk(disk => copy disk.files) == before
 }
 
 test "under whatever names they're given, --save is refused the release and the faults"
@@ -1067,9 +1083,16 @@ test "whatever names make up the path for --save, the car is either saved or nev
     way = each("", "./", "folder/", "to-folder/", "folder/../", "missing/", "missing/../", "car/")
     name = each("new", "folder", "to-folder", "to-new", "to-missing", "to-link", "to-file", ".")
     path = way + name + each("", "/")
-    saving = run_command("car release --parked 0 --charge 333 --save {path}")
+    command = "car release --parked 0 --charge 333 --save {path}"
+    saving = run_command(command)
     if saving.exit_code == 2 {
-      expect saving.stdout == "" and saving.stderr.starts_with("carupdate: --save: {path} ")
+      why = if saving.stderr.contains("is a folder") {
+        "is a folder"
+      } else {
+        "has no folder to go in"
+      }
+
+      expect_refusal(command, "--save: {path} {why}")
     } else {
       expect saving.exit_code == 1 and run_command("{path} release --parked 0") == saving
     }
@@ -1096,9 +1119,15 @@ test "--save is refused a folder, or a file with no folder to go in, and makes a
 
 test "the files and --skip are checked before --save" with scenarios {
   with_tool(() => {
-    wrong = each("gone release", "car gone", "car release --faults gone", "car release --skip gone")
-    refused = run_command("{wrong} --save {each("release", "missing/car", ".")}")
-    expect refused.exit_code == 2 and refused == run_command(wrong)
+    (wrong, why) = each(
+      ("gone release", "gone: no such file or folder"),
+      ("car gone", "gone: no such file or folder"),
+      ("car release --faults gone", "gone: no such file or folder"),
+      ("car release --skip gone", `--skip: the release has no group "gone"`),
+    )
+
+    expect_refusal(wrong, why)
+    expect_refusal("{wrong} --save {each("release", "missing/car", ".")}", why)
   })
 }
 
