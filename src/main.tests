@@ -287,7 +287,8 @@ test "a silent unit is tried until there's no time for another try" with scenari
   })
 }
 
-test "another try counts the other groups, but not one that ends in that second" with scenarios {
+test "a sixth try back counts the other groups, but not one that ends in that second"
+    with scenarios {
   with_tool(() => {
     // The door's fifth try fails at 185 s, which leaves just enough for it alone.
     write_small_car(["door", "seat"], parked_seconds: 235)
@@ -349,7 +350,7 @@ test "a group that can't be heard isn't called mismatched" with scenarios {
   })
 }
 
-test "with no warning, groups are still put back, late" with scenarios {
+test "when the driver comes back with no warning, the groups are put back late" with scenarios {
   with_tool(() => {
     result = run_with_faults(`[{"type": "early_return", "at": 70, "seconds": 0}]`)
     expect result.exit_code == 1
@@ -408,7 +409,7 @@ test "a group starts if it just fits beside the charge for 30 seconds" with scen
   })
 }
 
-test "a sixth try can't count on the charge that's set aside" with scenarios {
+test "a sixth try back can't count on the charge that's set aside" with scenarios {
   with_tool(() => {
     // By 185 s the car has used 18.5 Wh. Another try needs 5 Wh, and 3 Wh are set aside.
     charge_wh = each(326, 327)
@@ -780,7 +781,7 @@ test "every group may be skipped, even one that's up to date" with scenarios {
 
 const skipped_not_ready: Str = embed "expected/skipped_not_ready.txt"
 
-test "a verdict of not ready names the skipped groups too" with scenarios {
+test "a verdict of not ready names the skipped groups" with scenarios {
   with_tool(() => {
     write_file("faults", `[{"type": "silence", "unit": "lights", "at": 0}]`)
     expect run_command("car release --faults faults --skip display --skip doors")
@@ -800,7 +801,7 @@ test "skipping a half-changed group doesn't make the car ready" with scenarios {
   })
 }
 
-test "nor does skipping a group whose unit isn't heard" with scenarios {
+test "skipping a group whose unit isn't heard doesn't make the car ready" with scenarios {
   with_tool(() => {
     write_file("faults", `[{"type": "silence", "unit": "brakes", "at": 0}]`)
     result = run_command("car release --faults faults --skip driving")
@@ -832,7 +833,7 @@ test "a name to skip has to be exactly a group's" with scenarios {
   })
 }
 
-test "the files are checked as before, skipped groups included" with scenarios {
+test "a mistake in a file is refused, even if it's in a skipped group" with scenarios {
   with_tool(() => {
     write_file("faults", "[]")
     (file, source, why) = each(
@@ -922,7 +923,7 @@ test "a first Ctrl-C after SIGTERM or SIGHUP still lets the groups go back, and 
   })
 }
 
-test "so does a first Ctrl-C after the reader has gone" with scenarios {
+test "a first Ctrl-C after the reader has gone still lets the car be saved" with scenarios {
   with_tool(() => {
     process = start_command("car release --speed 1 --save next")
     wait(100s)
@@ -961,7 +962,7 @@ fn ending_of(process: HostProcess) -> (Int?, Text, Text?) {
   (process.wait_for_exit(5m), process.stdout(), read_file("next"))
 }
 
-test "whatever came before, a first Ctrl-C changes nothing in a run that's going back"
+test "a first Ctrl-C changes nothing in a run that other interruptions have sent back"
     with scenarios {
   with_tool(() => {
     others: List<Interruption> = [:term, :hup, :reader_gone]

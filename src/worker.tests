@@ -151,7 +151,7 @@ test "one silence of under 30 seconds never leaves a car unable to start" (seed:
   }
 }
 
-test "nor does it after loading ahead has used all the charge that it may" (seed: u32)
+test "a silence of 29 seconds leaves the charge to start, even after loading ahead" (seed: u32)
     with Stdout, Console = FakeStdout.new() {
   var rng = random.new(seed)
   unit_count = 1 + rng.below(4)
