@@ -1,19 +1,19 @@
-// These tests run the real main on a simulated machine.
+// These tests, and those in end_to_end/, run the real main on a simulated machine.
 import file_details
 import io
 import json
 import server/scenarios {
-  CommandResult, HostProcess, check_all_or_nothing, main_host, read_file, remove_file, run_command,
-  start_command, wait, write_file,
+  CommandResult, check_all_or_nothing, main_host, read_file, run_command, start_command, wait,
+  write_file,
 }
 import ./car { Battery }
 import ./samples {
-  Grouping, LoneUnit, PlainCar, car_json, display, doors, driving, network, release_json,
-  release_of, sample_car, sample_groups, with_spare, half_changed_car, partly_updated_car,
-  with_battery, with_charge, with_parked_seconds, with_version,
+  Grouping, LoneUnit, PlainCar, car_json, display, doors, driving, faults_json, half_changed_car,
+  network, partly_updated_car, release_json, release_of, sample_car, sample_groups, with_battery,
+  with_charge, with_parked_seconds, with_spare, with_version,
 }
 
-fn with_tool(scene: fn()) {
+pub fn with_tool(scene: fn()) {
   scenarios.run(
     main,
     autostart: false,
@@ -22,11 +22,48 @@ fn with_tool(scene: fn()) {
   )
 }
 
+pub fn run_with_faults(faults: Str) -> CommandResult {
+  write_file("faults", faults)
+  run_command("car release --faults faults")
+}
+
 // Expects the run to stop with that one message, and to leave every file as it was.
-fn expect_refusal(arguments: Str, why: Str) {
+pub fn expect_refusal(arguments: Str, why: Str) {
   before = main_host().edit_disk(disk => copy disk.files)
   expect run_command(arguments) == CommandResult { exit_code: 2, stderr: "carupdate: {why}\n" }
   expect main_host().edit_disk(disk => copy disk.files) == before
+}
+
+// The lines of the news that are about whole groups.
+pub fn group_news(result: CommandResult) -> List<Text> {
+  result.stdout.lines().filter(line => line.contains("  group ")).map(line => copy line)
+}
+
+// Whether a file has this JSON, however it's laid out.
+pub fn holds(path: Str, expected: Str) -> Bool {
+  read_file(path) is some(saved) and json.equals(saved, expected)
+}
+
+pub fn write_plain_car(plain: PlainCar) {
+  write_file("car", plain.car_file())
+  write_file("release", plain.release_file())
+}
+
+// The car draws 0.1 Wh a second. Each unit is a group, with estimates of 20 s to install and 20 s
+// to undo.
+pub fn write_small_car(names: [Str], parked_seconds: Int = 3600, charge_wh: Int = 420) {
+  units = names.map(name => LoneUnit {
+    name,
+    group: "{name}s",
+    has_spare: false,
+    joules_per_mb: 0,
+    restart_seconds: 1,
+    old_bytes: 13_000,
+    new_bytes: 13_000,
+  })
+
+  battery = Battery { charge_wh, start_wh: 300, awake_watts: 360 }
+  write_plain_car(PlainCar { units, bytes_per_second: 1000, parked_seconds, battery })
 }
 
 test "an empty release lists the car's versions" with scenarios {
@@ -57,11 +94,6 @@ test "wrong input is refused before the car is touched" with scenarios {
     expect_refusal("car", "too few arguments for CAR RELEASE: expected 2 (see --help)")
     expect run_command("--help").stdout.contains("usage")
   })
-}
-
-// The lines of the news that are about whole groups.
-fn group_news(result: CommandResult) -> List<Text> {
-  result.stdout.lines().filter(line => line.contains("  group ")).map(line => copy line)
 }
 
 test "the sample is installed, with its groups side by side" with scenarios {
@@ -104,40 +136,6 @@ test "a group that the battery can't cover is left for another day" with scenari
   })
 }
 
-test "a group that's found half changed is finished, or else the car isn't ready" with scenarios {
-  with_tool(() => {
-    write_file("car", half_changed_car())
-    finished = run_command("car release")
-    expect finished.exit_code == 0 and not finished.stdout.contains("brakes:")
-
-    write_file("car", with_parked_seconds(half_changed_car(), 0))
-    refused = run_command("car release")
-    expect refused.exit_code == 3
-    expect refused.stdout.ends_with("\nNOT ready to drive. Versions don't match in: driving.\n")
-  })
-}
-
-const half_changed_first: Str = embed "expected/half_changed.txt"
-
-test "a group that's found half changed goes first, though it's listed last" with scenarios {
-  with_tool(() => {
-    write_file("car", with_parked_seconds(half_changed_car(), 300))
-    write_file("release", release_of([network, doors, display, driving]))
-    expect run_command("car release") == CommandResult { exit_code: 1, stdout: half_changed_first }
-
-    // The verdict still names it last.
-    put_back = run_with_faults(`[{"type": "early_return", "at": 1, "seconds": 100}]`)
-    expect put_back.stdout.ends_with("Still to be updated: network, doors, display, driving.\n")
-  })
-}
-
-fn run_with_faults(faults: Str) -> CommandResult {
-  write_file("faults", faults)
-  run_command("car release --faults faults")
-}
-
-const faults_json: Str = embed "../examples/faults.json"
-
 test "a unit that won't start takes its group back, and a short silence does no harm"
     with scenarios {
   with_tool(() => {
@@ -146,16 +144,6 @@ test "a unit that won't start takes its group back, and a short silence does no 
     expect result.stdout.contains("group driving: going back, because motor failed\n")
     expect result.stdout.contains("\nbrakes    2.0   2.0   driving  not updated\n")
     expect result.stdout.ends_with("\nReady to drive. Still to be updated: driving.\n")
-  })
-}
-
-test "a group that's found half changed goes back whole" with scenarios {
-  with_tool(() => {
-    write_file("car", half_changed_car())
-    result = run_with_faults(faults_json)
-    expect result.stdout.contains("group driving: put back\n")
-    expect result.stdout.contains("\nbrakes    2.1   2.0   driving  not updated\n")
-    expect result.exit_code == 1
   })
 }
 
@@ -253,28 +241,6 @@ test "a unit that's silent for more than five tries is still put back" with scen
     expect run_with_faults(`[{"type": "silence", "unit": "brakes", "at": 70, "seconds": 200}]`)
       == CommandResult { exit_code: 1, stdout: long_silence }
   })
-}
-
-fn write_plain_car(plain: PlainCar) {
-  write_file("car", plain.car_file())
-  write_file("release", plain.release_file())
-}
-
-// The car draws 0.1 Wh a second. Each unit is a group, with estimates of 20 s to install and 20 s
-// to undo.
-fn write_small_car(names: [Str], parked_seconds: Int = 3600, charge_wh: Int = 420) {
-  units = names.map(name => LoneUnit {
-    name,
-    group: "{name}s",
-    has_spare: false,
-    joules_per_mb: 0,
-    restart_seconds: 1,
-    old_bytes: 13_000,
-    new_bytes: 13_000,
-  })
-
-  battery = Battery { charge_wh, start_wh: 300, awake_watts: 360 }
-  write_plain_car(PlainCar { units, bytes_per_second: 1000, parked_seconds, battery })
 }
 
 const out_of_time: Str = embed "expected/out_of_time.txt"
@@ -456,25 +422,6 @@ test "a second's orders are in flight together, and the speed changes nothing el
   })
 }
 
-test "a signal puts the unfinished groups back, and keeps the finished ones" with scenarios {
-  with_tool(() => {
-    process = start_command("car release --speed 1")
-    wait(90s)
-    process.signal(each(:int, :term, :hup))
-    expect process.wait_for_exit(5m) == 1
-    expect process.stdout().contains("driving: going back, because the update was interrupted\n")
-    expect process.stdout().ends_with("Still to be updated: driving, network, display.\n")
-  })
-}
-
-test "a reader that goes away ends the tool with 141" with scenarios {
-  with_tool(() => {
-    process = start_command("car release")
-    process.close_output()
-    expect process.wait_for_exit(1m) == 141
-  })
-}
-
 test "--parked and --charge stand in for the car's own, with the same limits" with scenarios {
   with_tool(() => {
     value = each(-1, 0, 306, 1_000_000_000, 1_000_000_001)
@@ -510,11 +457,6 @@ test "a spare of the right image is resumed, even after its gateway has restarte
     expect run_command("car release --parked 400")
       == CommandResult { exit_code: 1, stdout: spares_found }
   })
-}
-
-// Whether a file has this JSON, however it's laid out.
-fn holds(path: Str, expected: Str) -> Bool {
-  read_file(path) is some(saved) and json.equals(saved, expected)
 }
 
 const gone_back: Str = embed "expected/gone_back.txt"
@@ -573,30 +515,8 @@ test "a car that can't be saved is still reported, with 4 in place of 0 or 1" wi
   })
 }
 
-test "the car is saved after a signal, however long it takes to put back" with scenarios {
-  with_tool(() => {
-    process = start_command("car release --speed 1 --save car")
-    wait(90s)
-    process.signal(each(:int, :term, :hup))
-    expect process.wait_for_exit(5m) == 1
-    expect process.stdout()
-      .contains("\nLoaded for next time: central 100%, screen 16%, motor 100%.\n")
-    expect run_command("car release").stdout
-      .contains("screen: loading its spare with 12.0, from 16%\n")
-  })
-}
-
 test "the car's file is replaced whole or not at all" with scenarios {
   with_tool(() => check_all_or_nothing("car release --parked 0 --charge 333 --save car"))
-}
-
-test "the car is saved though the reader has gone" with scenarios {
-  with_tool(() => {
-    process = start_command("car release --save next")
-    process.close_output()
-    expect process.wait_for_exit(1m) == 141
-    expect run_command("next release").exit_code == 0
-  })
 }
 
 const first_stop: Str = embed "expected/first_stop.txt"
@@ -638,18 +558,6 @@ test "loading ahead pauses for a group that comes to fit, and ends at a silence"
       "car release --save car",
       "car: screen has no version, since it wasn't heard at the last stop",
     )
-  })
-}
-
-test "a signal ends loading ahead, and what was loaded is saved" with scenarios {
-  with_tool(() => {
-    process = start_command("car release --parked 300 --speed 1 --save car")
-    wait(104.5s)
-    process.signal(:term)
-    expect process.wait_for_exit(2s) == 1
-    expect process.stdout()
-      .contains("0:01:45  group display: not started; the update was interrupted\n")
-    expect process.stdout().contains("\nLoaded for next time: screen 6%, motor 50%.\n")
   })
 }
 
@@ -789,18 +697,6 @@ test "a verdict of not ready names the skipped groups" with scenarios {
   })
 }
 
-test "skipping a half-changed group doesn't make the car ready" with scenarios {
-  with_tool(() => {
-    write_file("car", half_changed_car())
-    result = run_command("car release --skip driving")
-    expect result.exit_code == 3 and not result.stdout.contains("group driving")
-    expect result.stdout.contains("group display: installed\n")
-    expect result.stdout.contains("\nbrakes    2.1   2.1   driving  skipped\n")
-    expect result.stdout.lines().last()
-      == "NOT ready to drive. Versions don't match in: driving. Skipped: driving."
-  })
-}
-
 test "skipping a group whose unit isn't heard doesn't make the car ready" with scenarios {
   with_tool(() => {
     write_file("faults", `[{"type": "silence", "unit": "brakes", "at": 0}]`)
@@ -809,17 +705,6 @@ test "skipping a group whose unit isn't heard doesn't make the car ready" with s
     expect result.stdout.contains("\nbrakes    2.0   unknown  driving  skipped\n")
     expect result.stdout.lines().last()
       == "NOT ready to drive. Not heard running: brakes. Skipped: driving."
-  })
-}
-
-const skipped_half_changed: Str = embed "expected/skipped_half_changed.txt"
-
-test "a skipped group that's half changed holds up nothing, though it could load ahead"
-    with scenarios {
-  with_tool(() => {
-    write_file("car", half_changed_car())
-    expect run_command("car release --parked 245 --skip driving --save car")
-      == CommandResult { exit_code: 3, stdout: skipped_half_changed }
   })
 }
 
@@ -858,143 +743,6 @@ test "a mistake in a file is refused, even if it's in a skipped group" with scen
     write_file(file, source)
     expect_refusal("car release --faults faults", why)
     expect_refusal("car release --faults faults --skip driving", why)
-  })
-}
-
-const half_changed_ahead: Str = embed "expected/half_changed_ahead.txt"
-
-test "a half-changed group loads ahead until it fits, though other groups would fit first"
-    with scenarios {
-  with_tool(() => {
-    write_file("car", half_changed_car())
-    expect run_command("car release --parked 245 --save car")
-      == CommandResult { exit_code: 1, stdout: half_changed_ahead }
-  })
-}
-
-const half_changed_silent: Str = embed "expected/half_changed_silent.txt"
-
-test "the other groups start on the second that a half-changed one can't load ahead"
-    with scenarios {
-  with_tool(() => {
-    write_file("car", half_changed_car())
-    write_file("faults", `[{"type": "silence", "unit": "motor", "at": 10, "seconds": 40}]`)
-    expect run_command("car release --faults faults --parked 245 --save car")
-      == CommandResult { exit_code: 3, stdout: half_changed_silent }
-  })
-}
-
-const half_changed_in_turn: Str = embed "expected/half_changed_in_turn.txt"
-
-test "the other groups wait while one half-changed group waits for another" with scenarios {
-  with_tool(() => {
-    write_file("car", with_version(half_changed_car(), "door", "1.5"))
-    write_file("release", release_of([display, doors, network, driving]))
-    expect run_command("car release --parked 292")
-      == CommandResult { exit_code: 1, stdout: half_changed_in_turn }
-  })
-}
-
-test "the other groups' loading ahead is announced when it takes over from a half-changed one's"
-    with scenarios {
-  with_tool(() => {
-    write_file("car", half_changed_car())
-    result = run_command("car release --parked 100 --save car")
-    expect result.stdout.lines().filter(line => line.contains("loading ahead")) == [
-      "0:00:00  motor: loading ahead with 6.0",
-      "0:01:00  central: loading ahead with 4.1",
-      "0:01:00  screen: loading ahead with 12.0",
-    ]
-  })
-}
-
-test "a first Ctrl-C after SIGTERM or SIGHUP still lets the groups go back, and the car be saved"
-    with scenarios {
-  with_tool(() => {
-    process = start_command("car release --speed 1 --save next")
-    wait(100s)
-    process.signal(each(:term, :hup))
-    wait(30s)
-    process.signal(:int)
-    expect process.wait_for_exit(5m) == 1
-    expect process.stdout().contains("group driving: put back\n")
-    expect process.stdout().ends_with("Still to be updated: driving, network, display.\n")
-    expect read_file("next") is not none
-  })
-}
-
-test "a first Ctrl-C after the reader has gone still lets the car be saved" with scenarios {
-  with_tool(() => {
-    process = start_command("car release --speed 1 --save next")
-    wait(100s)
-    process.close_output()
-    wait(30s)
-    process.signal(:int)
-    expect process.wait_for_exit(5m) == 141
-    expect read_file("next") is not none
-  })
-}
-
-type Interruption = ctrl_c | term | hup | reader_gone
-
-// Interrupts the sample every two seconds, from just before its news at 0:01:50. Putting it back
-// takes a minute, and the silent lights then keep the version check going until 0:03:10.
-fn interrupt(interruptions: [Interruption]) -> HostProcess {
-  remove_file("next")
-  write_file("faults", `[{"type": "silence", "unit": "lights", "at": 0, "seconds": 190}]`)
-  process = start_command("car release --faults faults --speed 1 --save next")
-  wait(109.5s)
-  for interruption in interruptions {
-    match interruption {
-      :ctrl_c => process.signal(:int)
-      :term => process.signal(:term)
-      :hup => process.signal(:hup)
-      :reader_gone => process.close_output()
-    }
-
-    wait(2s)
-  }
-
-  process
-}
-
-fn ending_of(process: HostProcess) -> (Int?, Text, Text?) {
-  (process.wait_for_exit(5m), process.stdout(), read_file("next"))
-}
-
-test "a first Ctrl-C changes nothing in a run that other interruptions have sent back"
-    with scenarios {
-  with_tool(() => {
-    others: List<Interruption> = [:term, :hup, :reader_gone]
-    before = [each(others), each(others)].first_items(each(1, 2))
-    without = ending_of(interrupt(before))
-    expect without.2 is not none
-
-    for delay in [0s, 70s] {
-      process = interrupt(before)
-      wait(delay)
-      expect process.exit_code() is none
-      process.signal(:int)
-      expect ending_of(process) == without
-    }
-  })
-}
-
-test "only a second Ctrl-C ends a run at once, whatever comes before it or between the two"
-    with scenarios {
-  with_tool(() => {
-    other = each(Interruption.term, :hup, :reader_gone)
-    first: List<Interruption> = each([:ctrl_c], [other, :ctrl_c], [:ctrl_c, other])
-    (exit_code, _, saved) = ending_of(interrupt(first))
-    expect saved is not none
-
-    // The simulated machine reports a pipe that closes after Ctrl-C, and a real one doesn't. So
-    // test/signals.py checks that exit code.
-    if first != [:ctrl_c, :reader_gone] {
-      expect exit_code == if first[0] is :reader_gone { 141 } else { 1 }
-    }
-
-    expect interrupt(first + [:ctrl_c]).exit_code() == 130 and read_file("next") is none
   })
 }
 

@@ -5,6 +5,7 @@ import ./release { Group }
 
 pub const car_json: Str = embed "../examples/car.json"
 pub const release_json: Str = embed "../examples/release.json"
+pub const faults_json: Str = embed "../examples/faults.json"
 
 pub fn sample_car() -> Car {
   car.parse(car_json) catch e { panic("{e.why}") }
