@@ -1,5 +1,5 @@
 // Faults that send groups back, and units that are tried again or lost.
-import server/scenarios { CommandResult, write_file }
+import server/scenarios { CommandResult, run_command, write_file }
 import ../main { group_news, run_with_faults, with_tool, write_small_car }
 import ../samples {
   Grouping, car_json, display, driving, faults_json, network, release_of, with_charge,
@@ -53,11 +53,12 @@ test "a drain on the battery stops the update while the car can still start" wit
   })
 }
 
+const flat_battery: Str = embed "../expected/flat_battery.txt"
+
 test "a flat battery ends the update" with scenarios {
   with_tool(() => {
-    result = run_with_faults(`[{"type": "drain", "at": 70, "watts": 1000000}]`)
-    expect result.exit_code == 3
-    expect result.stdout.contains("0:01:12  the battery is flat\n")
+    expect run_with_faults(`[{"type": "drain", "at": 70, "watts": 1000000}]`)
+      == CommandResult { exit_code: 3, stdout: flat_battery }
   })
 }
 
@@ -144,12 +145,32 @@ test "a unit is lost at its fifth rejected image, however long it was silent" wi
   })
 }
 
+const five_bad_starts: Str = embed "../expected/five_bad_starts.txt"
+
+test "a unit is lost at its fifth failed start, and no more groups start" with scenarios {
+  with_tool(() => {
+    write_file("release", release_of([driving, display]))
+    crash_new = `{"type": "wont_start", "unit": "brakes", "version": "2.1"}`
+    crash_old = `{"type": "wont_start", "unit": "brakes", "version": "2.0"}`
+    write_file("faults", "[{crash_new}, {crash_old}]")
+    expect run_command("car release --faults faults --parked 700")
+      == CommandResult { exit_code: 3, stdout: five_bad_starts }
+  })
+}
+
+const cut_off: Str = embed "../expected/cut_off.txt"
+
 test "a unit behind a lost gateway isn't waited for" with scenarios {
   with_tool(() => {
     door = Grouping { name: "doors", units: ["door"] }
     mirror = Grouping { name: "mirrors", units: ["mirror"] }
+    damage = `[{"type": "damaged_image", "unit": "door", "times": 99}]`
+    write_file("release", release_of([door, mirror]))
+    expect run_with_faults(damage) == CommandResult { exit_code: 3, stdout: cut_off }
+
+    // A group that's underway elsewhere is still installed.
     write_file("release", release_of([driving, network, door, mirror, display]))
-    result = run_with_faults(`[{"type": "damaged_image", "unit": "door", "times": 99}]`)
+    result = run_with_faults(damage)
     expect result.exit_code == 3
     expect result.stdout.contains("mirror: is cut off by a lost gateway\n")
     expect result.stdout.contains("group mirrors: put back\n")

@@ -43,6 +43,17 @@ test "a group that's found half changed goes back whole" with scenarios {
   })
 }
 
+const half_changed_back: Str = embed "../expected/half_changed_back.txt"
+
+test "a unit that's found new is sent its old image when its group goes back" with scenarios {
+  with_tool(() => {
+    write_file("car", half_changed_car())
+    write_file("release", release_of([driving]))
+    expect run_with_faults(`[{"type": "wont_start", "unit": "motor", "version": "6.0"}]`)
+      == CommandResult { exit_code: 1, stdout: half_changed_back }
+  })
+}
+
 const half_changed_ahead: Str = embed "../expected/half_changed_ahead.txt"
 
 test "a half-changed group loads ahead until it fits, though other groups would fit first"
@@ -77,16 +88,14 @@ test "the other groups wait while one half-changed group waits for another" with
   })
 }
 
+const half_changed_handover: Str = embed "../expected/half_changed_handover.txt"
+
 test "the other groups' loading ahead is announced when it takes over from a half-changed one's"
     with scenarios {
   with_tool(() => {
     write_file("car", half_changed_car())
-    result = run_command("car release --parked 100 --save car")
-    expect result.stdout.lines().filter(line => line.contains("loading ahead")) == [
-      "0:00:00  motor: loading ahead with 6.0",
-      "0:01:00  central: loading ahead with 4.1",
-      "0:01:00  screen: loading ahead with 12.0",
-    ]
+    expect run_command("car release --parked 100 --save car")
+      == CommandResult { exit_code: 3, stdout: half_changed_handover }
   })
 }
 

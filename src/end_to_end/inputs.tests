@@ -16,6 +16,13 @@ test "wrong input is refused before the car is touched" with scenarios {
   })
 }
 
+test "a car whose gateways form a loop is refused" with scenarios {
+  with_tool(() => {
+    write_file("car", car_json.replace(`"gateway": "door"`, `"gateway": "mirror"`))
+    expect_refusal("car release", "car: mirror can't be reached, since its gateways form a loop")
+  })
+}
+
 test "--parked and --charge stand in for the car's own, with the same limits" with scenarios {
   with_tool(() => {
     value = each(-1, 0, 306, 1_000_000_000, 1_000_000_001)

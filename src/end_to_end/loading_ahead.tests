@@ -83,6 +83,17 @@ test "a group may still start after one of its units has failed to load ahead" w
   })
 }
 
+const resumed_after_silence: Str = embed "../expected/resumed_after_silence.txt"
+
+test "a group that starts goes on from what a silent unit had loaded ahead" with scenarios {
+  with_tool(() => {
+    write_file("release", release_of([Grouping { name: "both", units: ["central", "screen"] }]))
+    write_file("faults", `[{"type": "silence", "unit": "central", "at": 3, "seconds": 30}]`)
+    expect run_command("car release --faults faults --parked 680 --save car")
+      == CommandResult { exit_code: 0, stdout: resumed_after_silence }
+  })
+}
+
 // A screen whose update never fits. It loads 1% of its image each second.
 fn write_screen(charge_wh: Int, start_wh: Int, awake_watts: Int, joules_per_mb: Int) {
   screen = LoneUnit {
@@ -127,5 +138,14 @@ test "loading ahead isn't announced if it can't begin" with scenarios {
     write_screen(420, 300, 3600, 3600)
     stop = each("--parked 30", "--charge 331")
     expect run_command("car release {stop} --save next") == run_command("car release {stop}")
+  })
+}
+
+const too_low_to_start: Str = embed "../expected/too_low_to_start.txt"
+
+test "a car that's too low to start loads nothing ahead" with scenarios {
+  with_tool(() => {
+    expect run_command("car release --charge 299 --save car")
+      == CommandResult { exit_code: 3, stdout: too_low_to_start }
   })
 }
