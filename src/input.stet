@@ -1,5 +1,5 @@
-// What the input files have in common. The ranges are far beyond any car's, and are only there to
-// keep the arithmetic exact.
+// What the input files and options have in common. The ranges are far beyond any car's, and are
+// only there to keep the arithmetic exact.
 import json { Json }
 
 pub type Name = Text where is_printable(it), "can't be blank or hold control characters"
@@ -15,6 +15,9 @@ pub type JoulesPerMegabyte = Int where 0 <= it <= 1_000_000  // the same as micr
 
 // A mistake in an input file.
 pub data Invalid { why: Text }
+
+// An option that's well formed, but doesn't suit the files.
+pub data WrongOption { why: Text }
 
 fn is_printable(text: Str) -> Bool {
   not text.is_blank() and not text.char_list().any(char => char.is_unsafe_to_print())

@@ -6,19 +6,17 @@ import cli
 import io
 import sockets
 import system
-import tasks
 import ./bench { Bench, SimulatedCar }
-import ./car { Car, Spare }
-import ./destination { check_folder, check_is_no_input }
+import ./car { Car }
 import ./faults
-import ./input { Invalid, Seconds, WattHours }
+import ./input { Invalid, Seconds, WattHours, WrongOption }
 import ./link { Link }
 import ./release { Group }
 import ./report
+import ./saving { Destination }
 import ./simulator { Simulator }
-import ./supply { microjoules_per_wh }
 import ./update { Update }
-import ./verdict { Findings }
+import ./verdict
 import ./worker
 
 // Updates the control units of a simulated, parked car.
@@ -47,7 +45,7 @@ Options is cli.Cli {
 claim never uses Link.send except [worker.drive, worker.inspect]
 
 // No file is changed but by `save`, which first makes sure that it isn't the release or the faults.
-claim never uses files except [files.read, save]
+claim never uses files except [files.read, Destination.save]
 
 // Reads and parses a file, and names it in any complaint.
 fn load<T: Owned>(file: cli.File, parse: fn([u8]) -> T fails Invalid) -> T {
@@ -55,44 +53,22 @@ fn load<T: Owned>(file: cli.File, parse: fn([u8]) -> T fails Invalid) -> T {
   parse(source) catch e { fail Invalid { why: "{file.text()}: {e.why}" } }
 }
 
-fn check_destination(file: cli.File, options: Options) {
-  {
-    check_folder(file)
-    check_is_no_input(file, options.release, options.faults)
-  } catch e {
-    // Any other trouble with the file is left for saving to report.
-    if e is Invalid(refusal) { fail Invalid { why: "--save: {refusal.why}" } }
-  }
-}
-
-// Saves even after a signal, and then says which spares were saved.
-fn save(file: cli.File, options: Options, as_read: Car, findings: Findings, spares: [Spare?]) {
-  claim before io.save { check_is_no_input returned _ }
-
-  text = as_read.next_file(findings.charge / microjoules_per_wh, findings.versions, spares)
-  tasks.uncanceled(forever, () => {
-    // A link may have been made during the run.
-    check_is_no_input(file, options.release, options.faults)
-    io.save(file.path(), text)
-  }) catch io.Error(e) {
-    fail Invalid { why: e.unquoted() }
-  }
-
-  if report.spares_line(as_read, spares) is some(line) { Console.print(line) }
-}
-
 // `as_read` is the car without this stop's options.
-fn update_and_report(vehicle: Car, as_read: Car, groups: [Group], options: Options) -> u8 {
+fn update_and_report(vehicle: Car, as_read: Car, groups: [Group], destination: Destination?) -> u8 {
   proved require release.changes_no_unit_twice(groups)
 
-  ended = worker.drive(Update.new(vehicle, groups, may_load_ahead: options.save is not none))
+  ended = worker.drive(Update.new(vehicle, groups, may_load_ahead: destination is not none))
   findings = worker.inspect(vehicle.units.size)
   outcome = verdict.judge(groups, findings)
   Console.print("\n{report.version_list(vehicle, groups, findings)}")
 
   var exit_code = outcome.exit_code
-  if options.save is some(file) {
-    save(file, options, as_read, findings, ended.spares(vehicle)) catch e {
+  if destination is some(chosen) {
+    spares = ended.spares(vehicle)
+    {
+      chosen.save(as_read, findings, spares)
+      if report.spares_line(as_read, spares) is some(line) { Console.print(line) }
+    } catch e {
       io.print_error("carupdate: the car wasn't saved: {e.why}")
       if outcome is not :not_ready { exit_code = 4 }
     }
@@ -110,7 +86,9 @@ fn run(options: Options) -> u8 {
     options.faults.flat_map(file => load(file, source => faults.parse(source, vehicle, listed)))
 
   groups = release.skip(listed, options.skip)
-  if options.save is some(file) { check_destination(file, options) }
+  destination =
+    options.save.map(file => Destination { file, release: options.release, faults: options.faults })
+  if destination is some(chosen) { chosen.check() }
 
   pace = if options.speed is some(speed) { 1s / speed } else { 0s }
   (exit_code, signal) = with SimulatedCar = Simulator.new(vehicle, mishaps) {
@@ -119,7 +97,7 @@ fn run(options: Options) -> u8 {
       // of its own.
       sockets.until_signal([:term, :hup], forever, () => {
         sockets.until_signal([:int], forever, () => {
-          update_and_report(vehicle, as_read, groups, options)
+          update_and_report(vehicle, as_read, groups, destination)
         }).0
       })
     }
@@ -132,5 +110,12 @@ fn run(options: Options) -> u8 {
 
 fn main() -> u8 {
   options = cli.read<Options>("carupdate") catch e { return cli.report(e) }
-  run(options) catch e { io.report(2, "carupdate: {system.unquoted_line(e.why)}") }
+  run(options) catch e {
+    why = match e {
+      Invalid(mistake) => mistake.why
+      WrongOption(mistake) => mistake.why
+    }
+
+    io.report(2, "carupdate: {system.unquoted_line(why)}")
+  }
 }

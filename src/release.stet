@@ -1,7 +1,7 @@
 // Describes a release: groups of units that must change together.
 import json { Json }
 import ./car { Car, Spare, UnitId }
-import ./input { ImageSize, Invalid, Name, Version }
+import ./input { ImageSize, Invalid, Name, Version, WrongOption }
 
 pub data Image is Json { version: Version, bytes: ImageSize }
 
@@ -114,7 +114,7 @@ pub fn skip(groups: [Group], names: [Text]) -> List<Group> {
   known = Set.of(groups.map(group => copy group.name))
   for name in names {
     if not known.has(name) {
-      fail Invalid { why: "--skip: the release has no group \"{name}\"" }
+      fail WrongOption { why: "--skip: the release has no group \"{name}\"" }
     }
   }
 
