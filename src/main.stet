@@ -8,6 +8,7 @@ import sockets
 import system
 import ./bench { Bench, SimulatedCar }
 import ./car { Car }
+import ./exit_code
 import ./faults
 import ./input { Invalid, Seconds, WattHours, WrongOption }
 import ./link { Link }
@@ -62,7 +63,7 @@ fn update_and_report(vehicle: Car, as_read: Car, groups: [Group], destination: D
   outcome = verdict.judge(groups, findings)
   Console.print("\n{report.version_list(vehicle, groups, findings)}")
 
-  var exit_code = outcome.exit_code
+  var has_failed_to_save = false
   if destination is some(chosen) {
     spares = ended.spares(vehicle)
     {
@@ -70,12 +71,12 @@ fn update_and_report(vehicle: Car, as_read: Car, groups: [Group], destination: D
       if report.spares_line(as_read, spares) is some(line) { Console.print(line) }
     } catch e {
       io.print_error("carupdate: the car wasn't saved: {e.why}")
-      if outcome is not :not_ready { exit_code = 4 }
+      has_failed_to_save = true
     }
   }
 
   Console.print(report.verdict_line(outcome, vehicle, groups, findings))
-  exit_code
+  exit_code.after_run(outcome, has_failed_to_save)
 }
 
 fn run(options: Options) -> u8 {
@@ -91,7 +92,7 @@ fn run(options: Options) -> u8 {
   if destination is some(chosen) { chosen.check() }
 
   pace = if options.speed is some(speed) { 1s / speed } else { 0s }
-  (exit_code, signal) = with SimulatedCar = Simulator.new(vehicle, mishaps) {
+  (code, signal) = with SimulatedCar = Simulator.new(vehicle, mishaps) {
     with Link = (Bench { pace }) {
       // A Ctrl-C kills the run if it follows a signal that the same call caught, so it has a call
       // of its own.
@@ -105,7 +106,7 @@ fn run(options: Options) -> u8 {
 
   // After any other signal the report has been printed, and the exit code should agree with it.
   if signal == :pipe { Signals.exit_with_signal(:pipe) }
-  exit_code
+  code
 }
 
 fn main() -> u8 {
@@ -116,6 +117,6 @@ fn main() -> u8 {
       WrongOption(mistake) => mistake.why
     }
 
-    io.report(2, "carupdate: {system.unquoted_line(why)}")
+    io.report(exit_code.refused, "carupdate: {system.unquoted_line(why)}")
   }
 }

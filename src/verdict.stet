@@ -13,11 +13,7 @@ pub data Findings {
 // A group is unknown if it may match, but some of its units weren't heard running.
 pub type Standing = all_new | all_old | mismatched | unknown
 
-pub table Verdict | exit_code: u8 {
-  up_to_date      | 0
-  ready           | 1
-  not_ready       | 3
-}
+pub type Verdict = up_to_date | ready | not_ready
 
 spec fn runs_new(group: Group, versions: [Version?]) -> Bool {
   every change in group.changes {
