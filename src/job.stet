@@ -2,13 +2,11 @@
 import ./car { Car, Spare, UnitId }
 import ./input { JoulesPerMegabyte, Name, PositiveSeconds, Rate, Version }
 import ./link { Block, Order, Reply }
+import ./patience { patience_seconds }
 import ./release { Change, Image }
 import ./schedule { Estimate }
 import ./supply { Cost, Supply, Work, is_enough }
 import ./traffic { Activity }
-
-// How many seconds a unit may leave its orders unanswered before its step has failed.
-pub const patience = 30
 
 // An install is only tried once. Going back is tried a few times whatever it costs, and then for as
 // long as the supply allows, unless the unit keeps rejecting its old software.
@@ -225,14 +223,14 @@ pub fn Job.hear(edit self, reply: Reply, block_size: Size) -> Progress {
       @spare = none
       :failed(:bad_image)
     }
-    (:load(_), _) => @wait(patience)
+    (:load(_), _) => @wait(patience_seconds)
     (:restart, :running(version)) if version == @target().version => {
       @step = :done
       @runs = version
       :restarted
     }
     (:restart, :running(_) | :failed) => :failed(:bad_start)
-    (:restart, _) => @wait(@restart_seconds + patience)
+    (:restart, _) => @wait(@restart_seconds + patience_seconds)
     (:done | :lost, _) => panic("a finished job gives no orders")
   }
 }
@@ -284,7 +282,7 @@ pub fn Job.retry_or_give_up(edit self, trouble: Trouble, supply: Supply, others:
 
   next_try = @work_from(@first_step_back(), @change.from)
   is_affordable = @tries_back < sure_tries_back
-    or supply.covers(others.plus(next_try).plus(Work { seconds: patience }))
+    or supply.covers(others.plus(next_try).plus(Work { seconds: patience_seconds }))
   if is_affordable and not is_hopeless { @turn_back() } else { @step = :lost }
 }
 

@@ -1,10 +1,12 @@
 // Compares the work that's to be done with the charge and time that are left.
+import ./patience { patience_seconds }
 
 pub const microjoules_per_joule = 1_000_000
 pub const microjoules_per_wh = 3600 * microjoules_per_joule
 
-// The charge for staying awake this long is set aside, so that a short silence can be waited out.
-const set_aside_seconds = 30
+// The charge for staying awake this long is set aside, so that any silence which the worker
+// waits out still leaves the car able to start.
+const set_aside_seconds = patience_seconds
 
 // `microjoules` is the energy for writing images. Staying awake for `seconds` comes on top of it.
 pub data Work { seconds: i128 = 0, microjoules: i128 = 0 } where seconds >= 0 and microjoules >= 0

@@ -7,6 +7,7 @@ import ./input { JoulesPerMegabyte }
 import ./job { Progress }
 import ./lines { Transfer }
 import ./link { Block, Order, Reply }
+import ./patience { patience_seconds }
 import ./release { Group, changes_no_unit_twice, in_working_order, without_skipped }
 import ./report
 import ./rollout { Answer, Rollout, only_busy_answer, only_changes }

@@ -1,8 +1,8 @@
 // Drives the car through the Link. Each order is sent by a task of its own.
 import tasks
 import ./input { Version }
-import ./job
 import ./link { Gauges, Link, Order, Reply }
+import ./patience { patience_seconds }
 import ./report
 import ./supply { Work }
 import ./update { Update }
@@ -109,7 +109,7 @@ pub fn inspect(unit_count: Size) -> Findings {
 
   var versions: List<Version?> = List.filled(unit_count, none)
   var questions = List.filled_by(unit_count, unit => Order { unit, command: :report })
-  for _ in 0..job.patience {
+  for _ in 0..patience_seconds {
     now = Link.gauges()
     for i, reply in send_all(now.second, questions) {
       if reply is :running(version) { versions[questions[i].unit] = version }

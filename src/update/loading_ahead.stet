@@ -1,6 +1,10 @@
 // Loads the spares of groups that haven't started, when there's nothing else to do.
 part of update
 
+// Loading ahead leaves this much of the stop, so that the version check can wait out a silence
+// without making the car late.
+const seconds_to_leave = patience_seconds
+
 // Returns a second's blocks for the spares of those of the first `count` groups that are waiting,
 // or none if they can't load ahead.
 //
@@ -11,7 +15,7 @@ fn Update.load_ahead(edit self, count: Size, supply: Supply, charge: Int) -> Lis
   claim @schedule.entries == (old @schedule).entries
   claim if result is some(orders) { @may_send_ahead(orders, count, supply, charge) }
 
-  if not @may_load_ahead or @closed_because is not none or supply.seconds <= job.patience {
+  if not @may_load_ahead or @closed_because is not none or supply.seconds <= seconds_to_leave {
     return none
   }
 
