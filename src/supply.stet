@@ -50,6 +50,10 @@ pub fn Supply.usable_charge(self) -> i128 {
 // Unlike `covers`, this may spend what's set aside.
 pub fn Supply.has_charge_for(self, work: Work) -> Bool { @charge_for(work) <= @microjoules }
 
+// Whether some work would use up `charge`, which is all that the battery holds. A flat battery
+// starts no car, however little it needs.
+pub fn Supply.would_flatten(self, work: Work, charge: Int) -> Bool { @charge_for(work) >= charge }
+
 pub fn Supply.covers(self, work: Work) -> Bool {
   claim result == is_enough(self, work.seconds, work.microjoules)
 

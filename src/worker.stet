@@ -132,7 +132,7 @@ pub fn inspect(unit_count: Size) -> Findings {
 // Whether the car could still start after one more second awake.
 fn can_wait_a_second(gauges: Gauges) -> Bool {
   wait = Work { seconds: 1 }
-  gauges.supply.has_charge_for(wait) and gauges.supply.charge_for(wait) < gauges.charge
+  gauges.supply.has_charge_for(wait) and not gauges.supply.would_flatten(wait, gauges.charge)
 }
 
 // A cancel mustn't reach these tasks, since it takes orders to put a group back.

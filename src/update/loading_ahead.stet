@@ -28,9 +28,7 @@ fn Update.load_ahead(edit self, count: Size, supply: Supply, charge: Int) -> Lis
 
   orders = @orders(ahead_count: count)
   second = Work { seconds: 1, microjoules: @charge_for_blocks(orders) }
-
-  // A flat battery starts no car, however little it needs.
-  is_affordable = supply.covers(second) and supply.charge_for(second) < charge
+  is_affordable = supply.covers(second) and not supply.would_flatten(second, charge)
   if not is_affordable or orders.is_empty() { return none }
 
   @news.append(announcements)
