@@ -37,6 +37,8 @@ pub fn Rollout.new(vehicle: Car, group: Group) -> Rollout {
   claim every job in result.jobs { job.runs is not none and not job.has_begun }
   claim result.knows_spares_of(vehicle)
 
+  // With `map`, the claims above can't be proved. `Job.new` may panic, and the prover won't assume
+  // that a closure which calls it returns.
   var jobs = List<Job>()
   for change in group.changes { jobs.push(Job.new(vehicle, change)) }
   Rollout { group: proof_only(group), name: group.name, jobs }
@@ -71,9 +73,12 @@ pub spec fn only_changes(group: Group, before: [Activity], after: [Activity]) ->
 
 // An install does what's cheapest to undo first: it loads the spares, then rewrites the units that
 // have none, and only then switches to the spares. A rewritten unit restarts without waiting for
-// the rest, which may be behind it.
-fn round_of(job: Job) -> Int {
-  if not job.has_spare { 2 } else if job.step is :load(_) { 1 } else { 3 }
+// the rest, which may be behind it. The rounds are taken in this order.
+type Round = loading_spares | rewriting | switching_to_spares
+
+fn round_of(job: Job) -> Round {
+  if not job.has_spare { return :rewriting }
+  if job.step is :load(_) { :loading_spares } else { :switching_to_spares }
 }
 
 // Begins every step whose turn has come and whose way is clear.
@@ -85,7 +90,8 @@ pub fn Rollout.begin_steps(edit self, edit traffic: Traffic, edit news: List<Tex
     if (old self).is_described_by(entry) { @is_described_by(entry) }
   }
 
-  round = @jobs.filter_map(job => if job.has_work() { round_of(job) } else { none }).min()
+  rounds = @jobs.filter_map(job => if job.has_work() { round_of(job) } else { none })
+  round = rounds.min_by(it => Int(it))
   for edit job in @jobs {
     invariant every other in @jobs { other.is_tracked_by(traffic.activities) }
     invariant only_changes(@group, (old traffic).activities, traffic.activities)
