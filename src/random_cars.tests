@@ -7,6 +7,7 @@ import ./input { Version }
 import ./link { Command, Order, Reply }
 import ./release { Change, Group, Image }
 import ./simulator { Simulator }
+import ./update { Update }
 
 // Units and lines are named by their positions, and the release goes from "old" to "new".
 pub data World { vehicle: Car, groups: List<Group>, wiring: Wiring }
@@ -90,6 +91,65 @@ pub fn random_world(edit rng: random.Rng, unit_count: Size, battery: Battery? = 
 // Whether there's the time and charge for all its groups.
 pub fn World.has_plenty(self) -> Bool {
   @vehicle.parked_seconds == 100_000 and @vehicle.battery.charge_wh > 1000
+}
+
+// A world whose stop is too short for most groups.
+pub fn hurried_world(edit rng: random.Rng, unit_count: Size) -> World {
+  world = random_world(edit rng, unit_count)
+  World { ..world, vehicle: world.vehicle.at_stop(31 + rng.below(60), none) }
+}
+
+// A world with several groups and a gateway to hold, and the time and charge to change every unit.
+pub fn roomy_world() -> World {
+  var rng = random.new(1)
+  loop {
+    world = random_world(edit rng, 4)
+    changes_all = world.groups.sum(group => group.changes.size) == 4
+      and world.vehicle.units.all(unit => unit.version == "old")
+    has_gateway = world.vehicle.routes.any(route => not route.gateways.is_empty())
+    if world.has_plenty() and world.groups.size > 1 and changes_all and has_gateway { return world }
+  }
+}
+
+// A world that draws so much that one watt more would start no group.
+pub fn tight_world(rng: random.Rng, unit_count: Size) -> World {
+  var low = 0, high = 4000
+  loop {
+    var same_rng = copy rng
+    awake_watts = (low + high) / 2
+    battery = Battery { charge_wh: 102, start_wh: 100, awake_watts }
+    world = random_world(edit same_rng, unit_count, battery)
+    if awake_watts == low { return world }
+
+    var update = Update.new(world.vehicle, world.groups)
+    gauges = WatchedCar.new(world).simulator.gauges()
+    if update.plan_second(gauges.supply, gauges.charge) is none {
+      high = awake_watts
+    } else {
+      low = awake_watts
+    }
+  }
+}
+
+// The tests' own way to tell that a group is half changed.
+pub fn is_mixed(group: Group, world: World) -> Bool {
+  Set.of(group.changes.map(change => copy world.vehicle.units[change.unit].version)).size > 1
+}
+
+// A world in which some groups are found half changed, and the rest are all old.
+pub fn half_changed_world(edit rng: random.Rng) -> World {
+  loop {
+    var world = random_world(edit rng, 7)
+    var versions: List<Version?> = List.filled(7, "old")
+    for group in world.groups {
+      if group.changes.size > 1 and rng.below(3) > 0 { versions[group.changes[0].unit] = "new" }
+    }
+
+    spares = world.vehicle.units.map(unit => copy unit.spare)
+    source = world.vehicle.next_file(world.vehicle.battery.charge_wh, versions, spares)
+    world.vehicle = car.parse(source) catch e { panic("{e.why}") }
+    if 0 < world.groups.count(group => is_mixed(group, world)) < world.groups.size { return world }
+  }
 }
 
 // A unit may have several faults at once.

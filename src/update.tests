@@ -1,8 +1,10 @@
 // Whole updates of made-up cars. WatchedCar checks the lines, gateways and images in every second.
 import random
 import ./faults { Drain, EarlyReturn, Fault, WontStart }
-import ./input { Version }
-import ./random_cars { WatchedCar, World, leads_to, random_faults, random_world }
+import ./random_cars {
+  WatchedCar, World, half_changed_world, hurried_world, is_mixed, leads_to, random_faults,
+  random_world,
+}
 import ./release { Image }
 
 // What happens to the worker. It loses `lost_percent` of the orders that install the new software.
@@ -226,10 +228,6 @@ test "whatever breaks, every group ends whole but for units that can't be saved"
   }
 }
 
-fn is_mixed(group: Group, world: World) -> Bool {
-  Set.of(group.changes.map(change => copy world.vehicle.units[change.unit].version)).size > 1
-}
-
 test "no optional work comes before a half-changed group, wherever that's listed" (seed: u32) {
   var rng = random.new(seed)
   for unit_count in 5..=7 {
@@ -248,22 +246,6 @@ test "no optional work comes before a half-changed group, wherever that's listed
     call = Fault.early_return(EarlyReturn { at: rng.below(60), seconds: rng.below(200) })
     expect run(world, [call], Weather {}, edit rng).news
       == run(World { ..world, groups: mixed + whole }, [call], Weather {}, edit rng).news
-  }
-}
-
-// A world in which some groups are found half changed, and the rest are all old.
-fn half_changed_world(edit rng: random.Rng) -> World {
-  loop {
-    var world = random_world(edit rng, 7)
-    var versions: List<Version?> = List.filled(7, "old")
-    for group in world.groups {
-      if group.changes.size > 1 and rng.below(3) > 0 { versions[group.changes[0].unit] = "new" }
-    }
-
-    spares = world.vehicle.units.map(unit => copy unit.spare)
-    source = world.vehicle.next_file(world.vehicle.battery.charge_wh, versions, spares)
-    world.vehicle = car.parse(source) catch e { panic("{e.why}") }
-    if 0 < world.groups.count(group => is_mixed(group, world)) < world.groups.size { return world }
   }
 }
 
@@ -363,12 +345,6 @@ test "a drain or an early return that leaves just enough to go back does no harm
       expect_no_needless_loss(world, [], ending)
     }
   }
-}
-
-// A world whose stop is too short for most groups.
-fn hurried_world(edit rng: random.Rng, unit_count: Size) -> World {
-  world = random_world(edit rng, unit_count)
-  World { ..world, vehicle: world.vehicle.at_stop(31 + rng.below(60), none) }
 }
 
 test "loading ahead only adds blocks for spares, with time and charge that no group could use" (

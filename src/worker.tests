@@ -4,7 +4,7 @@ import system { FakeStdout }
 import ./bench { Bench, SimulatedCar }
 import ./car { Battery }
 import ./faults { Drain, EarlyReturn, Fault, Silence }
-import ./random_cars { WatchedCar, World, random_faults, random_world }
+import ./random_cars { WatchedCar, World, random_faults, random_world, roomy_world, tight_world }
 import ./simulator { Simulator }
 import ./verdict { judge }
 
@@ -16,18 +16,6 @@ WatchedLink is Link {
 
   fn send(edit self, second: Int, order: Order) -> Link.send {
     :ok(@watched.carry_out(second, order))
-  }
-}
-
-// A world with several groups and a gateway to hold, and the time and charge to change every unit.
-fn roomy_world() -> World {
-  var rng = random.new(1)
-  loop {
-    world = random_world(edit rng, 4)
-    changes_all = world.groups.sum(group => group.changes.size) == 4
-      and world.vehicle.units.all(unit => unit.version == "old")
-    has_gateway = world.vehicle.routes.any(route => not route.gateways.is_empty())
-    if world.has_plenty() and world.groups.size > 1 and changes_all and has_gateway { return world }
   }
 }
 
@@ -110,26 +98,6 @@ fn run_to_the_end(world: World, faults: [Fault]) -> (Findings, Gauges) {
   with Link = (WatchedLink { watched: WatchedCar.new(world, faults) }) {
     _ = drive(Update.new(world.vehicle, world.groups))
     (inspect(world.vehicle.units.size), Link.gauges())
-  }
-}
-
-// A world that draws so much that one watt more would start no group.
-fn tight_world(rng: random.Rng, unit_count: Size) -> World {
-  var low = 0, high = 4000
-  loop {
-    var same_rng = copy rng
-    awake_watts = (low + high) / 2
-    battery = Battery { charge_wh: 102, start_wh: 100, awake_watts }
-    world = random_world(edit same_rng, unit_count, battery)
-    if awake_watts == low { return world }
-
-    var update = Update.new(world.vehicle, world.groups)
-    gauges = WatchedCar.new(world).simulator.gauges()
-    if update.plan_second(gauges.supply, gauges.charge) is none {
-      high = awake_watts
-    } else {
-      low = awake_watts
-    }
   }
 }
 
