@@ -305,3 +305,11 @@ pub fn WatchedCar.version_of(self, unit: Size) -> Version? {
   :running(version) = @simulator.units[unit].report() else return none
   version
 }
+
+// Whether, in each group, every unit really runs one and the same version.
+pub fn WatchedCar.has_matching_groups(self) -> Bool {
+  @world.groups.all(group => {
+    first = @version_of(group.changes[0].unit)
+    first is not none and group.changes.all(change => @version_of(change.unit) == first)
+  })
+}

@@ -257,10 +257,7 @@ fn skipping_optional_groups(world: World) -> World {
 fn ends_ready(world: World, loads_ahead: Bool, edit rng: random.Rng) -> Bool {
   watched = run(world, [], Weather { loads_ahead }, edit rng).watched
   gauges = watched.simulator.gauges()
-  gauges.supply.microjoules >= 0 and not gauges.is_flat() and world.groups.all(group => {
-    first = watched.version_of(group.changes[0].unit)
-    first is not none and group.changes.all(change => watched.version_of(change.unit) == first)
-  })
+  gauges.supply.microjoules >= 0 and not gauges.is_flat() and watched.has_matching_groups()
 }
 
 test "a car that would end ready with its optional groups skipped ends ready with none skipped" (

@@ -19,17 +19,26 @@ WatchedLink is Link {
   }
 }
 
+// Runs the update and the version check, on the caller's Link.
+fn drive_and_inspect(world: World, may_load_ahead: Bool = false) -> Findings {
+  _ = drive(Update.new(world.vehicle, world.groups, may_load_ahead))
+  inspect(world.vehicle.units.size)
+}
+
+// Does that on a car with these faults, and then reads its gauges.
+fn run_to_the_end(world: World, faults: [Fault]) -> (Findings, Gauges) {
+  with Link = (WatchedLink { watched: WatchedCar.new(world, faults) }) {
+    (drive_and_inspect(world), Link.gauges())
+  }
+}
+
 test "a few lost or late orders cost only time"
     with Link = WatchedLink { watched: WatchedCar.new(roomy_world()) },
       Stdout, Console = FakeStdout.new() {
   world = roomy_world()
 
   // An outage can outlast the worker's patience, so it has a test of its own.
-  findings = simulate(except: [:outage], () => {
-    _ = drive(Update.new(world.vehicle, world.groups))
-    inspect(4)
-  })
-
+  findings = simulate(except: [:outage], () => drive_and_inspect(world))
   expect judge(world.groups, findings) == :up_to_date
 }
 
@@ -37,17 +46,10 @@ test "through any outage, the car is only called ready if its groups match"
     with Link = WatchedLink { watched: WatchedCar.new(roomy_world()) },
       Stdout, Console = FakeStdout.new() {
   world = roomy_world()
-  findings = simulate(() => {
-    _ = drive(Update.new(world.vehicle, world.groups))
-    inspect(4)
-  })
-
+  findings = simulate(() => drive_and_inspect(world))
   if judge(world.groups, findings) is :not_ready { return }
-  for group in world.groups {
-    for change in group.changes {
-      expect findings.versions[group.changes[0].unit] == Link.watched.version_of(change.unit)
-    }
-  }
+  expect Link.watched.has_matching_groups()
+  for unit, listed in findings.versions { expect listed == Link.watched.version_of(unit) }
 }
 
 test "whatever breaks, the version list is true, and a ready car is fit to drive" (seed: u32)
@@ -56,16 +58,13 @@ test "whatever breaks, the version list is true, and a ready car is fit to drive
   unit_count = 1 + rng.below(7)
   world = random_world(edit rng, unit_count)
   with Link = (WatchedLink { watched: WatchedCar.new(world, random_faults(world, edit rng)) }) {
-    _ = drive(Update.new(world.vehicle, world.groups))
-    findings = inspect(unit_count)
+    findings = drive_and_inspect(world)
     really = List.filled_by(unit_count, unit => Link.watched.version_of(unit))
     for unit, listed in findings.versions { expect listed is none or listed == really[unit] }
 
     if judge(world.groups, findings) is :not_ready { return }
     expect not really.has(none) and Link.gauges().supply.microjoules >= 0
-    for group in world.groups {
-      expect group.changes.all(change => really[change.unit] == really[group.changes[0].unit])
-    }
+    expect Link.watched.has_matching_groups()
   }
 }
 
@@ -90,14 +89,6 @@ test "asking for the versions waits as long as it can, and leaves the charge to 
       Link.next_second()
       expect Link.gauges().supply.microjoules < 0
     }
-  }
-}
-
-// Runs the update and the version check. The gauges are read after both.
-fn run_to_the_end(world: World, faults: [Fault]) -> (Findings, Gauges) {
-  with Link = (WatchedLink { watched: WatchedCar.new(world, faults) }) {
-    _ = drive(Update.new(world.vehicle, world.groups))
-    (inspect(world.vehicle.units.size), Link.gauges())
   }
 }
 
@@ -132,8 +123,7 @@ test "a silence of 29 seconds leaves the charge to start, even after loading ahe
     silence = Silence { unit: "{rng.below(unit_count)}", at, seconds: 29 }
     with SimulatedCar = Simulator.new(world.vehicle, [:silence(silence)]) {
       with Link = (Bench {}) {
-        _ = drive(Update.new(world.vehicle, world.groups, may_load_ahead: true))
-        expect inspect(unit_count).has_charge_to_start
+        expect drive_and_inspect(world, may_load_ahead: true).has_charge_to_start
       }
     }
   }
