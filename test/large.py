@@ -86,46 +86,6 @@ def holding_car(count, seconds):
     return car, groups
 
 
-def cpu_seconds(car, groups, exit_code, *options):
-    before = resource.getrusage(resource.RUSAGE_CHILDREN)
-    result = run(car, groups, *options)
-    after = resource.getrusage(resource.RUSAGE_CHILDREN)
-    assert result.returncode == exit_code, (result.returncode, result.stderr)
-    return after.ru_utime + after.ru_stime - before.ru_utime - before.ru_stime
-
-
-def expect(result, exit_code, last_line):
-    assert result.returncode == exit_code, (result.returncode, result.stderr, result.stdout[-500:])
-    assert result.stdout.splitlines()[-1] == last_line, result.stdout[-500:]
-
-
-expect(run(*large_car(1000)), 0, "Ready to drive. Every group is up to date.")
-expect(run(*extreme_car(1)), 1, "Ready to drive. Still to be updated: one, rest.")
-expect(run(*extreme_car(10**12)), 1, "Ready to drive. Still to be updated: rest.")
-
-# The first 100 groups hold all the gateways, so the rest load through skipped units.
-for count in (100, 500):
-    names = [f"group-{i}" for i in range(count)]
-    result = run(*large_car(1000), *(f"--skip={name}" for name in reversed(names)))
-    expect(result, 0, f"Ready to drive. Every other group is up to date. Skipped: {', '.join(names)}.")
-    assert result.stdout.count(": installed\n") == 500 - count
-
-night = cpu_seconds(*waiting_car(1000, 8 * 3600), 1)
-assert night < 10, f"a night with 999 groups waiting took {night:.1f} s"
-
-# Whatever the groups are doing, a second's work grows with the car and not with its square. Ten
-# times the car should take about 10 times as long, and the square would make that 100.
-for make, seconds, exit_code in [(waiting_car, 7200, 1), (sharing_car, 900, 0), (holding_car, 900, 0)]:
-    small, large = (cpu_seconds(*make(count, seconds), exit_code) for count in (100, 1000))
-    assert large < 35 * small, f"{make.__name__}: ten times the car took {large / small:.0f} times as long"
-
-# The same goes for loading ahead, here with every unit at once.
-small, large = (cpu_seconds(*crowded_car([10**9] * count, 1830), 1, "--save", "next.json") for count in (100, 1000))
-assert large < 35 * small, f"loading ahead: ten times the car took {large / small:.0f} times as long"
-with open("next.json") as saved:
-    assert [unit["spare"]["loaded"] for unit in json.load(saved)["units"]] == [1800] * 1000
-
-
 def half_changed_car(count):
     """Half the units are in half-changed pairs, which load ahead for a minute while the rest wait."""
     car, groups = crowded_car([1] * count, 30 * count + 90)
@@ -140,6 +100,70 @@ def half_changed_car(count):
     return car, groups[2 * pairs:] + mixed
 
 
-result = run(*half_changed_car(1000), "--save", "next.json")
-starts = [line for line in result.stdout.splitlines() if ": started" in line]
-assert result.returncode == 3 and len(starts) == 500 and starts[0].startswith("0:01:00"), starts[:1]
+def cpu_seconds(car, groups, exit_code, *options):
+    before = resource.getrusage(resource.RUSAGE_CHILDREN)
+    result = run(car, groups, *options)
+    after = resource.getrusage(resource.RUSAGE_CHILDREN)
+    assert result.returncode == exit_code, (result.returncode, result.stderr)
+    return after.ru_utime + after.ru_stime - before.ru_utime - before.ru_stime
+
+
+def expect(result, exit_code, last_line):
+    assert result.returncode == exit_code, (result.returncode, result.stderr, result.stdout[-500:])
+    assert result.stdout.splitlines()[-1] == last_line, result.stdout[-500:]
+
+
+def check_large_car_is_updated():
+    expect(run(*large_car(1000)), 0, "Ready to drive. Every group is up to date.")
+
+
+def check_extreme_numbers():
+    expect(run(*extreme_car(1)), 1, "Ready to drive. Still to be updated: one, rest.")
+    expect(run(*extreme_car(10**12)), 1, "Ready to drive. Still to be updated: rest.")
+
+
+def check_many_groups_are_skipped():
+    """The first 100 groups hold all the gateways, so the rest load through skipped units."""
+    for count in (100, 500):
+        names = [f"group-{i}" for i in range(count)]
+        result = run(*large_car(1000), *(f"--skip={name}" for name in reversed(names)))
+        expect(result, 0, f"Ready to drive. Every other group is up to date. Skipped: {', '.join(names)}.")
+        assert result.stdout.count(": installed\n") == 500 - count
+
+
+def check_night_of_waiting_is_quick():
+    night = cpu_seconds(*waiting_car(1000, 8 * 3600), 1)
+    assert night < 10, f"a night with 999 groups waiting took {night:.1f} s"
+
+
+def check_work_grows_with_the_car():
+    """Whatever the groups are doing, a second's work grows with the car and not with its square.
+
+    Ten times the car should take about 10 times as long, and the square would make that 100.
+    """
+    for make, seconds, exit_code in [(waiting_car, 7200, 1), (sharing_car, 900, 0), (holding_car, 900, 0)]:
+        small, large = (cpu_seconds(*make(count, seconds), exit_code) for count in (100, 1000))
+        assert large < 35 * small, f"{make.__name__}: ten times the car took {large / small:.0f} times as long"
+
+
+def check_loading_ahead_grows_with_the_car():
+    """Every unit loads ahead at once."""
+    small, large = (cpu_seconds(*crowded_car([10**9] * count, 1830), 1, "--save", "next.json") for count in (100, 1000))
+    assert large < 35 * small, f"loading ahead: ten times the car took {large / small:.0f} times as long"
+    with open("next.json") as saved:
+        assert [unit["spare"]["loaded"] for unit in json.load(saved)["units"]] == [1800] * 1000
+
+
+def check_half_changed_groups_load_first():
+    result = run(*half_changed_car(1000), "--save", "next.json")
+    starts = [line for line in result.stdout.splitlines() if ": started" in line]
+    assert result.returncode == 3 and len(starts) == 500 and starts[0].startswith("0:01:00"), starts[:1]
+
+
+check_large_car_is_updated()
+check_extreme_numbers()
+check_many_groups_are_skipped()
+check_night_of_waiting_is_quick()
+check_work_grows_with_the_car()
+check_loading_ahead_grows_with_the_car()
+check_half_changed_groups_load_first()
