@@ -8,9 +8,11 @@ import ./input { Invalid, Seconds, WattHours }
 import ./release { Group }
 import ./saving { Destination }
 
-// The comments on Options are the text of --help, which lists the fields in this order. Keep
-// `faults` below the numbers: when it was above them, `stet prove` ran for 20 minutes with no
-// answer, and the cause wasn't found.
+// The comments on Options are the text of --help, which lists the fields in this order.
+//
+// If `stet prove` hangs after a change here, suspect that order. While Options was passed on to the
+// update and the save, having `faults` above the numbers made it run for 20 minutes with no answer.
+// The cause wasn't found, but the hang went away once everything after this module took a Setup.
 
 // Updates the control units of a simulated, parked car.
 pub data Options {
